@@ -1,0 +1,22 @@
+# Notes
+
+## Open questions about the spec
+- **When is an unread count true?** A phone can't know what happened after it last heard from the
+  server, so a count is about the last change that the phone has caught up to, which is printed
+  beside it. Even a minimum can be too high *now*, if messages have been deleted since.
+- **Where does an unconfirmed message go?** Only the server knows its place, so it's shown below a
+  divider, and never side by side with a confirmed one.
+- **Does a deleted message "appear"?** It keeps its row and its author, and loses its text.
+- **What does a crash lose?** Timers, connections, a scroll in progress, and packets that arrive
+  while the node is down. Each node saves a change whole before it shows or sends it. Disks that
+  fail or lie aren't simulated.
+
+## Rules that must always hold
+1. Two messages are side by side only when nothing lies unfetched between them.
+2. Text that I've seen deleted never comes back, and an edit is never undone by an older one, even
+   if my phone heard of the change before it had the message.
+3. A message that I sent appears exactly once, even if its acknowledgment was lost.
+4. An exact unread count is right, and a minimum is never too high.
+5. Nobody else can edit or delete my messages.
+6. Once the network works and I've scrolled through, I see what everyone else sees, with each
+   person's messages in the order they sent them.
