@@ -1,0 +1,35 @@
+// What the server and the phones say to each other.
+import ./stretches { Id }
+
+// The server counts every post, edit and deletion. A version is that count at some moment.
+pub type Version = Int where it >= 0
+
+// Each phone counts what its user does, from 1. A post is recognized by its author and this number,
+// and never by its text, since people often say the same thing twice.
+pub type Serial = Int where it >= 1
+
+pub type Body = posted(Text) | edited(Text) | deleted
+
+// What a message says, as of the change that made it say so.
+pub data Revision { version: Version, body: Body }
+
+// The part of a message that never changes.
+pub data Origin { author: Text, serial: Serial }
+
+pub data Message { id: Id, origin: Origin, revision: Revision }
+
+// An edit or a deletion. It doesn't say who wrote the message, so it isn't enough to show it.
+pub data Change { id: Id, revision: Revision }
+
+// How far the conversation had got at some moment. `newest` is 0 if there were no messages.
+pub data Head { version: Version = 0, newest: Size = 0 }
+
+// Everything that the server sends has this form, so a phone has only one way to learn anything.
+// `messages` and `changes` are as they stood at `head`. Between them, they have every message that
+// was edited or deleted after version `since`.
+pub data Update {
+  head: Head,
+  since: Version,
+  messages: List<Message> = [],
+  changes: List<Change> = [],
+} where every message in messages { message.id <= head.newest }

@@ -1,0 +1,23 @@
+// Builds the values that several modules' tests need.
+import ./protocol { Body, Change, Head, Message, Origin, Revision, Update, Version }
+import ./stretches { Id }
+
+// A message as it was first posted, in a conversation that began with nothing but posts.
+pub fn post(id: Id, author: Str = "ann") -> Message {
+  Message {
+    id,
+    origin: Origin { author, serial: id },
+    revision: Revision { version: id, body: :posted("text {id}") },
+  }
+}
+
+// A page that was read when the conversation had `newest` posts and no other changes.
+pub fn page(messages: [Message], newest: Size) -> Update {
+  Update { head: Head { version: newest, newest }, since: newest, messages }
+}
+
+// The push that announces one edit or deletion.
+pub fn push(id: Id, body: Body, version: Version, newest: Size) -> Update {
+  change = Change { id, revision: Revision { version, body } }
+  Update { head: Head { version, newest }, since: version - 1, changes: [change] }
+}
