@@ -18,6 +18,10 @@ pub data Origin { author: Text, serial: Serial }
 
 pub data Message { id: Id, origin: Origin, revision: Revision }
 
+pub fn Message.may_be_changed_by(self, user: Str) -> Bool {
+  @origin.author == user and @revision.body is not :deleted
+}
+
 // An edit or a deletion. It doesn't say who wrote the message, so it isn't enough to show it.
 pub data Change { id: Id, revision: Revision }
 
@@ -33,3 +37,8 @@ pub data Update {
   messages: List<Message> = [],
   changes: List<Change> = [],
 } where every message in messages { message.id <= head.newest }
+
+// Something that a user does to the conversation.
+pub type Act = post(Text) | revise(Id, Text) | delete(Id)
+
+pub data Action { serial: Serial, act: Act }

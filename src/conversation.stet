@@ -1,0 +1,122 @@
+// The server's copy of the conversation, which decides the order of everything. A crash keeps it.
+import ./protocol { Action, Body, Change, Head, Message, Origin, Revision, Version }
+import ./stretches { Id }
+
+pub type Conversation {
+  pub readonly messages: List<Message> = [],
+  // The message that each version changed. It has no text, so a deletion leaves none behind.
+  pub readonly log: List<Id> = [],
+  // The serial of each author's last action that was carried out.
+  applied: Map<Text, Size> = Map(),
+  posts: Map<Origin, Id> = Map(),
+}
+  claim every index, message in @messages { message.id == index + 1 }
+  claim every message in @messages { @posts.get(message.origin) == message.id }
+  claim every id in @log { id <= @messages.size }
+  claim every message in @messages {
+    1 <= message.revision.version <= @log.size and @log[message.revision.version - 1] == message.id
+  }
+
+  claim every message in @messages {
+    message.origin.serial <= (@applied.get(message.origin.author) else 0)
+  }
+
+  // Nothing is posted twice, however often it's sent.
+  claim every i in 0..@messages.size {
+    every j in i + 1..@messages.size { @messages[i].origin != @messages[j].origin }
+  }
+
+pub fn Conversation.new() -> Conversation { Conversation {} }
+
+pub fn Conversation.head(self) -> Head { Head { version: @log.size, newest: @messages.size } }
+
+pub fn Conversation.last_applied(self, author: Str) -> Size { @applied.get(author) else 0 }
+
+// Carries out an action if it's its author's next. So a repeat does nothing, and an old edit that
+// arrives late can't replace a newer one.
+pub fn Conversation.apply(edit self, author: Str, action: Action) {
+  spec is_next = action.serial == (old self).last_applied(author) + 1
+  claim if not is_next { identical(self, old self) }
+  claim if is_next { @last_applied(author) == action.serial }
+
+  // A post goes at the end, with its author and its text.
+  claim @messages.size == (old @messages).size + Int(is_next and action.act is :post(_))
+  claim if is_next and action.act is :post(text) {
+    @messages.last() is some(message)
+      and message.origin.author == author
+      and message.origin.serial == action.serial
+      and message.revision.body == :posted(text)
+  }
+
+  // Only its author changes a message, and nobody changes a deleted one.
+  claim every index, was in old @messages {
+    @messages[index].origin == was.origin
+      and (@messages[index] == was
+        or (was.origin.author == author and was.revision.body is not :deleted))
+  }
+
+  if action.serial != @last_applied(author) + 1 { return }
+  @applied[author] = action.serial
+  match action.act {
+    :post(text) => {
+      id = @messages.size + 1
+      origin = Origin { author, serial: action.serial }
+      @log.push(id)
+      revision = Revision { version: @log.size, body: :posted(text) }
+      @messages.push(Message { id, origin, revision })
+      @posts[origin] = id
+    }
+    :revise(id, text) => @revise(author, id, :edited(text))
+    :delete(id) => @revise(author, id, :deleted)
+  }
+}
+
+// A change that isn't allowed is dropped, so that it can't hold up its author's later actions.
+fn Conversation.revise(edit self, author: Str, id: Id, body: Body) {
+  if id > @messages.size or not @messages[id - 1].may_be_changed_by(author) { return }
+  @log.push(id)
+  @messages[id - 1].revision = Revision { version: @log.size, body }
+}
+
+// Returns the message that an action posted or named, as it is now.
+pub fn Conversation.subject(self, author: Str, action: Action) -> Message? {
+  claim if result is some(message) { @messages.has(message) }
+  claim every message in @messages {
+    if action.act is :post(_) and message.origin == Origin { author, serial: action.serial } {
+      result == message
+    }
+  }
+
+  id = match action.act {
+    :post(_) => try @posts.get(Origin { author, serial: action.serial })
+    :revise(id, _) | :delete(id) => id
+  }
+
+  @messages.get(id - 1)
+}
+
+// Returns the last change to each message that was edited or deleted after version `since`.
+pub fn Conversation.changes_since(self, since: Version) -> List<Change> {
+  claim every message in @messages {
+    if message.revision.version > since and message.revision.body is not :posted(_) {
+      result.has(Change { id: message.id, revision: message.revision })
+    }
+  }
+
+  var changes = List<Change>()
+  for index in since..@log.size {
+    invariant every message in @messages {
+      if since < message.revision.version <= index and message.revision.body is not :posted(_) {
+        changes.has(Change { id: message.id, revision: message.revision })
+      }
+    }
+
+    id = @log[index]
+    revision = @messages[id - 1].revision
+    if revision.version == index + 1 and revision.body is not :posted(_) {
+      changes.push(Change { id, revision })
+    }
+  }
+
+  changes
+}

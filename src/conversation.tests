@@ -1,0 +1,48 @@
+import ./protocol { Act }
+
+fn Conversation.act(edit self, author: Str, serial: Int, act: Act) {
+  @apply(author, Action { serial, act })
+}
+
+fn Conversation.bodies(self) -> List<Body> { @messages.map(message => message.revision.body) }
+
+test "a repeat is posted once, but the same words can be said twice" {
+  var conversation = Conversation.new()
+  for serial in [1, 1, 2, 1] { conversation.act("ann", serial, :post("yes")) }
+  conversation.act("bob", 1, :post("yes"))
+  expect conversation.head() == Head { version: 3, newest: 3 }
+  expect conversation.subject("ann", Action { serial: 2, act: :post("yes") })?.id == 2
+}
+
+test "an action can't overtake an earlier one, or be undone by it" {
+  var conversation = Conversation.new()
+  conversation.act("ann", 1, :post("first"))
+  conversation.act("ann", 3, :revise(1, "third"))
+  expect conversation.bodies() == [:posted("first")]
+
+  conversation.act("ann", 2, :revise(1, "second"))
+  conversation.act("ann", 3, :revise(1, "third"))
+  conversation.act("ann", 2, :revise(1, "second"))
+  expect conversation.bodies() == [:edited("third")]
+}
+
+test "a change that isn't allowed does nothing, and doesn't hold up the next" {
+  var conversation = Conversation.new()
+  conversation.act("ann", 1, :post("mine"))
+  conversation.act("bob", 1, each(:delete(1), :revise(1, "ours"), :delete(9)))
+  conversation.act("bob", 2, :post("oops"))
+  conversation.act("bob", 3, :delete(2))
+  conversation.act("bob", 4, :revise(2, "back"))
+  expect conversation.bodies() == [:posted("mine"), :deleted]
+}
+
+test "the changes since a version have only each message's last" {
+  var conversation = Conversation.new()
+  conversation.act("ann", 1, :post("one"))
+  conversation.act("ann", 2, :revise(1, "secret"))
+  conversation.act("ann", 3, :delete(1))
+  conversation.act("ann", 4, :post("two"))
+  expect conversation.changes_since(0)
+    == [Change { id: 1, revision: Revision { version: 3, body: :deleted } }]
+  expect conversation.changes_since(3).is_empty()
+}
