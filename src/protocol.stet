@@ -1,5 +1,5 @@
 // What the server and the phones say to each other.
-import ./stretches { Id }
+import ./stretches { Id, Span }
 
 // The server counts every post, edit and deletion. A version is that count at some moment.
 pub type Version = Int where it >= 0
@@ -42,3 +42,22 @@ pub data Update {
 pub type Act = post(Text) | revise(Id, Text) | delete(Id)
 
 pub data Action { serial: Serial, act: Act }
+
+pub type PageSize = Int where it >= 1, "must be at least 1"
+
+pub type Request =
+  | send(List<Action>)
+  | fetch(Span)
+  | sync(since: Head, PageSize)  // Asks for every missed change, but only the newest messages.
+
+pub type Reply =
+  | ack(last_applied: Size, Update)
+  | page(Update)
+  | news(Update)  // Answers a sync.
+  | push(Update)  // Announces what someone else has just done.
+
+pub fn Reply.update(self) -> read Update {
+  match self {
+    :ack(_, update) | :page(update) | :news(update) | :push(update) => update
+  }
+}

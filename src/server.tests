@@ -1,0 +1,43 @@
+import ./protocol { Act }
+import ./samples { page, post }
+import ./stretches { Span }
+
+fn sending(serial: Int, act: Act) -> Request { :send([Action { serial, act }]) }
+
+fn with_posts(count: Int) -> Server {
+  var server = Server.new()
+  for serial in 1..=count {
+    _ = server.handle("ann", sending(serial, :post("text {serial}")))
+  }
+
+  server
+}
+
+test "a fetch gets the messages that it names" {
+  var server = with_posts(5)
+  expect server.handle("bob", :fetch(Span { first: 2, last: 3 }))
+    == [Outgoing { to: "bob", reply: :page(page([post(2), post(3)], newest: 5)) }]
+}
+
+test "a sync gets the newest page, and changes to older messages" {
+  var server = with_posts(5)
+  _ = server.handle("ann", sending(6, :delete(1)))
+  sent = server.handle("bob", :sync(Head { version: 1, newest: 1 }, 2))
+  expect sent[0].reply.update().messages == [post(4), post(5)]
+  expect sent[0].reply.update().changes.map(change => change.id) == [1]
+}
+
+test "a repeat is acknowledged with the server's copy, and isn't pushed again" {
+  var server = Server.new()
+  _ = server.handle("bob", :sync(Head {}, 2))
+  expect server.handle("ann", sending(1, :post("text 1"))).map(sent => sent.to) == ["ann", "bob"]
+  expect server.handle("ann", sending(1, :post("text 1")))
+    == [Outgoing { to: "ann", reply: :ack(1, page([post(1)], newest: 1)) }]
+}
+
+test "a crash keeps the messages, and forgets who was connected" {
+  var server = with_posts(1)
+  server.crash()
+  expect server.handle("bob", sending(1, :post("hi"))).map(sent => sent.to) == ["bob"]
+  expect server.conversation.messages.size == 2
+}
