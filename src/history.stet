@@ -101,6 +101,10 @@ pub fn History.apply(edit self, update: Update) {
       == ((old @messages).origins.has(id) or any message in update.messages { message.id == id })
   }
 
+  claim every id, origin in @messages.origins {
+    (old @messages).origins.has(id) or update.messages.any(message => message.origin == origin)
+  }
+
   @latest = Head {
     version: max(@latest.version, update.head.version),
     newest: max(@latest.newest, update.head.newest),

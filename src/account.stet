@@ -1,0 +1,103 @@
+// What a phone keeps on its disk: the history, what it has yet to send, and how far its user has
+// read. Each method stands for one transaction, so a crash falls between two calls.
+import ./history { History, only_advances }
+import ./protocol { Act, Action, Origin, Update }
+import ./stretches { Id }
+import ./unread { Unread }
+
+pub type Account {
+  pub readonly user: Text,
+  pub readonly history: History = History.new(),
+  // What the user has done that the server hasn't confirmed, oldest first.
+  pub readonly outbox: List<Action> = [],
+  pub readonly last_serial: Size = 0,
+  pub readonly last_read: Size = 0,
+}
+  // A message is never both in the outbox and in the history, or twice in the outbox.
+  claim every action in @outbox {
+    if action.act is :post(_) { not holds_copy(@history, @user, action.serial) }
+  }
+
+  claim every i in 0..@outbox.size {
+    every j in i + 1..@outbox.size { @outbox[i].serial < @outbox[j].serial }
+  }
+
+  // No serial is used again.
+  claim every action in @outbox { action.serial <= @last_serial }
+  claim every _, origin in @history.messages.origins {
+    origin.author != @user or origin.serial <= @last_serial
+  }
+
+  // A message only leaves the outbox once the history has the server's copy.
+  claim every method {
+    every action in old @outbox {
+      if action.act is :post(_) {
+        @outbox.has(action) or holds_copy(@history, @user, action.serial)
+      }
+    }
+  }
+
+  claim every method { only_advances(old @history.messages, @history.messages) }
+
+pub spec fn holds_copy(history: History, user: Str, serial: Int) -> Bool {
+  any _, origin in history.messages.origins { origin.author == user and origin.serial == serial }
+}
+
+pub table Refusal | reason: Str {
+  not_held        | "that message isn't on this phone"
+  not_yours       | "that message is someone else's"
+  already_deleted | "that message has been deleted"
+}
+
+pub fn Account.new(user: Str) -> Account { Account { user } }
+
+fn Account.refusal_to_change(self, id: Id) -> Refusal? {
+  message = @history.messages.get(id) else return :not_held
+  if message.origin.author != @user { return :not_yours }
+  if message.revision.body is :deleted { :already_deleted } else { none }
+}
+
+// Puts what the user did in the outbox.
+pub fn Account.queue(edit self, act: Act) {
+  claim if act is :post(_) { succeeds }
+  claim if succeeds {
+    @outbox == old @outbox + [Action { serial: @last_serial, act }]
+  }
+
+  if act is :revise(id, _) | :delete(id) and @refusal_to_change(id) is some(refusal) {
+    fail refusal
+  }
+
+  @last_serial += 1
+  @outbox.push(Action { serial: @last_serial, act })
+}
+
+// Applies an update, and matches the user's pending messages with the server's copies in it. A copy
+// counts however it came, so a lost acknowledgment can't leave a message showing twice.
+pub fn Account.receive(edit self, update: Update) {
+  // The server can't have a message of this user's that the phone never sent.
+  require every message in update.messages {
+    message.origin.author != @user or message.origin.serial <= @last_serial
+  }
+
+  @history.apply(update)
+  if @outbox.is_empty() { return }
+
+  copies = Set.of(update.messages.map(message => @history.messages.origins[message.id]))
+  prove every message in update.messages { copies.has(@history.messages.origins[message.id]) }
+  prove every id, origin in @history.messages.origins {
+    copies.has(origin) or (old @history).messages.origins.get(id) == origin
+  }
+
+  @outbox.retain(action => not copies.has(Origin { author: @user, serial: action.serial }))
+}
+
+// Drops the edits and deletions that the server has carried out. Posts wait for their copies.
+pub fn Account.acknowledge(edit self, last_applied: Size) {
+  @outbox.retain(action => action.serial > last_applied or action.act is :post(_))
+}
+
+// Marks everything that the phone knows of as read, including what's in its gaps.
+pub fn Account.mark_read(edit self) { @last_read = @history.latest.newest }
+
+pub fn Account.unread(self) -> Unread { unread.count(@history, @user, @last_read) }

@@ -1,0 +1,38 @@
+import ./samples { page, post, push }
+
+test "a pending message is matched by its serial, and not by its text" {
+  var account = Account.new("ann")
+  for _ in 0..2 { account.queue(:post("text 2")) }
+  account.receive(page([post(1, "bob"), post(2, "ann")], newest: 2))
+  expect account.outbox.map(action => action.serial) == [1]
+}
+
+test "an acknowledgment clears an edit, but a post waits for its copy" {
+  var account = Account.new("ann")
+  account.queue(:post("text 1"))
+  account.receive(page([post(1)], newest: 1))
+  account.queue(:revise(1, "better"))
+  account.queue(:post("more"))
+  account.queue(:delete(1))
+  account.acknowledge(3)
+  expect account.outbox.map(action => action.act) == [:post("more"), :delete(1)]
+}
+
+test "I can only change my own messages that I can see" {
+  var account = Account.new("ann")
+  account.queue(:post("text 1"))
+  account.receive(page([post(1), post(2, "bob")], newest: 3))
+  account.receive(push(1, :deleted, version: 4, newest: 3))
+  expect account.queue(:revise(1, "x")) fails :already_deleted
+  expect account.queue(:delete(2)) fails :not_yours
+  expect account.queue(:delete(3)) fails :not_held
+  expect account.outbox.is_empty()
+}
+
+test "reading makes the count exact, even with a gap above" {
+  var account = Account.new("bob")
+  account.receive(Update { ..page([post(3)], newest: 3), since: 0 })
+  expect account.unread() == :minimum(1)
+  account.mark_read()
+  expect account.unread() == :exact(0)
+}
