@@ -1,0 +1,114 @@
+// The rules that a phone follows: what it asks the server for, and when it asks again.
+import ./account { Account }
+import ./protocol { Act, PageSize, Reply, Request }
+import ./stretches { Id, Span }
+
+// Simulated time.
+pub type Tick = Int where it >= 0
+
+const retry_ticks = 5
+
+// A phone that seems to be up to date still asks now and then, as the last push may have been lost.
+const heartbeat_ticks = 20
+
+// Keeps each retry small when a long outbox is waiting.
+const max_batch = 50
+
+// What a phone has only in memory. A time of 0 means at once.
+type Session {
+  send_at: Tick = 0,
+  wanted: Span? = none,  // The page that the user is waiting for.
+  fetch_at: Tick = 0,
+  last_sync: Tick? = none,
+  is_sync_answered: Bool = false,
+}
+
+pub type Phone { pub readonly account: Account, session: Session = Session {} }
+
+pub fn Phone.new(user: Str) -> Phone { Phone { account: Account.new(user) } }
+
+pub fn Phone.crash(edit self) { @session = Session {} }
+
+// Stops waiting on the requests from before the connection was lost.
+pub fn Phone.reconnect(edit self) { @session = Session { wanted: @session.wanted } }
+
+pub fn Phone.act(edit self, act: Act) {
+  @account.queue(act)
+  @session.send_at = 0
+}
+
+pub fn Phone.mark_read(edit self) { @account.mark_read() }
+
+// Scrolls up to the first gap, and asks for the page at its newer end.
+pub fn Phone.scroll(edit self, page_size: PageSize) {
+  history = @account.history
+  gap = history.messages.stretches.newest_gap(history.latest.newest) else return
+  @want(Span { first: max(gap.first, gap.last - page_size + 1), last: gap.last })
+}
+
+pub type NoSuchMessage {}
+
+// Goes to a message, as by a link or a search. If it's in a gap, asks for the page that it starts.
+pub fn Phone.jump(edit self, id: Id, page_size: PageSize) {
+  history = @account.history
+  if id > history.latest.newest { fail NoSuchMessage {} }
+  gap = history.messages.stretches.gap_around(id, history.latest.newest) else return
+  @want(Span { first: id, last: id + min(gap.last - id, page_size - 1) })
+}
+
+fn Phone.want(edit self, page: Span) {
+  @session.wanted = page
+  @session.fetch_at = 0
+}
+
+// Takes any reply, even to a request that the phone has repeated or forgotten.
+pub fn Phone.receive(edit self, reply: Reply) {
+  waiting = @account.outbox.size
+  @account.receive(reply.update())
+  match reply {
+    :ack(last_applied, _) => @account.acknowledge(last_applied)
+    :news(_) => @session.is_sync_answered = true
+    :page(_) | :push(_) => {}
+  }
+
+  // There's room in the next batch for more of the outbox.
+  if @account.outbox.size < waiting { @session.send_at = 0 }
+  if @session.wanted is some(page) and @holds_all(page) { @session.wanted = none }
+}
+
+fn Phone.holds_all(self, page: Span) -> Bool {
+  every id in page.first..=page.last { @account.history.messages.origins.has(id) }
+}
+
+// Returns the requests that are due. It's called on every tick that the phone is connected.
+pub fn Phone.poll(edit self, now: Tick, page_size: PageSize) -> List<Request> {
+  var requests = List<Request>()
+  if @is_sync_due(now) {
+    requests.push(:sync(@account.history.synced, page_size))
+    @session.last_sync = now
+    @session.is_sync_answered = false
+  }
+
+  if not @account.outbox.is_empty() and now >= @session.send_at {
+    requests.push(:send(@account.outbox.first_items(max_batch)))
+    @session.send_at = now + retry_ticks
+  }
+
+  if @session.wanted is some(page) and now >= @session.fetch_at {
+    requests.push(:fetch(page))
+    @session.fetch_at = now + retry_ticks
+  }
+
+  requests
+}
+
+fn Phone.is_sync_due(self, now: Tick) -> Bool {
+  last_sync = @session.last_sync else return true
+  seems_current = @session.is_sync_answered and not @account.history.is_behind()
+  now - last_sync >= if seems_current { heartbeat_ticks } else { retry_ticks }
+}
+
+// Whether the phone is still waiting to send or to fetch something for its user.
+pub fn Phone.is_busy(self) -> Bool {
+  not @account.outbox.is_empty() or @session.wanted is not none
+}

@@ -1,0 +1,53 @@
+import ./protocol { Action, Head, Update }
+import ./samples { page, post, push }
+
+// A phone that synced at tick 1, and got the last two of nine messages.
+fn synced_phone() -> Phone {
+  var phone = Phone.new("bob")
+  _ = phone.poll(1, 2)
+  phone.receive(:news(Update { ..page([post(8), post(9)], newest: 9), since: 0 }))
+  phone
+}
+
+fn fetching(first: Id, last: Id) -> List<Request> { [:fetch(Span { first, last })] }
+
+const sync_request: Request = :sync(Head { version: 9, newest: 9 }, 2)
+
+test "a phone syncs rarely, unless it knows that it has missed something" {
+  var phone = synced_phone()
+  expect phone.poll(20, 2).is_empty()
+  expect phone.poll(21, 2) == [sync_request]
+
+  var behind = synced_phone()
+  behind.receive(:push(push(1, :deleted, version: 11, newest: 9)))
+  expect behind.poll(6, 2) == [sync_request]
+}
+
+test "a scroll asks again until its page arrives" {
+  var phone = synced_phone()
+  phone.scroll(2)
+  expect phone.poll(2, 2) == fetching(6, 7)
+  expect phone.poll(6, 2).is_empty()
+  expect phone.poll(7, 2) == fetching(6, 7)
+
+  phone.receive(:page(page([post(6), post(7)], newest: 9)))
+  expect phone.poll(12, 2).is_empty() and not phone.is_busy()
+}
+
+test "a jump asks for nothing that the phone holds" {
+  var phone = synced_phone()
+  phone.jump(3, 2)
+  expect phone.poll(2, 2) == fetching(3, 4)
+  phone.jump(3, Int.max_value())
+  expect phone.poll(3, 2) == fetching(3, 7)
+  expect phone.jump(10, 2) fails NoSuchMessage {}
+}
+
+test "a crash forgets a scroll, but not a message" {
+  var phone = synced_phone()
+  phone.scroll(2)
+  phone.act(:post("hi"))
+  _ = phone.poll(2, 2)
+  phone.crash()
+  expect phone.poll(3, 2) == [sync_request, :send([Action { serial: 1, act: :post("hi") }])]
+}
