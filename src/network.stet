@@ -1,0 +1,108 @@
+// A simulated network between the phones and the server, which loses, repeats and delays packets.
+import random
+import ./phone { Tick }
+import ./protocol { Reply, Request }
+
+pub type Payload = to_server(Request) | to_phone(Reply)
+
+// `user` says whose phone is at the other end from the server.
+pub data Packet { user: Text, payload: Payload }
+
+pub type Kind = send | fetch | sync | ack | page | news | push
+
+pub fn Packet.kind(self) -> Kind {
+  match @payload {
+    :to_server(:send(_)) => :send
+    :to_server(:fetch(_)) => :fetch
+    :to_server(:sync(_, _)) => :sync
+    :to_phone(:ack(_, _)) => :ack
+    :to_phone(:page(_)) => :page
+    :to_phone(:news(_)) => :news
+    :to_phone(:push(_)) => :push
+  }
+}
+
+// A repeated packet arrives once on time and once late.
+pub type Fault = lose | repeat | delay
+
+pub type Percent = Int where 0 <= it <= 100, "must be from 0 to 100"
+
+// A planned fault makes a packet this late, and a chance one makes it up to this late.
+pub const late_ticks = 30
+
+type InFlight { due: Tick, order: Int, packet: Packet }
+
+fn arrives_first(a: InFlight, b: InFlight) -> Bool { (a.due, a.order) < (b.due, b.order) }
+
+pub type Network {
+  pub readonly sent: Int = 0,
+  struck: Map<Fault, Int> = Map(),
+  in_flight: Heap<InFlight> = Heap(),
+  planned: Map<(Text, Kind), Deque<Fault>> = Map(),
+  chances: Map<Fault, Percent> = Map(),
+  rng: random.Rng = random.new(0),
+}
+
+pub fn Network.new() -> Network { Network {} }
+
+pub fn Network.seed(edit self, seed: Int) { @rng = random.new(seed) }
+
+pub fn Network.set_chance(edit self, fault: Fault, percent: Percent) { @chances[fault] = percent }
+
+// Has a fault strike this user's next packet of this kind that has no fault planned yet.
+pub fn Network.plan(edit self, fault: Fault, user: Str, kind: Kind) {
+  @planned.get_or_insert((user, kind), Deque()).push_back(fault)
+}
+
+// Ends all faults. Packets that are already late stay late.
+pub fn Network.heal(edit self) {
+  @planned.clear()
+  @chances.clear()
+}
+
+pub fn Network.is_empty(self) -> Bool { @in_flight.is_empty() }
+
+pub fn Network.times_struck(self, fault: Fault) -> Int { @struck.get(fault) else 0 }
+
+// A packet that no fault strikes arrives in the same tick, after those that were sent before it.
+pub fn Network.send(edit self, now: Tick, take packet: Packet) {
+  @sent += 1
+  (fault, lateness) = @choose_fault(packet) else {
+    @schedule(now, packet)
+    return
+  }
+
+  @struck.increment(fault)
+  match fault {
+    :lose => {}
+    :repeat => {
+      @schedule(now, packet)
+      @schedule(now + lateness, packet)
+    }
+    :delay => @schedule(now + lateness, packet)
+  }
+}
+
+fn Network.choose_fault(edit self, packet: Packet) -> (Fault, Tick)? {
+  if edit @planned.get((packet.user, packet.kind())) is some(faults) {
+    if faults.pop_front() is some(fault) { return (fault, late_ticks) }
+  }
+
+  for fault in Fault.all {
+    if @chances.get(fault) is some(percent) and @rng.below(100) < percent {
+      return (fault, @rng.between(1, late_ticks))
+    }
+  }
+
+  none
+}
+
+fn Network.schedule(edit self, due: Tick, take packet: Packet) {
+  @in_flight.push(InFlight { due, order: @sent, packet }, arrives_first)
+}
+
+// Takes the next packet that has arrived by `now`.
+pub fn Network.next_arrival(edit self, now: Tick) -> Packet? {
+  if (try @in_flight.peek()).due > now { return none }
+  (try @in_flight.pop(arrives_first)).packet
+}
