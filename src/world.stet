@@ -1,0 +1,172 @@
+// Runs a server and some phones on the simulated network, one step at a time.
+import ./network { Fault, Kind, Network, Packet, Percent }
+import ./phone { Phone, Tick }
+import ./protocol { Act, PageSize }
+import ./server { Server }
+import ./stretches { Id }
+
+// What a user does with a phone.
+pub type Gesture = act(Act) | scroll | jump(Id) | mark_read
+
+pub type Step =
+  | join(user: Text)
+  | gesture(user: Text, Gesture)
+  | set_online(user: Text, Bool)
+  | crash_phone(user: Text)
+  | restart_phone(user: Text)
+  | crash_server
+  | restart_server
+  | set_page_size(PageSize)
+  | set_seed(Int)
+  | set_chance(Fault, Percent)
+  | plan_fault(Fault, user: Text, Kind)
+  | wait(ticks: Tick)
+  | heal
+
+// Why a step can't be taken. A step that's refused changes nothing.
+pub data Refused { reason: Text }
+
+pub data Device { phone: Phone, is_online: Bool = true, is_running: Bool = true }
+
+fn Device.is_connected(self) -> Bool { @is_online and @is_running }
+
+pub const default_page_size = 5
+
+pub type World {
+  pub readonly now: Tick = 0,
+  pub readonly server: Server = Server.new(),
+  pub readonly is_server_running: Bool = true,
+  pub readonly devices: Map<Text, Device> = Map(),
+  pub readonly network: Network = Network.new(),
+  pub readonly crashes: Int = 0,
+  page_size: PageSize = default_page_size,
+}
+
+pub fn World.new() -> World { World {} }
+
+pub fn World.device(self, user: Str) -> edit Device fails Refused {
+  @devices.get(user) else fail Refused { reason: "{user} hasn't joined" }
+}
+
+// Whatever happens to a phone or to the server takes one tick. Settings take no time.
+pub fn World.take_step(edit self, step: Step) {
+  match step {
+    :join(user) => {
+      if @devices.has(user) { fail Refused { reason: "{user} has already joined" } }
+      @devices[user] = Device { phone: Phone.new(user) }
+    }
+    :gesture(user, gesture) => @make_gesture(user, gesture)
+    :set_online(user, is_online) => @device(user).set_online(is_online)
+    :crash_phone(user) => {
+      edit device = @device(user)
+      if not device.is_running {
+        fail Refused { reason: "{user}'s phone has already crashed" }
+      }
+
+      device.phone.crash()
+      device.is_running = false
+      @crashes += 1
+    }
+    :restart_phone(user) => {
+      edit device = @device(user)
+      if device.is_running { fail Refused { reason: "{user}'s phone hasn't crashed" } }
+      device.is_running = true
+    }
+    :crash_server => {
+      if not @is_server_running { fail Refused { reason: "the server has already crashed" } }
+      @server.crash()
+      @is_server_running = false
+      @crashes += 1
+    }
+    :restart_server => {
+      if @is_server_running { fail Refused { reason: "the server hasn't crashed" } }
+      @is_server_running = true
+    }
+    :set_page_size(size) => @page_size = size
+    :set_seed(seed) => @network.seed(seed)
+    :set_chance(fault, percent) => @network.set_chance(fault, percent)
+    :plan_fault(fault, user, kind) => {
+      _ = @device(user)
+      @network.plan(fault, user, kind)
+    }
+    :wait(ticks) => for _ in 0..ticks { @tick() }
+    :heal => @heal()
+  }
+
+  if takes_a_tick(step) { @tick() }
+}
+
+fn takes_a_tick(step: Step) -> Bool {
+  match step {
+    :join(_) | :gesture(_, _) | :set_online(_, _) | :crash_phone(_) | :restart_phone(_) => true
+    :crash_server | :restart_server => true
+    :set_page_size(_) | :set_seed(_) | :set_chance(_, _) | :plan_fault(_, _, _) => false
+    :wait(_) | :heal => false
+  }
+}
+
+fn Device.set_online(edit self, is_online: Bool) {
+  if is_online and not @is_online { @phone.reconnect() }
+  @is_online = is_online
+}
+
+fn World.make_gesture(edit self, user: Str, gesture: Gesture) {
+  page_size = @page_size
+  edit device = @device(user)
+  if not device.is_running { fail Refused { reason: "{user}'s phone has crashed" } }
+  match gesture {
+    :act(act) => device.phone.act(act) catch refusal { fail Refused { reason: refusal.reason } }
+    :scroll => device.phone.scroll(page_size)
+    :jump(id) => device.phone.jump(id, page_size) catch _ {
+      fail Refused { reason: "{user}'s phone hasn't heard of message {id}" }
+    }
+    :mark_read => device.phone.mark_read()
+  }
+}
+
+// Has each phone send what's due, and then delivers all that has arrived, including the replies.
+fn World.tick(edit self) {
+  @now += 1
+  for user, edit device in @devices {
+    if not device.is_connected() { continue }
+    for request in device.phone.poll(@now, @page_size) {
+      @network.send(@now, Packet { user, payload: :to_server(request) })
+    }
+  }
+
+  while @network.next_arrival(@now) is some(packet) { @deliver(packet) }
+}
+
+// A packet is dropped if whoever it's for is down or offline.
+fn World.deliver(edit self, packet: Packet) {
+  match packet.payload {
+    :to_server(request) => if @is_server_running {
+      for outgoing in @server.handle(packet.user, request) {
+        @network.send(@now, Packet { user: outgoing.to, payload: :to_phone(outgoing.reply) })
+      }
+    }
+    :to_phone(reply) => {
+      edit device = @devices[packet.user]
+      if device.is_connected() { device.phone.receive(reply) }
+    }
+  }
+}
+
+// Ends all faults, brings everything back up, and waits until every phone has caught up.
+fn World.heal(edit self) {
+  @network.heal()
+  @is_server_running = true
+  for _, edit device in @devices {
+    device.is_running = true
+    device.set_online(true)
+  }
+
+  while not @is_settled() { @tick() }
+}
+
+fn World.is_settled(self) -> Bool {
+  @network.is_empty() and @devices.all((_, device) => {
+    not device.phone.is_busy()
+      and device.phone.account.history.synced == @server.conversation.head()
+  })
+}

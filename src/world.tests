@@ -1,0 +1,88 @@
+import ./account { Account }
+import ./protocol { Body }
+import ./timeline
+
+fn World.take_steps(edit self, steps: [Step]) {
+  for step in steps { @take_step(step) }
+}
+
+fn World.account(self, user: Str) -> read Account { @devices[user].phone.account }
+
+// Each row's text, or none for a gap.
+fn World.bodies(self, user: Str) -> List<Body?> {
+  timeline.rows(@account(user).history).map(row => {
+    if row is :message(message) { some(message.revision.body) } else { none }
+  })
+}
+
+fn by_ann(act: Act) -> Step { :gesture("ann", :act(act)) }
+
+// Bob has message 1 and the newest page, 4 and 5, and has missed 2 and 3.
+fn after_a_week_offline() -> World {
+  var world = World.new()
+  world.take_steps([:set_page_size(2), :join("ann"), :join("bob"), by_ann(:post("1"))])
+  world.take_step(:set_online("bob", false))
+  for id in 2..=5 { world.take_step(by_ann(:post("{id}"))) }
+  world.take_step(:set_online("bob", true))
+  world
+}
+
+test "a phone that was offline has a hole, until its user scrolls" {
+  var world = after_a_week_offline()
+  expect world.bodies("bob") == [:posted("1"), none, :posted("4"), :posted("5")]
+  expect world.account("bob").unread() == :minimum(3)
+
+  world.take_step(:gesture("bob", :scroll))
+  expect world.bodies("bob") == world.bodies("ann")
+  expect world.account("bob").unread() == :exact(5)
+}
+
+test "a late page shows the changes that overtook it" {
+  var world = after_a_week_offline()
+
+  // The crash stops the phone from asking again, so the late page is the only one.
+  world.take_steps([:plan_fault(:delay, "bob", :page), :gesture("bob", :scroll)])
+  world.take_steps([:crash_phone("bob"), :restart_phone("bob")])
+  world.take_steps([by_ann(:revise(2, "two")), by_ann(:delete(3))])
+  expect world.bodies("bob")[1] is none
+
+  world.take_step(:wait(30))
+  expect world.bodies("bob") == [:posted("1"), :edited("two"), :deleted, :posted("4"), :posted("5")]
+}
+
+test "a lost acknowledgment and a crash leave one copy" {
+  var world = World.new()
+  world.take_steps([:join("ann"), :plan_fault(:lose, "ann", :ack), by_ann(:post("hi"))])
+  expect world.account("ann").outbox.size == 1 and world.bodies("ann").is_empty()
+
+  if each(true, false) {
+    world.take_steps([:crash_phone("ann"), :restart_phone("ann")])
+  }
+
+  world.take_step(:wait(10))
+  expect world.account("ann").outbox.is_empty() and world.bodies("ann") == [:posted("hi")]
+  expect world.server.conversation.messages.size == 1
+}
+
+test "a heartbeat finds a deletion whose push was lost" {
+  var world = after_a_week_offline()
+  world.take_steps([:plan_fault(:lose, "bob", :push), by_ann(:delete(1))])
+  expect world.bodies("bob")[0] == :posted("1")
+  world.take_step(:wait(20))
+  expect world.bodies("bob")[0] == :deleted
+}
+
+test "outboxes longer than a batch drain side by side, each in order" {
+  var world = World.new()
+  world.take_steps([:join("ann"), :join("bob"), :crash_server])
+  for n in 1..=120 {
+    for user in ["ann", "bob"] { world.take_step(:gesture(user, :act(:post("{n}")))) }
+  }
+
+  world.take_step(:heal)
+  for user in ["ann", "bob"] {
+    sent = world.server.conversation.messages.filter(message => message.origin.author == user)
+    expect sent.map(message => message.revision.body)
+      == List.filled_by(120, n => Body.posted("{n + 1}"))
+  }
+}
