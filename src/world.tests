@@ -1,4 +1,5 @@
 import ./account { Account }
+import ./audit { Audit }
 import ./protocol { Body }
 import ./timeline
 
@@ -85,4 +86,65 @@ test "outboxes longer than a batch drain side by side, each in order" {
     expect sent.map(message => message.revision.body)
       == List.filled_by(120, n => Body.posted("{n + 1}"))
   }
+}
+
+// With so few users and messages, generated moves often meet.
+type User = ann | bob | cy
+type SmallId = Int where 1 <= it <= 6
+type Pause = Int where 1 <= it <= 35
+type SmallPage = Int where 1 <= it <= 3
+
+type Move =
+  | post(User)
+  | revise(User, SmallId)
+  | delete(User, SmallId)
+  | scroll(User)
+  | jump(User, SmallId)
+  | mark_read(User)
+  | toggle_online(User)
+  | toggle_running(User)
+  | toggle_server
+  | fault(Fault, User, Kind)
+  | chance(Fault, Percent)
+  | pause(Pause)
+
+fn Move.step(self, world: World, text: Str) -> Step {
+  match self {
+    :post(user) => :gesture(user.name, :act(:post(text)))
+    :revise(user, id) => :gesture(user.name, :act(:revise(id, text)))
+    :delete(user, id) => :gesture(user.name, :act(:delete(id)))
+    :scroll(user) => :gesture(user.name, :scroll)
+    :jump(user, id) => :gesture(user.name, :jump(id))
+    :mark_read(user) => :gesture(user.name, :mark_read)
+    :toggle_online(user) => :set_online(user.name, not world.devices[user.name].is_online)
+    :toggle_running(user) => if world.devices[user.name].is_running {
+      :crash_phone(user.name)
+    } else {
+      :restart_phone(user.name)
+    }
+    :toggle_server => if world.is_server_running { :crash_server } else { :restart_server }
+    :fault(fault, user, kind) => :plan_fault(fault, user.name, kind)
+    :chance(fault, percent) => :set_chance(fault, percent)
+    :pause(_) => :wait(1)
+  }
+}
+
+test "the rules hold on every tick, whatever happens" (moves: List<Move>, page_size: SmallPage) {
+  var audit = Audit.new()
+
+  // Cy joins last, and so starts with a gap.
+  var opening: List<Step> = [:set_page_size(page_size), :join("ann"), :join("bob")]
+  for n in 1..=4 {
+    opening.push(:gesture(User.all[n % 2].name, :act(:post("opening {n}"))))
+  }
+
+  opening.push(:join("cy"))
+  for step in opening { expect audit.take_step(step) }
+
+  for index, move in moves {
+    times = if move is :pause(ticks) { ticks } else { 1 }
+    for _ in 0..times { _ = audit.take_step(move.step(audit.world, "text {index}")) }
+  }
+
+  audit.finish()
 }

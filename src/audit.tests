@@ -1,0 +1,134 @@
+// Takes steps in a World, and checks the rules in NOTES.md after each, against a plain record of
+// what the users did. Every post and edit has to have its own text, so that it can be recognized.
+import ./account { Account }
+import ./protocol { Act, Body, Message }
+import ./timeline
+import ./world { Refused, Step, World }
+
+// A post, and everything that its author has made it say, oldest first.
+data Post { author: Text, serial: Int, bodies: List<Body> }
+
+pub type Audit {
+  pub readonly world: World = World.new(),
+  posts: List<Post> = [],
+  actions: Map<Text, Int> = Map(),
+  // For each user and message, the index in `bodies` of what was last on the screen.
+  seen: Map<(Text, Int), Int> = Map(),
+}
+
+pub fn Audit.new() -> Audit { Audit {} }
+
+// Returns false if the step was refused.
+pub fn Audit.take_step(edit self, step: Step) -> Bool {
+  @world.take_step(step) catch Refused(_) { return false }
+  if step is :gesture(user, :act(act)) { @record(user, act) }
+  for _, device in copy @world.devices {
+    account = device.phone.account
+    @check_rows(account)
+    @check_own_posts(account)
+    @check_unread(account)
+  }
+
+  true
+}
+
+fn Audit.record(edit self, user: Str, act: Act) {
+  @actions.increment(user)
+  (id, body) = match act {
+    :post(text) => {
+      @posts.push(Post { author: user, serial: @actions[user], bodies: [:posted(text)] })
+      return
+    }
+    :revise(id, text) => (id, Body.edited(text))
+    :delete(id) => (id, Body.deleted)
+  }
+
+  edit post = @posts[@find_post(@truth()[id - 1])]
+  expect post.author == user
+  if not post.bodies.has(:deleted) { post.bodies.push(body) }
+}
+
+fn Audit.truth(self) -> [Message] { @world.server.conversation.messages }
+
+fn Audit.find_post(self, message: Message) -> Int {
+  @posts.find_where(post => {
+    post.author == message.origin.author and post.serial == message.origin.serial
+  }) else panic("a message appeared that nobody sent")
+}
+
+// Rules 1 and 2.
+fn Audit.check_rows(edit self, account: Account) {
+  var next = 0  // Where the next row should start in the server's messages.
+  for row in timeline.rows(account.history) {
+    match row {
+      :gap(gap) => next += gap.last - gap.first + 1
+      :message(message) => {
+        expect message.origin == @truth()[next].origin
+        next += 1
+
+        age = @posts[@find_post(message)].bodies.find(message.revision.body)
+          else panic("a message says what its author never wrote")
+        expect age >= (@seen.get((account.user, message.id)) else 0)
+        @seen[(account.user, message.id)] = age
+
+        // No change that the phone has caught up to is missing.
+        log = @world.server.conversation.log[..account.history.synced.version]
+        expect age + 1 >= log.count(id => id == message.id)
+      }
+    }
+  }
+}
+
+// Rule 3.
+fn Audit.check_own_posts(self, account: Account) {
+  rows = timeline.rows(account.history)
+  for post in @posts.filter(post => post.author == account.user) {
+    confirmed = rows.count(row => {
+      row is :message(message)
+        and message.origin.author == post.author
+        and message.origin.serial == post.serial
+    })
+
+    pending = account.outbox.count(action => {
+      action.act is :post(text) and post.bodies[0] == :posted(text)
+    })
+
+    expect confirmed + pending == 1
+  }
+}
+
+// Rule 4. It rewinds the server's messages to the version that the phone's count is about.
+fn Audit.check_unread(self, account: Account) {
+  version = account.history.synced.version
+  posted = Set.of(@world.server.conversation.log[..version])
+  unread = @truth().count(message => {
+    posted.has(message.id)
+      and not (message.revision.body is :deleted and message.revision.version <= version)
+      and message.id > account.last_read
+      and message.origin.author != account.user
+  })
+
+  match account.unread() {
+    :exact(count) => expect count == unread
+    :minimum(count) => expect count <= unread
+  }
+}
+
+// Rule 6. Heals the network, has everyone scroll to the top, and compares what they all see.
+pub fn Audit.finish(edit self) {
+  expect @take_step(:heal)
+  expect @truth().size == @posts.size
+  for user in @world.devices.keys() {
+    expect @truth().filter(message => message.origin.author == user).map(m => m.revision.body)
+      == @posts.filter(post => post.author == user).map(post => post.bodies[post.bodies.size - 1])
+
+    for _ in 0..@posts.size {
+      if @world.devices[user].phone.account.history.messages.origins.size == @posts.size { break }
+      expect @take_step(:gesture(user, :scroll))
+    }
+
+    account = @world.devices[user].phone.account
+    expect timeline.rows(account.history) == @truth().map(message => timeline.Row.message(message))
+    expect account.outbox.is_empty() and account.unread() is :exact(_)
+  }
+}
