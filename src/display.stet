@@ -1,0 +1,86 @@
+// Words a phone's timeline, the server's messages and the network's totals, as lines of text.
+import ./account { Account }
+import ./protocol { Act, Message }
+import ./stretches { Span }
+import ./timeline
+import ./world { Device, World }
+
+pub fn phone_lines(device: Device) -> List<Text> {
+  account = device.phone.account
+  status = if not device.is_running {
+    " (crashed)"
+  } else if device.is_online {
+    ""
+  } else {
+    " (offline)"
+  }
+
+  var lines: List<Text> = ["{account.user}{status}: {unread_text(account)}"]
+  for row in timeline.rows(account.history) {
+    lines.push(match row {
+      :message(message) => message_line(message)
+      :gap(gap) => gap_line(gap, account)
+    })
+  }
+
+  // The divider is there because other messages may turn out to lie above these.
+  if not account.outbox.is_empty() { lines.push("  --- not yet confirmed ---") }
+  for action in account.outbox { lines.push(pending_line(account.user, action.act)) }
+  lines
+}
+
+fn unread_text(account: Account) -> Text {
+  count = match account.unread() {
+    :exact(count) => "{count} unread (exact)"
+    :minimum(count) => "{count} unread (minimum)"
+  }
+
+  marker = if account.last_read > 0 { " after #{account.last_read}" } else { "" }
+  "{count}{marker}, as of change {account.history.synced.version}"
+}
+
+// Labels go before the colon, where a message's own text can't imitate them.
+fn message_line(message: Message) -> Text {
+  start = "  #{message.id} {message.origin.author}"
+  match message.revision.body {
+    :posted(text) => "{start}: {text}"
+    :edited(text) => "{start} (edited): {text}"
+    :deleted => "{start} (deleted)"
+  }
+}
+
+fn gap_line(gap: Span, account: Account) -> Text {
+  var changed = 0
+  for id in gap.first..=gap.last {
+    if account.history.messages.revisions.has(id) { changed += 1 }
+  }
+
+  ids = if gap.first == gap.last { "#{gap.first}" } else { "#{gap.first} to #{gap.last}" }
+  waiting = if changed > 0 { ", {changed.with_noun("change", "changes")} waiting" } else { "" }
+  "  ~~~ gap: {ids} not fetched{waiting} ~~~"
+}
+
+// A pending edit doesn't show its text, since the message may have been deleted by now.
+fn pending_line(user: Str, act: Act) -> Text {
+  match act {
+    :post(text) => "  {user}: {text}"
+    :revise(id, _) => "  editing #{id}"
+    :delete(id) => "  deleting #{id}"
+  }
+}
+
+pub fn server_lines(world: World) -> List<Text> {
+  conversation = world.server.conversation
+  status = if world.is_server_running { "" } else { " (crashed)" }
+  count = conversation.messages.size.with_noun("message", "messages")
+  var lines: List<Text> = ["server{status}: {count}, as of change {conversation.head().version}"]
+  for message in conversation.messages { lines.push(message_line(message)) }
+  lines
+}
+
+pub fn network_line(world: World) -> Text {
+  network = world.network
+  "network at tick {world.now}: {network.sent.with_noun("packet", "packets")} sent, "
+    + "{network.times_struck(:lose)} lost, {network.times_struck(:repeat)} repeated, "
+    + "{network.times_struck(:delay)} delayed, {world.crashes.with_noun("crash", "crashes")}"
+}
