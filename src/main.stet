@@ -3,6 +3,7 @@ import cli
 import io
 import printf
 import system
+import ./mixer
 import ./player
 import ./script { Command }
 import ./world { World }
@@ -10,6 +11,7 @@ import ./world { World }
 // Simulates phones that hold scattered stretches of one conversation.
 type Chat =
   | run(script: cli.File?)  // play a script, from a file or standard input
+  | mix(mixer.Options)      // make up a script of posts, edits, deletions and faults, and play it
 
 Chat is cli.Cli
 
@@ -46,6 +48,17 @@ fn run_script(file: cli.File?) {
   }
 }
 
+fn run_mix(options: mixer.Options) {
+  var world = World.new()
+  mixer.mix(options, edit world, (edit played, line) => {
+    command = script.parse(line) else panic("the mixer wrote a blank line")
+    lines = player.play(edit played, command)
+    if options.script { Console.print(line) } else { print_lines(lines) }
+  }) catch _ {
+    panic("the mixer chose a step that can't be taken")
+  }
+}
+
 fn print_lines(lines: [Text]) {
   for line in lines { Console.print(printf.replace_control_chars(line)) }
 }
@@ -54,6 +67,7 @@ fn main() -> u8 {
   chat = cli.read<Chat>("chat") catch e { return cli.report(e) }
   match chat {
     :run(file) => run_script(file)
+    :mix(options) => run_mix(options)
   } catch stop {
     return io.report(stop.exit_code, "chat: {system.unquoted_line(stop.message)}")
   }

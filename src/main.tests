@@ -52,3 +52,24 @@ test "a message can't send commands to the terminal" with scenarios {
     expect shown.contains("#1 ann: a") and not shown.has('\u{1b}') and not shown.has('\r')
   })
 }
+
+test "a mix's script replays to the same output" with scenarios {
+  arguments = "mix --seed {each(1, 2)} --phones {each(1, 9)} --heal"
+  with_tool(() => {
+    mixed = run_command(arguments)
+    expect mixed.exit_code == 0 and mixed.stdout.contains("unread (exact)")
+    expect run_command("run", input: run_command("{arguments} --script").stdout) == mixed
+  })
+}
+
+test "a mix ends even if every packet is lost" with scenarios {
+  with_tool(() => {
+    expect not run_command("mix --lose 100").stdout.contains("#1 ")
+    expect run_command("mix --lose 100 --heal").stdout.contains("#1 ")
+  })
+}
+
+test "an option that's out of range exits with 2" with scenarios {
+  option = each("--lose 101", "--phones 0", "--page-size 0", "--steps -1")
+  with_tool(() => { expect run_command("mix {option}").exit_code == 2 })
+}

@@ -30,7 +30,7 @@ pub data Device { phone: Phone, is_online: Bool = true, is_running: Bool = true 
 
 fn Device.is_connected(self) -> Bool { @is_online and @is_running }
 
-pub const default_page_size = 5
+pub const default_page_size = 3
 
 pub type World {
   pub readonly now: Tick = 0,

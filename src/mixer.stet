@@ -1,0 +1,134 @@
+// Makes up a script that mixes posts, edits and deletions with scrolling, outages and crashes.
+// It writes ordinary script lines, so any run can be printed, changed and played again.
+import cli
+import random
+import ./network { Percent }
+import ./protocol { PageSize }
+import ./world { World, default_page_size }
+
+pub type Phones = Int where it >= 1, "must be at least 1"
+pub type Steps = Int where it >= 0, "can't be negative"
+
+pub data Options {
+  seed: Int = 1,                            // the same seed gives the same run
+  phones: Phones = 3,                       // how many people chat
+  steps: Steps = 80,                        // how many things happen
+  page_size: PageSize = default_page_size,  // messages in a page
+  lose: Percent = 20,                       // percent of packets that are lost
+  repeat: Percent = 10,                     // percent of the rest that arrive twice
+  delay: Percent = 15,                      // percent of the rest that arrive late
+  heal: Bool = false,                       // then end the faults, and scroll through every gap
+  script: Bool = false,                     // print the script instead of its timelines
+}
+
+pub Options is cli.Cli
+
+const names: List<Text> = ["ann", "bob", "cy", "dee", "eve", "fay", "gus", "hal"]
+
+const phrases: List<Text> = [
+  "Lunch at noon?",
+  "On my way",
+  "Who has the keys?",
+  "Running late",
+  "Sounds good",
+  "Call me",
+  "It's raining again",
+  "The train is canceled",
+  "Bring a coat",
+  "Meet at the bridge",
+]
+
+table Move     | weight: F64 {
+  post         | 40.0
+  revise       | 12.0
+  delete       | 6.0
+  scroll       | 3.0
+  jump         | 3.0
+  mark_read    | 2.0
+  go_offline   | 9.0
+  crash        | 3.0
+  crash_server | 1.0
+  wait         | 12.0
+}
+
+// Passes each line of the script to `play`, which has to carry it out in the World. A line is only
+// chosen once those before it have been played, so that it's one that the user could really do.
+pub fn mix<E>(options: Options, edit world: World, play: fn(edit World, Str) fails E) {
+  users = List.filled_by(options.phones, index => {
+    if index < names.size { names[index] } else { "user{index + 1}" }
+  })
+
+  play(edit world, "seed {options.seed}")
+  play(edit world, "page-size {options.page_size}")
+  play(edit world, "chance lose {options.lose}")
+  play(edit world, "chance repeat {options.repeat}")
+  play(edit world, "chance delay {options.delay}")
+  for user in users { play(edit world, "join {user}") }
+
+  // This isn't the network's stream of numbers, so that a replay gives the network the same ones.
+  var rng = random.stream(options.seed, 1)
+  for step in 0..options.steps {
+    user = users[rng.below(users.size)]
+    line = recovery(edit rng, world, user) else next_move(edit rng, world, user, step + 1)
+    play(edit world, line)
+  }
+
+  play(edit world, "show")
+  if options.heal {
+    play(edit world, "note The network heals, and everyone scrolls to the top")
+    play(edit world, "heal")
+    for user in users {
+      while has_gap(world, user) { play(edit world, "{user} scroll") }
+    }
+
+    play(edit world, "show")
+  }
+
+  play(edit world, "show network")
+}
+
+// Sometimes brings back whatever is down. Until then, a crashed phone can't do anything.
+fn recovery(edit rng: random.Rng, world: World, user: Str) -> Text? {
+  device = world.devices[user]
+  if not world.is_server_running and rng.chance(0.3) { return "server restart" }
+  if not device.is_running {
+    return if rng.chance(0.6) { "{user} restart" } else { "wait 1" }
+  }
+
+  if not device.is_online and rng.chance(0.2) { return "{user} online" }
+  none
+}
+
+// Texts end with the step's number, so that a reader can tell them apart.
+fn next_move(edit rng: random.Rng, world: World, user: Str, step: Int) -> Text {
+  text = "{phrases[rng.below(phrases.size)]} ({step})"
+  newest = world.devices[user].phone.account.history.latest.newest
+  move =
+    Move.all[rng.weighted(Move.all.map(each_move => each_move.weight)) else panic("no weights")]
+  match move {
+    :revise if changeable(edit rng, world) is some((author, id)) => "{author} edit #{id} {text}"
+    :delete if changeable(edit rng, world) is some((author, id)) => "{author} delete #{id}"
+    :jump if newest > 0 => "{user} jump #{rng.between(1, newest)}"
+    :crash_server if world.is_server_running => "server crash"
+    :post | :revise | :delete => "{user} post {text}"
+    :scroll | :jump => "{user} scroll"
+    :mark_read => "{user} read"
+    :go_offline => "{user} offline"
+    :crash => "{user} crash"
+    :wait | :crash_server => "wait {rng.between(1, 8)}"
+  }
+}
+
+// Picks a message, and returns its author and its number if the author could change it now.
+fn changeable(edit rng: random.Rng, world: World) -> (Text, Int)? {
+  message = try rng.choice(world.server.conversation.messages)
+  author = message.origin.author
+  device = world.devices[author]
+  held = try device.phone.account.history.messages.get(message.id)
+  if device.is_running and held.may_be_changed_by(author) { (author, message.id) } else { none }
+}
+
+fn has_gap(world: World, user: Str) -> Bool {
+  history = world.devices[user].phone.account.history
+  history.messages.stretches.newest_gap(history.latest.newest) is not none
+}
