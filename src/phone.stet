@@ -64,6 +64,8 @@ fn Phone.want(edit self, page: Span) {
 // Takes any reply, even to a request that the phone has repeated or forgotten.
 pub fn Phone.receive(edit self, reply: Reply) {
   waiting = @account.outbox.size
+
+  // allow(slow-guard): the check reads each of the update's messages once, as applying it does.
   @account.receive(reply.update())
   match reply {
     :ack(last_applied, _) => @account.acknowledge(last_applied)

@@ -58,7 +58,8 @@ pub spec fn true_count(truth: [Message], reader: Str, last_read: Int) -> Int {
 }
 
 // Whether `truth` could be the conversation at `history.synced`. The phone has every deletion up to
-// then, and has later ones only if it's behind. The simulation's tests check that this is so.
+// then, and has later ones only if it's behind. That the server's updates keep this true isn't
+// proved, so audit.tests compares the counts with the server's.
 pub spec fn agrees(history: History, truth: [Message]) -> Bool {
   truth.size == history.synced.newest
     and every index, real in truth { real.id == index + 1 and agrees_on(history, real) }
