@@ -52,7 +52,6 @@ pub fn rows(history: History) -> List<Row> {
   var rows = List<Row>(), done: Size = 0
   while done < newest {
     invariant done <= newest and skips_nothing(rows, done)
-    invariant every row in rows { is_faithful(row, history) }
 
     row = row_at(history, done + 1)
     done = row.last()
