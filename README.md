@@ -63,7 +63,7 @@ or a script that can't be read, and 1 for an impossible step, such as editing so
 ## What's only tested
 Those proofs are each about one node. That the server's replies keep a phone in agreement with it,
 that retries get every post, edit and deletion through in order, and that all phones end up the same
-are tested: generated and seeded runs check the rules in NOTES.md on every tick, against a plain
+are tested: generated and seeded runs check the rules in NOTES.md after each step, against a plain
 record of what the users did. The simulated network, the parser and the printed text are tested too.
 
 A run of a million messages takes a second or two. An outbox is rescanned for each reply, so

@@ -1,5 +1,6 @@
 // The rules that a phone follows: what it asks the server for, and when it asks again.
-import ./account { Account }
+import ./account { Account, holds_copy }
+import ./history { only_advances }
 import ./protocol { Act, PageSize, Reply, Request }
 import ./stretches { Id, Span }
 
@@ -24,6 +25,17 @@ type Session {
 }
 
 pub type Phone { pub readonly account: Account, session: Session = Session {} }
+  // Nothing that happens to a phone, even a crash, undoes a change or loses its user's message.
+  claim every method {
+    only_advances(old @account.history.messages, @account.history.messages)
+  }
+  claim every method {
+    every action in old @account.outbox {
+      if action.act is :post(_) {
+        @account.outbox.has(action) or holds_copy(@account.history, @account.user, action.serial)
+      }
+    }
+  }
 
 pub fn Phone.new(user: Str) -> Phone { Phone { account: Account.new(user) } }
 

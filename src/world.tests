@@ -129,7 +129,7 @@ fn Move.step(self, world: World, text: Str) -> Step {
   }
 }
 
-test "the rules hold on every tick, whatever happens" (moves: List<Move>, page_size: SmallPage) {
+test "the rules hold after each step, whatever happens" (moves: List<Move>, page_size: SmallPage) {
   var audit = Audit.new()
 
   // Cy joins last, and so starts with a gap.
