@@ -2,11 +2,34 @@
 import ./account { Account }
 import ./protocol { Act, Message }
 import ./stretches { Span }
-import ./timeline
+import ./timeline { Row }
 import ./world { Device, World }
 
+// It's there because other messages may turn out to lie above the pending ones.
+const divider = "  --- not yet confirmed ---"
+
 pub fn phone_lines(device: Device) -> List<Text> {
+  spec shown = device.phone.account
+  spec rows = timeline.rows(shown.history)
+
+  // Each row and each pending action has one line, in order, and there are no others.
+  claim result.size == 1 + rows.size + Int(shown.outbox.size > 0) + shown.outbox.size
+  claim result[0] == heading(device)
+  claim every index, row in rows { result[1 + index] == row_line(row, shown) }
+  claim if shown.outbox.size > 0 { result[1 + rows.size] == divider }
+  claim every index, action in shown.outbox {
+    result[2 + rows.size + index] == pending_line(shown.user, action.act)
+  }
+
   account = device.phone.account
+  var lines: List<Text> = [heading(device)]
+  for row in timeline.rows(account.history) { lines.push(row_line(row, account)) }
+  if not account.outbox.is_empty() { lines.push(divider) }
+  for action in account.outbox { lines.push(pending_line(account.user, action.act)) }
+  lines
+}
+
+fn heading(device: Device) -> Text {
   status = if not device.is_running {
     " (crashed)"
   } else if device.is_online {
@@ -15,18 +38,7 @@ pub fn phone_lines(device: Device) -> List<Text> {
     " (offline)"
   }
 
-  var lines: List<Text> = ["{account.user}{status}: {unread_text(account)}"]
-  for row in timeline.rows(account.history) {
-    lines.push(match row {
-      :message(message) => message_line(message)
-      :gap(gap) => gap_line(gap, account)
-    })
-  }
-
-  // The divider is there because other messages may turn out to lie above these.
-  if not account.outbox.is_empty() { lines.push("  --- not yet confirmed ---") }
-  for action in account.outbox { lines.push(pending_line(account.user, action.act)) }
-  lines
+  "{device.phone.account.user}{status}: {unread_text(device.phone.account)}"
 }
 
 fn unread_text(account: Account) -> Text {
@@ -37,6 +49,13 @@ fn unread_text(account: Account) -> Text {
 
   marker = if account.last_read > 0 { " after #{account.last_read}" } else { "" }
   "{count}{marker}, as of change {account.history.synced.version}"
+}
+
+fn row_line(row: Row, account: Account) -> Text {
+  match row {
+    :message(message) => message_line(message)
+    :gap(gap) => gap_line(gap, account)
+  }
 }
 
 // Labels go before the colon, where a message's own text can't imitate them.

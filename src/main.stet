@@ -60,6 +60,12 @@ fn run_mix(options: mixer.Options) {
 }
 
 fn print_lines(lines: [Text]) {
+  // No line is left out, even if it's the same as the one above.
+  claim Console.print.calls.size == lines.size
+  claim before Console.print(text) {
+    lines.get(Console.print.calls.size) is some(line) and text == printf.replace_control_chars(line)
+  }
+
   for line in lines { Console.print(printf.replace_control_chars(line)) }
 }
 

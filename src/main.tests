@@ -46,6 +46,35 @@ test "a step that's impossible exits with 1" with scenarios {
   })
 }
 
+test "a gap that ends a timeline is printed" with scenarios {
+  script = "join ann\njoin bob\nann post a\nlose bob push\nann post b\nann edit #1 c\nshow bob"
+  with_tool(() => {
+    expect run_command("run", input: script).stdout.lines() == [
+      "bob: 1 unread (minimum), as of change 1",
+      "  #1 ann (edited): c",
+      "  ~~~ gap: #2 not fetched ~~~",
+      "",
+    ]
+  })
+}
+
+test "the same words sent twice are printed twice, pending or confirmed" with scenarios {
+  script = "join ann\nann offline\nann post ok\nann post ok\nshow\nann online\nshow"
+  with_tool(() => {
+    expect run_command("run", input: script).stdout.lines() == [
+      "ann (offline): 0 unread (exact), as of change 0",
+      "  --- not yet confirmed ---",
+      "  ann: ok",
+      "  ann: ok",
+      "",
+      "ann: 0 unread (exact), as of change 2",
+      "  #1 ann: ok",
+      "  #2 ann: ok",
+      "",
+    ]
+  })
+}
+
 test "a message can't send commands to the terminal" with scenarios {
   with_tool(() => {
     shown = run_command("run", input: "join ann\nann post a\u{1b}[2J\rb\nshow").stdout
