@@ -39,6 +39,11 @@ pub type Account {
 
   claim every method { only_advances(old @history.messages, @history.messages) }
 
+  // Only reading moves the read marker, and never back, or past what the phone has heard of.
+  claim @last_read <= @history.latest.newest
+  claim every method { @last_read >= old @last_read }
+  claim every method except [mark_read] { @last_read == old @last_read }
+
 pub spec fn holds_copy(history: History, user: Str, serial: Int) -> Bool {
   any _, origin in history.messages.origins { origin.author == user and origin.serial == serial }
 }
@@ -49,7 +54,11 @@ pub table Refusal | reason: Str {
   already_deleted | "that message has been deleted"
 }
 
-pub fn Account.new(user: Str) -> Account { Account { user } }
+pub fn Account.new(user: Str) -> Account {
+  claim result.last_read == 0
+
+  Account { user }
+}
 
 fn Account.refusal_to_change(self, id: Id) -> Refusal? {
   message = @history.messages.get(id) else return :not_held
@@ -98,6 +107,13 @@ pub fn Account.acknowledge(edit self, last_applied: Size) {
 }
 
 // Marks everything that the phone knows of as read, including what's in its gaps.
-pub fn Account.mark_read(edit self) { @last_read = @history.latest.newest }
+pub fn Account.mark_read(edit self) {
+  claim @last_read == @history.latest.newest
+
+  // Nothing that was on the screen can turn up as unread later.
+  claim every id, _ in @history.messages.origins { id <= @last_read }
+
+  @last_read = @history.latest.newest
+}
 
 pub fn Account.unread(self) -> Unread { unread.count(@history, @user, @last_read) }

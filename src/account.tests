@@ -36,3 +36,11 @@ test "reading makes the count exact, even with a gap above" {
   account.mark_read()
   expect account.unread() == :exact(0)
 }
+
+test "what I read while my phone was behind stays read when it catches up" {
+  var account = Account.new("bob")
+  account.receive(Update { ..page([post(2)], newest: 2), since: 1 })
+  account.mark_read()
+  account.receive(Update { ..page([post(1), post(2), post(3)], newest: 3), since: 0 })
+  expect account.unread() == :exact(1)
+}

@@ -37,6 +37,9 @@ pub type Phone { pub readonly account: Account, session: Session = Session {} }
     }
   }
 
+  // Nothing counts as read until the user says so.
+  claim every method except [mark_read] { @account.last_read == old @account.last_read }
+
 pub fn Phone.new(user: Str) -> Phone { Phone { account: Account.new(user) } }
 
 pub fn Phone.crash(edit self) { @session = Session {} }
