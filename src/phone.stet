@@ -67,6 +67,7 @@ pub type NoSuchMessage {}
 pub fn Phone.jump(edit self, id: Id, page_size: PageSize) {
   history = @account.history
   if id > history.latest.newest { fail NoSuchMessage {} }
+  @session.wanted = none
   gap = history.messages.stretches.gap_around(id, history.latest.newest) else return
   @want(Span { first: id, last: id + min(gap.last - id, page_size - 1) })
 }

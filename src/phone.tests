@@ -51,3 +51,10 @@ test "a crash forgets a scroll, but not a message" {
   phone.crash()
   expect phone.poll(3, 2) == [sync_request, :send([Action { serial: 1, act: :post("hi") }])]
 }
+
+test "a jump to a message that's held replaces a scroll that's still waiting" {
+  var phone = synced_phone()
+  phone.scroll(2)
+  phone.jump(9, 2)
+  expect phone.poll(2, 2).is_empty()
+}
