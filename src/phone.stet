@@ -40,6 +40,13 @@ pub type Phone { pub readonly account: Account, session: Session = Session {} }
   // Nothing counts as read until the user says so.
   claim every method except [mark_read] { @account.last_read == old @account.last_read }
 
+  // A phone waits for a page until it has it, unless it crashes or its user goes elsewhere. It
+  // never wants one of its own accord.
+  claim every method except [crash, scroll, jump, want] {
+    @session.wanted == old @session.wanted
+      or (@session.wanted is none and old @session.wanted is some(page) and @holds_all(page))
+  }
+
 pub fn Phone.new(user: Str) -> Phone { Phone { account: Account.new(user) } }
 
 pub fn Phone.crash(edit self) { @session = Session {} }
@@ -56,6 +63,20 @@ pub fn Phone.mark_read(edit self) { @account.mark_read() }
 
 // Scrolls up to the first gap, and asks for the page at its newer end.
 pub fn Phone.scroll(edit self, page_size: PageSize) {
+  spec held = (old @account).history.messages.origins
+  spec newest = (old @account).history.latest.newest
+
+  // If anything is missing, it asks for a page that has the newest such message, and none that's
+  // held. So scrolling always gets further.
+  claim every id in 1..=newest {
+    if not held.has(id) {
+      @session.wanted is some(page)
+        and id <= page.last <= newest
+        and page.last - page.first < page_size
+        and every other in page.first..=page.last { not held.has(other) }
+    }
+  }
+
   history = @account.history
   gap = history.messages.stretches.newest_gap(history.latest.newest) else return
   @want(Span { first: max(gap.first, gap.last - page_size + 1), last: gap.last })
@@ -100,6 +121,11 @@ fn Phone.holds_all(self, page: Span) -> Bool {
 
 // Returns the requests that are due. It's called on every tick that the phone is connected.
 pub fn Phone.poll(edit self, now: Tick, page_size: PageSize) -> List<Request> {
+  // It fetches the page that the user is waiting for, and no other.
+  claim every page: Span {
+    result.has(:fetch(page)) == (@session.wanted == page and now >= old @session.fetch_at)
+  }
+
   var requests = List<Request>()
   if @is_sync_due(now) {
     requests.push(:sync(@account.history.synced, page_size))

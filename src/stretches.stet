@@ -73,6 +73,11 @@ pub fn Stretches.gap_around(self, id: Id, newest: Id) -> Span? {
 
 // Returns the gap that a user meets first by scrolling up from `newest`.
 pub fn Stretches.newest_gap(self, newest: Size) -> Span? {
+  claim every id in 1..=newest { @holds(id) or (result is some(gap) and id <= gap.last) }
+  claim if result is some(gap) {
+    gap.last <= newest and every id in gap.first..=gap.last { not @holds(id) }
+  }
+
   if newest == 0 { return none }
   at = @find(newest)
   missing = if at < @spans.size and @spans[at].has(newest) { @spans[at].first - 1 } else { newest }

@@ -38,6 +38,15 @@ test "a phone that was offline has a hole, until its user scrolls" {
   expect world.account("bob").unread() == :exact(5)
 }
 
+test "a scroll or a jump that was made offline is fetched on reconnecting" {
+  var world = after_a_week_offline()
+  world.take_steps([:set_online("bob", false), :gesture("bob", each(:scroll, :jump(2)))])
+  expect world.bodies("bob")[1] is none
+
+  world.take_step(:set_online("bob", true))
+  expect world.bodies("bob") == world.bodies("ann")
+}
+
 test "a late page shows the changes that overtook it" {
   var world = after_a_week_offline()
 
