@@ -1,5 +1,5 @@
 // Takes steps in a World, and checks the rules in NOTES.md after each, against a plain record of
-// what the users did. Every post and edit has to have its own text, so that it can be recognized.
+// what the users did.
 import ./account { Account }
 import ./protocol { Act, Body, Message }
 import ./timeline
@@ -56,6 +56,11 @@ fn Audit.find_post(self, message: Message) -> Int {
   }) else panic("a message appeared that nobody sent")
 }
 
+// Counts a message's post, edits and deletion, up to a version.
+fn Audit.times_changed(self, id: Int, version: Int) -> Int {
+  @world.server.conversation.log[..version].count(changed => changed == id)
+}
+
 // Rules 1 and 2.
 fn Audit.check_rows(edit self, account: Account) {
   var next = 0  // Where the next row should start in the server's messages.
@@ -66,14 +71,14 @@ fn Audit.check_rows(edit self, account: Account) {
         expect message.origin == @truth()[next].origin
         next += 1
 
-        age = @posts[@find_post(message)].bodies.find(message.revision.body)
-          else panic("a message says what its author never wrote")
+        // The text can't say how old it is, since an edit may bring back earlier words.
+        age = @times_changed(message.id, message.revision.version) - 1
+        expect @posts[@find_post(message)].bodies.get(age) == message.revision.body
         expect age >= (@seen.get((account.user, message.id)) else 0)
         @seen[(account.user, message.id)] = age
 
         // No change that the phone has caught up to is missing.
-        log = @world.server.conversation.log[..account.history.synced.version]
-        expect age + 1 >= log.count(id => id == message.id)
+        expect age + 1 >= @times_changed(message.id, account.history.synced.version)
       }
     }
   }
@@ -90,7 +95,7 @@ fn Audit.check_own_posts(self, account: Account) {
     })
 
     pending = account.outbox.count(action => {
-      action.act is :post(text) and post.bodies[0] == :posted(text)
+      action.serial == post.serial and action.act is :post(text) and post.bodies[0] == :posted(text)
     })
 
     expect confirmed + pending == 1

@@ -1,6 +1,7 @@
 import ./audit { Audit }
 import ./player
 import ./script
+import ./world { Step }
 
 fn script_for(options: Options) -> List<Text> {
   var world = World.new(), lines = List<Text>()
@@ -18,11 +19,21 @@ test "a run has every kind of move" {
   expect lines.any(line => line.starts_with("ann {word}")) and lines.has("server crash")
 }
 
+// The mixer numbers its texts, so by itself it never says anything twice.
+fn saying_ok(step: Step) -> Step {
+  match step {
+    :gesture(user, :act(:post(_))) => :gesture(user, :act(:post("ok")))
+    :gesture(user, :act(:revise(id, _))) => :gesture(user, :act(:revise(id, "ok")))
+    else => step
+  }
+}
+
 // Generated moves are few, so these runs are the ones that reach many gaps and long outages.
 test "the rules hold throughout long runs" {
   set_time_limit(120s)
   (lose, repeat, delay) = each((0, 0, 0), (20, 10, 15), (60, 50, 50), (0, 100, 0), (0, 0, 100))
-  seed = each(0..12)
+  repeats_itself = each(false, true)
+  seed = if repeats_itself { each(0, 4, 8) } else { each(0..12) }
   options = Options {
     seed,
     phones: 2 + seed % 3,
@@ -37,7 +48,8 @@ test "the rules hold throughout long runs" {
   for line in script_for(options) {
     match script.parse(line) {
       some(:step(:wait(ticks))) => for _ in 0..ticks { expect audit.take_step(:wait(1)) }
-      some(:step(step)) => expect audit.take_step(step)
+      some(:step(step)) =>
+        expect audit.take_step(if repeats_itself { saying_ok(step) } else { step })
       else => {}
     }
   }

@@ -97,15 +97,16 @@ test "outboxes longer than a batch drain side by side, each in order" {
   }
 }
 
-// With so few users and messages, generated moves often meet.
+// With so few users, messages and words, generated moves often meet, and often say the same thing.
 type User = ann | bob | cy
+type Word = yes | no | fresh
 type SmallId = Int where 1 <= it <= 6
 type Pause = Int where 1 <= it <= 35
 type SmallPage = Int where 1 <= it <= 3
 
 type Move =
-  | post(User)
-  | revise(User, SmallId)
+  | post(User, Word)
+  | revise(User, SmallId, Word)
   | delete(User, SmallId)
   | scroll(User)
   | jump(User, SmallId)
@@ -117,10 +118,14 @@ type Move =
   | chance(Fault, Percent)
   | pause(Pause)
 
-fn Move.step(self, world: World, text: Str) -> Step {
+fn Word.text(self, index: Int) -> Text {
+  if self is :fresh { "text {index}" } else { @name }
+}
+
+fn Move.step(self, world: World, index: Int) -> Step {
   match self {
-    :post(user) => :gesture(user.name, :act(:post(text)))
-    :revise(user, id) => :gesture(user.name, :act(:revise(id, text)))
+    :post(user, word) => :gesture(user.name, :act(:post(word.text(index))))
+    :revise(user, id, word) => :gesture(user.name, :act(:revise(id, word.text(index))))
     :delete(user, id) => :gesture(user.name, :act(:delete(id)))
     :scroll(user) => :gesture(user.name, :scroll)
     :jump(user, id) => :gesture(user.name, :jump(id))
@@ -152,7 +157,7 @@ test "the rules hold after each step, whatever happens" (moves: List<Move>, page
 
   for index, move in moves {
     times = if move is :pause(ticks) { ticks } else { 1 }
-    for _ in 0..times { _ = audit.take_step(move.step(audit.world, "text {index}")) }
+    for _ in 0..times { _ = audit.take_step(move.step(audit.world, index)) }
   }
 
   audit.finish()
