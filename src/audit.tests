@@ -1,6 +1,9 @@
 // Takes steps in a World, and checks the rules in NOTES.md after each, against a plain record of
-// what the users did.
+// what the users did. It also compares all that each phone prints with the model's screen.
 import ./account { Account }
+import ./model { Model }
+import ./network { Packet }
+import ./player
 import ./protocol { Act, Body, Message }
 import ./timeline
 import ./world { Refused, Step, World }
@@ -10,6 +13,7 @@ data Post { author: Text, serial: Int, bodies: List<Body> }
 
 pub type Audit {
   pub readonly world: World = World.new(),
+  model: Model = Model.new(),
   posts: List<Post> = [],
   actions: Map<Text, Int> = Map(),
   // For each user and message, the index in `bodies` of what was last on the screen.
@@ -20,13 +24,17 @@ pub fn Audit.new() -> Audit { Audit {} }
 
 // Returns false if the step was refused.
 pub fn Audit.take_step(edit self, step: Step) -> Bool {
-  @world.take_step(step) catch Refused(_) { return false }
+  var arrived = List<Packet>()
+  @world.take_step(step, packet => arrived.push(packet)) catch Refused(_) { return false }
+  @model.take_step(step)
+  for packet in arrived { @model.deliver(packet) }
   if step is :gesture(user, :act(act)) { @record(user, act) }
   for _, device in copy @world.devices {
     account = device.phone.account
     @check_rows(account)
     @check_own_posts(account)
     @check_unread(account)
+    expect player.play(edit @world, :show([account.user])) == @model.screen(account.user)
   }
 
   true
@@ -78,7 +86,7 @@ fn Audit.check_rows(edit self, account: Account) {
         @seen[(account.user, message.id)] = age
 
         // No change that the phone has caught up to is missing.
-        expect age + 1 >= @times_changed(message.id, account.history.synced.version)
+        expect age + 1 >= @times_changed(message.id, @model.as_of(account.user))
       }
     }
   }
@@ -104,12 +112,12 @@ fn Audit.check_own_posts(self, account: Account) {
 
 // Rule 4. It rewinds the server's messages to the version that the phone's count is about.
 fn Audit.check_unread(self, account: Account) {
-  version = account.history.synced.version
+  version = @model.as_of(account.user)
   posted = Set.of(@world.server.conversation.log[..version])
   unread = @truth().count(message => {
     posted.has(message.id)
       and not (message.revision.body is :deleted and message.revision.version <= version)
-      and message.id > account.last_read
+      and message.id > @model.last_read(account.user)
       and message.origin.author != account.user
   })
 
@@ -124,6 +132,7 @@ pub fn Audit.finish(edit self) {
   expect @take_step(:heal)
   expect @truth().size == @posts.size
   for user in @world.devices.keys() {
+    expect not @model.is_waiting(user)
     expect @truth().filter(message => message.origin.author == user).map(m => m.revision.body)
       == @posts.filter(post => post.author == user).map(post => post.bodies[post.bodies.size - 1])
 

@@ -49,7 +49,8 @@ pub fn World.device(self, user: Str) -> edit Device fails Refused {
 }
 
 // Whatever happens to a phone or to the server takes one tick. Settings take no time.
-pub fn World.take_step(edit self, step: Step) {
+// `watch` is shown each packet that reaches the server or a phone.
+pub fn World.take_step(edit self, step: Step, watch: fn(Packet) = ignore) {
   match step {
     :join(user) => {
       if @devices.has(user) { fail Refused { reason: "{user} has already joined" } }
@@ -89,12 +90,14 @@ pub fn World.take_step(edit self, step: Step) {
       _ = @device(user)
       @network.plan(fault, user, kind)
     }
-    :wait(ticks) => for _ in 0..ticks { @tick() }
-    :heal => @heal()
+    :wait(ticks) => for _ in 0..ticks { @tick(watch) }
+    :heal => @heal(watch)
   }
 
-  if takes_a_tick(step) { @tick() }
+  if takes_a_tick(step) { @tick(watch) }
 }
+
+pub fn ignore(_packet: Packet) {}
 
 fn takes_a_tick(step: Step) -> Bool {
   match step {
@@ -125,7 +128,7 @@ fn World.make_gesture(edit self, user: Str, gesture: Gesture) {
 }
 
 // Has each phone send what's due, and then delivers all that has arrived, including the replies.
-fn World.tick(edit self) {
+fn World.tick(edit self, watch: fn(Packet)) {
   @now += 1
   for user, edit device in @devices {
     if not device.is_connected() { continue }
@@ -134,26 +137,29 @@ fn World.tick(edit self) {
     }
   }
 
-  while @network.next_arrival(@now) is some(packet) { @deliver(packet) }
+  while @network.next_arrival(@now) is some(packet) { @deliver(packet, watch) }
 }
 
 // A packet is dropped if whoever it's for is down or offline.
-fn World.deliver(edit self, packet: Packet) {
+fn World.deliver(edit self, packet: Packet, watch: fn(Packet)) {
   match packet.payload {
     :to_server(request) => if @is_server_running {
+      watch(packet)
       for outgoing in @server.handle(packet.user, request) {
         @network.send(@now, Packet { user: outgoing.to, payload: :to_phone(outgoing.reply) })
       }
     }
     :to_phone(reply) => {
       edit device = @devices[packet.user]
-      if device.is_connected() { device.phone.receive(reply) }
+      if not device.is_connected() { return }
+      watch(packet)
+      device.phone.receive(reply)
     }
   }
 }
 
 // Ends all faults, brings everything back up, and waits until every phone has caught up.
-fn World.heal(edit self) {
+fn World.heal(edit self, watch: fn(Packet)) {
   @network.heal()
   @is_server_running = true
   for _, edit device in @devices {
@@ -161,7 +167,7 @@ fn World.heal(edit self) {
     device.set_online(true)
   }
 
-  while not @is_settled() { @tick() }
+  while not @is_settled() { @tick(watch) }
 }
 
 fn World.is_settled(self) -> Bool {

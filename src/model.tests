@@ -1,0 +1,194 @@
+// A slow, plain model of what each screen should say. It's told what the users did and which
+// packets arrived, and never looks inside a phone or the server. It takes no text from the packets
+// either.
+import ./network { Packet }
+import ./protocol { Act, Body, Update }
+import ./world { Gesture, Step }
+
+// A post, an edit or a deletion that the server has carried out.
+data Event { id: Int, author: Text, serial: Int, body: Body }
+
+data Person {
+  acts: List<Act> = [],
+  carried_out: Int = 0,
+  acknowledged: Int = 0,
+  fetched: Set<Int> = Set(),
+  heard: Map<Int, Int> = Map(),  // The highest version that has arrived, for each message.
+  latest: Int = 0,
+  as_of: Int = 0,
+  last_read: Int = 0,
+  wanted: List<Int> = [],
+  is_online: Bool = true,
+  is_running: Bool = true,
+}
+
+pub type Model { events: List<Event> = [], people: Map<Text, Person> = Map(), page_size: Int = 3 }
+
+pub fn Model.new() -> Model { Model {} }
+
+pub fn Model.as_of(self, user: Str) -> Int { @people[user].as_of }
+
+pub fn Model.last_read(self, user: Str) -> Int { @people[user].last_read }
+
+// Whether the user has scrolled or jumped to a message that hasn't come.
+pub fn Model.is_waiting(self, user: Str) -> Bool {
+  @people[user].wanted.any(id => not @people[user].fetched.has(id))
+}
+
+fn Model.newest_at(self, version: Int) -> Int {
+  @events[..version].count(event => event.body is :posted(_))
+}
+
+pub fn Model.take_step(edit self, step: Step) {
+  match step {
+    :join(user) => @people[user] = Person {}
+    :gesture(user, gesture) => @make_gesture(user, gesture)
+    :set_online(user, is_online) => @people[user].is_online = is_online
+    :crash_phone(user) => {
+      @people[user].is_running = false
+      @people[user].wanted = []
+    }
+    :restart_phone(user) => @people[user].is_running = true
+    :set_page_size(size) => @page_size = size
+    :heal => for _, edit person in @people { (person.is_online, person.is_running) = (true, true) }
+    else => {}
+  }
+}
+
+fn Model.make_gesture(edit self, user: Str, gesture: Gesture) {
+  newest = @newest_at(@people[user].latest)
+  edit person = @people[user]
+  missing = List.filled_by(newest, index => index + 1).filter(id => not person.fetched.has(id))
+  match gesture {
+    :act(act) => person.acts.push(act)
+    :mark_read => person.last_read = newest
+    :scroll => person.wanted = page_from(missing.last() else 0, -1, missing, @page_size)
+    :jump(id) => person.wanted = page_from(id, 1, missing, @page_size)
+  }
+}
+
+fn page_from(start: Int, direction: Int, missing: [Int], size: Int) -> List<Int> {
+  var page = List<Int>(), id = start
+  while page.size < size and missing.has(id) {
+    page.push(id)
+    id += direction
+  }
+
+  page
+}
+
+pub fn Model.deliver(edit self, packet: Packet) {
+  match packet.payload {
+    :to_server(:send(actions)) => for action in actions { @carry_out(packet.user, action.serial) }
+    :to_server(_) => {}
+    :to_phone(reply) => {
+      edit person = @people[packet.user]
+      person.hear(reply.update())
+      if reply is :ack(serial, _) { person.acknowledged = max(person.acknowledged, serial) }
+    }
+  }
+}
+
+fn Model.carry_out(edit self, author: Str, serial: Int) {
+  if serial != @people[author].carried_out + 1 { return }
+  @people[author].carried_out = serial
+  (id, body) = match @people[author].acts[serial - 1] {
+    :post(text) => (@newest_at(@events.size) + 1, Body.posted(text))
+    :revise(id, text) => (id, Body.edited(text))
+    :delete(id) => (id, Body.deleted)
+  }
+
+  if @events.any(event => event.id == id and event.body is :deleted) { return }
+  @events.push(Event { id, author, serial, body })
+}
+
+fn Person.hear(edit self, update: Update) {
+  @latest = max(@latest, update.head.version)
+  if update.since <= @as_of { @as_of = max(@as_of, update.head.version) }
+  @fetched.extend(update.messages.map(message => message.id))
+  versions = update.messages.map(message => (message.id, message.revision.version))
+    + update.changes.map(change => (change.id, change.revision.version))
+  for (id, version) in versions { @heard[id] = max(@heard.get(id) else 0, version) }
+}
+
+// Returns the lines that `show` should print for a user.
+pub fn Model.screen(self, user: Str) -> List<Text> {
+  var lines: List<Text> = [@heading(user)]
+  lines.append(@timeline(@people[user]))
+  pending = @pending(user)
+  if not pending.is_empty() { lines.push("  --- not yet confirmed ---") }
+  lines.append(pending)
+  lines.push("")
+  lines
+}
+
+fn Model.heading(self, user: Str) -> Text {
+  person = @people[user]
+  var count = 0, is_exact = person.as_of == person.latest
+  for id in person.last_read + 1..=@newest_at(person.as_of) {
+    if person.fetched.has(id) {
+      event = @events[person.heard[id] - 1]
+      if event.author != user and event.body is not :deleted { count += 1 }
+    } else {
+      is_exact = false
+    }
+  }
+
+  status = match (person.is_running, person.is_online) {
+    (false, _) => " (crashed)"
+    (true, false) => " (offline)"
+    (true, true) => ""
+  }
+
+  label = if is_exact { "exact" } else { "minimum" }
+  marker = if person.last_read == 0 { "" } else { " after #{person.last_read}" }
+  "{user}{status}: {count} unread ({label}){marker}, as of change {person.as_of}"
+}
+
+fn Model.timeline(self, person: Person) -> List<Text> {
+  var lines = List<Text>()
+  ids = List.filled_by(@newest_at(person.latest), index => index + 1)
+  for run in ids.chunks_by(id => person.fetched.has(id)) {
+    if person.fetched.has(run[0]) {
+      for id in run { lines.push(@events[person.heard[id] - 1].line()) }
+      continue
+    }
+
+    span = if run.size == 1 { "#{run[0]}" } else { "#{run[0]} to #{run[run.size - 1]}" }
+    waiting = match run.count(id => person.heard.has(id)) {
+      0 => ""
+      1 => ", 1 change waiting"
+      count => ", {count} changes waiting"
+    }
+
+    lines.push("  ~~~ gap: {span} not fetched{waiting} ~~~")
+  }
+
+  lines
+}
+
+fn Event.line(self) -> Text {
+  match @body {
+    :posted(text) => "  #{@id} {@author}: {text}"
+    :edited(text) => "  #{@id} {@author} (edited): {text}"
+    :deleted => "  #{@id} {@author} (deleted)"
+  }
+}
+
+fn Model.pending(self, user: Str) -> List<Text> {
+  person = @people[user]
+  var confirmed = Set<Int>(), lines = List<Text>()
+  for event in @events {
+    if event.author == user and person.fetched.has(event.id) { _ = confirmed.add(event.serial) }
+  }
+
+  for index, act in person.acts {
+    match act {
+      :post(text) => if not confirmed.has(index + 1) { lines.push("  {user}: {text}") }
+      :revise(id, _) => if index >= person.acknowledged { lines.push("  editing #{id}") }
+      :delete(id) => if index >= person.acknowledged { lines.push("  deleting #{id}") }
+    }
+  }
+
+  lines
+}
