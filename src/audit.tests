@@ -2,7 +2,7 @@
 // what the users did. It also compares all that each phone prints with the model's screen.
 import ./account { Account }
 import ./model { Model }
-import ./network { Packet }
+import ./network { Fault, Packet }
 import ./player
 import ./protocol { Act, Body, Message }
 import ./timeline
@@ -16,6 +16,7 @@ pub type Audit {
   model: Model = Model.new(),
   posts: List<Post> = [],
   actions: Map<Text, Int> = Map(),
+  planned_faults: Int = 0,
   // For each user and message, the index in `bodies` of what was last on the screen.
   seen: Map<(Text, Int), Int> = Map(),
 }
@@ -29,6 +30,7 @@ pub fn Audit.take_step(edit self, step: Step) -> Bool {
   @model.take_step(step)
   for packet in arrived { @model.deliver(packet) }
   if step is :gesture(user, :act(act)) { @record(user, act) }
+  if step is :plan_fault(_, _, _) { @planned_faults += 1 }
   for _, device in copy @world.devices {
     account = device.phone.account
     @check_rows(account)
@@ -127,12 +129,34 @@ fn Audit.check_unread(self, account: Account) {
   }
 }
 
+// Brings everything back up, and checks each tick until the phones have caught up. Unlike `heal`,
+// which waits for as long as it takes, this fails if they're slow or stuck.
+fn Audit.check_recovery(edit self) {
+  for fault in Fault.all { expect @take_step(:set_chance(fault, 0)) }
+  _ = @take_step(:restart_server)
+  for user in @world.devices.keys() {
+    _ = @take_step(:restart_phone(user))
+    expect @take_step(:set_online(user, true))
+  }
+
+  // A heartbeat and a retry fit in 30 ticks. Each fault that was planned may cost as many again.
+  for _ in 0..30 * (1 + @planned_faults) {
+    if @model.is_settled() { break }
+    expect @take_step(:wait(1))
+  }
+
+  expect @model.is_settled()
+}
+
 // Rule 6. Heals the network, has everyone scroll to the top, and compares what they all see.
 pub fn Audit.finish(edit self) {
+  var unhealed = copy self
+  unhealed.check_recovery()
+
   expect @take_step(:heal)
+  expect @model.is_settled()
   expect @truth().size == @posts.size
   for user in @world.devices.keys() {
-    expect not @model.is_waiting(user)
     expect @truth().filter(message => message.origin.author == user).map(m => m.revision.body)
       == @posts.filter(post => post.author == user).map(post => post.bodies[post.bodies.size - 1])
 

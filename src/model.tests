@@ -31,8 +31,15 @@ pub fn Model.as_of(self, user: Str) -> Int { @people[user].as_of }
 pub fn Model.last_read(self, user: Str) -> Int { @people[user].last_read }
 
 // Whether the user has scrolled or jumped to a message that hasn't come.
-pub fn Model.is_waiting(self, user: Str) -> Bool {
+fn Model.is_waiting(self, user: Str) -> Bool {
   @people[user].wanted.any(id => not @people[user].fetched.has(id))
+}
+
+// Whether every phone has heard of every change, and has nothing left to send or to fetch.
+pub fn Model.is_settled(self) -> Bool {
+  @people.all((user, person) => {
+    person.as_of == @events.size and @pending(user).is_empty() and not @is_waiting(user)
+  })
 }
 
 fn Model.newest_at(self, version: Int) -> Int {
