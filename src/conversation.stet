@@ -1,5 +1,5 @@
 // The server's copy of the conversation, which decides the order of everything. A crash keeps it.
-import ./protocol { Action, Body, Change, Head, Message, Origin, Revision, Version }
+import ./protocol { Act, Action, Body, Change, Head, Message, Origin, Revision, Version }
 import ./stretches { Id }
 
 pub type Conversation {
@@ -32,12 +32,25 @@ pub fn Conversation.head(self) -> Head { Head { version: @log.size, newest: @mes
 
 pub fn Conversation.last_applied(self, author: Str) -> Size { @applied.get(author) else 0 }
 
+// What an act makes a message say, or none if it has to leave that message alone.
+pub spec fn new_body(message: Message, author: Str, act: Act) -> Body? {
+  if message.origin.author != author or message.revision.body is :deleted { return none }
+  match act {
+    :revise(id, text) if id == message.id => :edited(text)
+    :delete(id) if id == message.id => :deleted
+    else => none
+  }
+}
+
 // Carries out an action if it's its author's next. So a repeat does nothing, and an old edit that
 // arrives late can't replace a newer one.
 pub fn Conversation.apply(edit self, author: Str, action: Action) {
   spec is_next = action.serial == (old self).last_applied(author) + 1
   claim if not is_next { identical(self, old self) }
   claim if is_next { @last_applied(author) == action.serial }
+  claim every other: Text {
+    other == author or @last_applied(other) == (old self).last_applied(other)
+  }
 
   // A post goes at the end, with its author and its text.
   claim @messages.size == (old @messages).size + Int(is_next and action.act is :post(_))
@@ -54,6 +67,19 @@ pub fn Conversation.apply(edit self, author: Str, action: Action) {
       and (@messages[index] == was
         or (was.origin.author == author and was.revision.body is not :deleted))
   }
+
+  // A valid edit or deletion is carried out as a new version of the message that it names, and
+  // changes no other.
+  claim every index, was in old @messages {
+    if is_next and new_body(was, author, action.act) is some(body) {
+      @messages[index].revision.body == body
+        and @messages[index].revision.version == (old @log).size + 1
+    } else {
+      @messages[index] == was
+    }
+  }
+
+  claim @log.size == (old @log).size + Int(@messages != old @messages)
 
   if action.serial != @last_applied(author) + 1 { return }
   @applied[author] = action.serial

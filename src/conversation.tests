@@ -36,6 +36,14 @@ test "a change that isn't allowed does nothing, and doesn't hold up the next" {
   expect conversation.bodies() == [:posted("mine"), :deleted]
 }
 
+test "an edit or a deletion lands on the message that it names, among others just like it" {
+  var conversation = Conversation.new()
+  for serial in 1..=4 { conversation.act("ann", serial, :post("ok")) }
+  conversation.act("ann", 5, :revise(2, "ok"))
+  conversation.act("ann", 6, :delete(3))
+  expect conversation.bodies() == [:posted("ok"), :edited("ok"), :deleted, :posted("ok")]
+}
+
 test "the changes since a version have only each message's last" {
   var conversation = Conversation.new()
   conversation.act("ann", 1, :post("one"))
