@@ -1,4 +1,5 @@
 // The server's copy of the conversation, which decides the order of everything. A crash keeps it.
+import ./past { Past }
 import ./protocol { Act, Action, Body, Change, Head, Message, Origin, Revision, Version }
 import ./stretches { Id }
 
@@ -9,6 +10,7 @@ pub type Conversation {
   // The serial of each author's last action that was carried out.
   applied: Map<Text, Size> = Map(),
   posts: Map<Origin, Id> = Map(),
+  pub readonly past: ProofOnly<Past> = proof_only(Past { at: [[]] }),
 }
   claim every index, message in @messages { message.id == index + 1 }
   claim every message in @messages { @posts.get(message.origin) == message.id }
@@ -25,6 +27,11 @@ pub type Conversation {
   claim every i in 0..@messages.size {
     every j in i + 1..@messages.size { @messages[i].origin != @messages[j].origin }
   }
+
+  // The past ends with the present, and is never rewritten.
+  claim @past.at.size == @log.size + 1 and @past.at[@log.size] == @messages
+  claim @past.is_possible()
+  claim every method { (old @past).leads_to(@past) }
 
 pub fn Conversation.new() -> Conversation { Conversation {} }
 
@@ -91,6 +98,7 @@ pub fn Conversation.apply(edit self, author: Str, action: Action) {
       revision = Revision { version: @log.size, body: :posted(text) }
       @messages.push(Message { id, origin, revision })
       @posts[origin] = id
+      @past = proof_only(@past.then(@messages))
     }
     :revise(id, text) => @revise(author, id, :edited(text))
     :delete(id) => @revise(author, id, :deleted)
@@ -99,9 +107,12 @@ pub fn Conversation.apply(edit self, author: Str, action: Action) {
 
 // A change that isn't allowed is dropped, so that it can't hold up its author's later actions.
 fn Conversation.revise(edit self, author: Str, id: Id, body: Body) {
+  proved require body is not :posted(_)
+
   if id > @messages.size or not @messages[id - 1].may_be_changed_by(author) { return }
   @log.push(id)
   @messages[id - 1].revision = Revision { version: @log.size, body }
+  @past = proof_only(@past.then(@messages))
 }
 
 // Returns the message that an action posted or named, as it is now.
