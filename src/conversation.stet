@@ -140,6 +140,8 @@ pub fn Conversation.changes_since(self, since: Version) -> List<Change> {
     }
   }
 
+  claim every change in result { @messages.get(change.id - 1)?.revision == change.revision }
+
   var changes = List<Change>()
   for index in since..@log.size {
     invariant every message in @messages {

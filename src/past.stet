@@ -1,6 +1,6 @@
 // The conversation as it stood at each version. Only proofs have this record, and they use it to
 // say that a late packet, or a phone that's behind, is still right about some earlier moment.
-import ./protocol { Message }
+import ./protocol { Change, Head, Message, Update }
 
 // `at[v]` is the server's messages after change v.
 pub spec data Past { at: List<List<Message>> }
@@ -55,4 +55,23 @@ pub spec fn Past.then(self, messages: [Message]) -> Past {
   }
 
   Past { at: @at + [messages] }
+}
+
+pub spec fn Past.had(self, head: Head) -> Bool {
+  head.version < @at.size and @at[head.version].size == head.newest
+}
+
+// Whether an update is true of the moment that it names, and leaves out no edit or deletion that
+// was made after its `since`. Once it is, it stays so, however late it arrives.
+pub spec fn Past.confirms(self, update: Update) -> Bool {
+  opaque
+  if not @had(update.head) { return false }
+  real = @at[update.head.version]
+  (every message in update.messages { real.get(message.id - 1) == message })
+    and (every change in update.changes { real.get(change.id - 1)?.revision == change.revision })
+    and every message in real {
+      if message.revision.version > update.since and message.revision.body is not :posted(_) {
+        update.changes.has(Change { id: message.id, revision: message.revision })
+      }
+    }
 }

@@ -7,14 +7,42 @@ pub type Server {
   // Those who get pushes: everyone who has been heard from since the last crash.
   connected: Set<Text> = Set(),
 }
+  // Nothing, even a crash, takes back what has happened.
+  claim every method { (old @conversation.past).leads_to(@conversation.past) }
 
 pub data Outgoing { to: Text, reply: Reply }
 
 pub fn Server.new() -> Server { Server {} }
 
-pub fn Server.crash(edit self) { @connected.clear() }
+pub fn Server.crash(edit self) {
+  claim identical(@conversation, old @conversation)
+
+  @connected.clear()
+}
+
+// Whether every message that's new or changed is this user's own.
+pub spec fn leaves_others_alone(before: Conversation, after: Conversation, user: Str) -> Bool {
+  before.messages.size <= after.messages.size
+    and (every index, was in before.messages { after.messages[index].origin == was.origin })
+    and (every index, message in after.messages {
+      message.origin.author == user or before.messages.get(index) == message
+    })
+    and every other: Text {
+      other == user or after.last_applied(other) == before.last_applied(other)
+    }
+}
 
 pub fn Server.handle(edit self, user: Str, request: Request) -> List<Outgoing> {
+  // All that the server says is true, and hides no edit or deletion.
+  claim every outgoing in result {
+    @conversation.past.confirms(outgoing.reply.update())
+      and outgoing.reply.update().head == @conversation.head()
+  }
+
+  // Only a send changes the conversation, and nobody else's part of it.
+  claim request is :send(_) or identical(@conversation, old @conversation)
+  claim leaves_others_alone(old @conversation, @conversation, user)
+
   _ = @connected.add(user)
   head = @conversation.head()
   reply: Reply = match request {
@@ -31,7 +59,13 @@ pub fn Server.handle(edit self, user: Str, request: Request) -> List<Outgoing> {
 
 fn Server.carry_out(edit self, author: Str, actions: [Action]) -> List<Outgoing> {
   before = @conversation.head()
-  for action in actions { @conversation.apply(author, action) }
+  for action in actions {
+    invariant (old @conversation.past).leads_to(@conversation.past)
+    invariant leaves_others_alone(old @conversation, @conversation, author)
+
+    @conversation.apply(author, action)
+  }
+
   after = @conversation.head()
 
   // Repeats are answered too, since the first acknowledgment may have been lost.
@@ -55,6 +89,9 @@ fn Server.messages_after(self, skipped: Size, last: Size) -> [Message] {
 }
 
 fn Server.update(self, since: Version, messages: [Message]) -> Update {
+  proved require every message in messages { @conversation.messages.get(message.id - 1) == message }
+  claim @conversation.past.confirms(result)
+
   Update {
     head: @conversation.head(),
     since,
