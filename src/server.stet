@@ -1,6 +1,6 @@
 // The rules that the server follows. It only speaks when a request arrives, and never retries.
 import ./conversation { Conversation }
-import ./protocol { Action, Head, Message, Reply, Request, Update, Version }
+import ./protocol { Action, Head, Message, Origin, Reply, Request, Update, Version }
 
 pub type Server {
   pub readonly conversation: Conversation = Conversation.new(),
@@ -32,6 +32,37 @@ pub spec fn leaves_others_alone(before: Conversation, after: Conversation, user:
     }
 }
 
+pub spec fn answers(reply: Reply, user: Str, request: Request, conversation: Conversation) -> Bool {
+  match request {
+    :fetch(span) => reply is :page(update) and every message in conversation.messages {
+      update.messages.has(message) == (span.first <= message.id <= span.last)
+    }
+    :sync(since, page_size) => reply is :news(update)
+      and update.since == since.version
+      and every message in conversation.messages {
+        update.messages.has(message)
+          == (message.id > since.newest and conversation.messages.size - message.id < page_size)
+      }
+    :send(actions) => reply is :ack(last_applied, update)
+      and last_applied == conversation.last_applied(user)
+      and every action in actions {
+        every message in conversation.messages {
+          if action.act is :post(_)
+              and message.origin == Origin { author: user, serial: action.serial } {
+            update.messages.has(message)
+          }
+        }
+      }
+  }
+}
+
+// Whether each action is a repeat, or the next after `done`, or follows the one before it.
+pub spec fn skips_none(actions: [Action], done: Int) -> Bool {
+  every index, action in actions {
+    action.serial <= done + 1 or (index > 0 and action.serial == actions[index - 1].serial + 1)
+  }
+}
+
 pub fn Server.handle(edit self, user: Str, request: Request) -> List<Outgoing> {
   // All that the server says is true, and hides no edit or deletion.
   claim every outgoing in result {
@@ -42,6 +73,16 @@ pub fn Server.handle(edit self, user: Str, request: Request) -> List<Outgoing> {
   // Only a send changes the conversation, and nobody else's part of it.
   claim request is :send(_) or identical(@conversation, old @conversation)
   claim leaves_others_alone(old @conversation, @conversation, user)
+
+  // Every request is answered, with what it asked for.
+  claim result.size > 0 and result[0].to == user
+  claim answers(result[0].reply, user, request, @conversation)
+
+  // A batch is carried out in full, unless it skips one of its author's actions.
+  claim if request is :send(actions)
+      and skips_none(actions, (old @conversation).last_applied(user)) {
+    every action in actions { action.serial <= @conversation.last_applied(user) }
+  }
 
   _ = @connected.add(user)
   head = @conversation.head()
@@ -59,9 +100,13 @@ pub fn Server.handle(edit self, user: Str, request: Request) -> List<Outgoing> {
 
 fn Server.carry_out(edit self, author: Str, actions: [Action]) -> List<Outgoing> {
   before = @conversation.head()
-  for action in actions {
+  for index, action in actions {
     invariant (old @conversation.past).leads_to(@conversation.past)
     invariant leaves_others_alone(old @conversation, @conversation, author)
+    invariant @conversation.last_applied(author) >= (old @conversation).last_applied(author)
+    invariant if skips_none(actions, (old @conversation).last_applied(author)) {
+      every done in actions[..index] { done.serial <= @conversation.last_applied(author) }
+    }
 
     @conversation.apply(author, action)
   }
