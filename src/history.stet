@@ -1,4 +1,5 @@
 // A phone's copy of the conversation. Updates may reach it late, twice or never.
+import ./past { Past }
 import ./protocol { Head, Message, Origin, Revision, Update, Version }
 import ./stretches { Id, Stretches }
 
@@ -37,6 +38,9 @@ fn Messages.revise(edit self, id: Id, revision: Revision) {
   claim only_advances(old self, self)
   claim is_as_recent(@revisions.get(id), revision)
   claim identical(@origins, old @origins)
+  claim every other, kept in @revisions {
+    (old @revisions).get(other) == kept or (other == id and kept == revision)
+  }
 
   if @revisions.get(id) is some(kept) and not supersedes(revision, kept) { return }
   @revisions[id] = revision
@@ -47,6 +51,14 @@ fn Messages.add(edit self, message: Message) {
   claim is_as_recent(@revisions.get(message.id), message.revision)
   claim every id: Int {
     @origins.has(id) == (id == message.id or (old @origins).has(id))
+  }
+
+  claim every id, kept in @origins {
+    (old @origins).get(id) == kept or (id == message.id and kept == message.origin)
+  }
+
+  claim every id, kept in @revisions {
+    (old @revisions).get(id) == kept or (id == message.id and kept == message.revision)
   }
 
   @revise(message.id, message.revision)
@@ -80,10 +92,49 @@ pub type History {
   // A late page never restores deleted text or undoes a newer edit.
   claim every method { only_advances(old @messages, @messages) }
 
-pub fn History.new() -> History { History {} }
+// Whether a phone is right about the server's past. All that it holds really happened, and it has
+// missed no edit or deletion up to `synced`, even of a message that it hasn't fetched.
+pub spec fn History.follows(self, past: Past) -> Bool {
+  opaque
+  past.had(@synced)
+    and past.had(@latest)
+    and @messages.are_real(past, @latest.version)
+    and every real in past.at[@synced.version] {
+      real.revision.body is :posted(_)
+        or (@messages.revisions.get(real.id) is some(kept)
+          and kept.version >= real.revision.version)
+    }
+}
+
+pub spec fn Messages.are_real(self, past: Past, version: Int) -> Bool {
+  0 <= version < past.at.size
+    and (every id, origin in @origins { past.at[version].get(id - 1)?.origin == origin })
+    and every id, revision in @revisions { past.had_revision(version, id, revision) }
+}
+
+pub fn History.new() -> History {
+  claim every past: Past {
+    if past.had(Head {}) { result.follows(past) }
+  }
+
+  History {}
+}
 
 // Whether the phone knows that it has missed a change.
 pub fn History.is_behind(self) -> Bool { @synced.version < @latest.version }
+
+// Whether all that's new in `after` came from the update, under the same number.
+pub spec fn invents_nothing(before: Messages, update: Update, after: Messages) -> Bool {
+  (every id, origin in after.origins {
+    before.origins.get(id) == origin
+      or any message in update.messages { message.id == id and message.origin == origin }
+  })
+    and every id, revision in after.revisions {
+      before.revisions.get(id) == revision
+        or (any change in update.changes { change.id == id and change.revision == revision })
+        or any message in update.messages { message.id == id and message.revision == revision }
+    }
+}
 
 pub fn History.apply(edit self, update: Update) {
   // A change is kept whether or not its message has been fetched.
@@ -101,8 +152,20 @@ pub fn History.apply(edit self, update: Update) {
       == ((old @messages).origins.has(id) or any message in update.messages { message.id == id })
   }
 
-  claim every id, origin in @messages.origins {
-    (old @messages).origins.has(id) or update.messages.any(message => message.origin == origin)
+  claim invents_nothing(old @messages, update, @messages)
+
+  // It catches up to an update unless that would skip a change, and then it knows that it's behind.
+  claim @latest.version == max(old @latest.version, update.head.version)
+  claim @latest.newest == max(old @latest.newest, update.head.newest)
+  claim if update.since <= old @synced.version {
+    @synced.version == max(old @synced.version, update.head.version)
+  } else {
+    @synced == old @synced
+  }
+
+  // No true update can put a phone in the wrong, whichever others it has had or missed.
+  claim every past: Past {
+    if past.is_possible() and past.confirms(update) and (old self).follows(past) { @follows(past) }
   }
 
   @latest = Head {
@@ -110,9 +173,66 @@ pub fn History.apply(edit self, update: Update) {
     newest: max(@latest.newest, update.head.newest),
   }
 
-  for change in update.changes { @messages.revise(change.id, change.revision) }
-  for message in update.messages { @messages.add(message) }
+  for index, change in update.changes {
+    invariant only_advances(old @messages, @messages)
+    invariant invents_nothing(old @messages, update, @messages)
+    invariant every done in update.changes[..index] {
+      is_as_recent(@messages.revisions.get(done.id), done.revision)
+    }
+
+    @messages.revise(change.id, change.revision)
+  }
+
+  for message in update.messages {
+    invariant only_advances(old @messages, @messages)
+    invariant invents_nothing(old @messages, update, @messages)
+    invariant every change in update.changes {
+      is_as_recent(@messages.revisions.get(change.id), change.revision)
+    }
+
+    @messages.add(message)
+  }
 
   // An update that starts later than `synced` would skip the changes in between.
   if update.since <= @synced.version < update.head.version { @synced = update.head }
+  prove every past: Past {
+    if past.is_possible() and past.confirms(update) and (old self).follows(past) { @follows(past) }
+  } by {
+    keeps_following(old self, update, self, past)
+  }
+}
+
+proof fn stays_real(before: Messages, version: Int, update: Update, after: Messages, past: Past) {
+  require past.is_possible(), past.confirms(update), before.are_real(past, version)
+  require invents_nothing(before, update, after)
+  claim after.are_real(past, max(version, update.head.version))
+}
+
+proof fn keeps_following(before: History, update: Update, after: History, past: Past) {
+  require past.is_possible(), past.confirms(update), before.follows(past)
+  require only_advances(before.messages, after.messages)
+  require invents_nothing(before.messages, update, after.messages)
+  require every change in update.changes {
+    is_as_recent(after.messages.revisions.get(change.id), change.revision)
+  }
+
+  require after.latest.version == max(before.latest.version, update.head.version)
+  require after.latest.newest == max(before.latest.newest, update.head.newest)
+  require after.synced == before.synced
+    or (update.since <= before.synced.version < update.head.version and after.synced == update.head)
+  claim after.follows(past)
+
+  stays_real(before.messages, before.latest.version, update, after.messages, past)
+  prove past.had(after.synced) and past.had(after.latest)
+
+  // A change is either older than `since`, and so was already known, or else is in the update.
+  prove every index, real in past.at[after.synced.version] {
+    real.revision.body is :posted(_)
+      or is_as_recent(after.messages.revisions.get(real.id), real.revision)
+  } by {
+    prove real.id == index + 1 and past.at[real.revision.version].get(index) == real
+    if real.revision.version <= before.synced.version {
+      prove past.at[before.synced.version].get(index) == real
+    }
+  }
 }

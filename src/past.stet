@@ -1,6 +1,6 @@
 // The conversation as it stood at each version. Only proofs have this record, and they use it to
 // say that a late packet, or a phone that's behind, is still right about some earlier moment.
-import ./protocol { Change, Head, Message, Update }
+import ./protocol { Change, Head, Message, Revision, Update }
 
 // `at[v]` is the server's messages after change v.
 pub spec data Past { at: List<List<Message>> }
@@ -74,4 +74,9 @@ pub spec fn Past.confirms(self, update: Update) -> Bool {
         update.changes.has(Change { id: message.id, revision: message.revision })
       }
     }
+}
+
+// Whether a message really had this revision, at some version up to `version`.
+pub spec fn Past.had_revision(self, version: Int, id: Int, revision: Revision) -> Bool {
+  revision.version <= version < @at.size and @at[revision.version].get(id - 1)?.revision == revision
 }

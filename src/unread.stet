@@ -1,5 +1,6 @@
 // Counts unread messages, and says whether the count is exact.
 import ./history { History }
+import ./past { Past }
 import ./protocol { Message }
 
 pub type Unread = exact(Size) | minimum(Size)
@@ -58,8 +59,7 @@ pub spec fn true_count(truth: [Message], reader: Str, last_read: Int) -> Int {
 }
 
 // Whether `truth` could be the conversation at `history.synced`. The phone has every deletion up to
-// then, and has later ones only if it's behind. That the server's updates keep this true isn't
-// proved, so audit.tests compares the counts with the server's.
+// then, and has later ones only if it's behind.
 pub spec fn agrees(history: History, truth: [Message]) -> Bool {
   truth.size == history.synced.newest
     and every index, real in truth { real.id == index + 1 and agrees_on(history, real) }
@@ -71,4 +71,9 @@ pub spec fn agrees_on(history: History, real: Message) -> Bool {
   if origin != real.origin { return false }
   if real.revision.body is :deleted { return revision.body is :deleted }
   revision.body is not :deleted or history.synced.version < history.latest.version
+}
+
+pub proof fn agrees_with_past(history: History, past: Past) {
+  require past.is_possible(), history.follows(past)
+  claim past.had(history.synced) and agrees(history, past.at[history.synced.version])
 }
