@@ -42,8 +42,23 @@ pub type Network {
   chances: Map<Fault, Percent> = Map(),
   rng: random.Rng = random.new(0),
 }
+  // It never makes up a packet, or alters one.
+  claim every pub method except [send] {
+    every packet: Packet {
+      if @carries(packet) { (old self).carries(packet) }
+    }
+  }
 
-pub fn Network.new() -> Network { Network {} }
+pub spec fn Network.carries(self, packet: Packet) -> Bool {
+  opaque
+  any item in @in_flight.items() { item.packet == packet }
+}
+
+pub fn Network.new() -> Network {
+  claim every packet: Packet { not result.carries(packet) }
+
+  Network {}
+}
 
 pub fn Network.seed(edit self, seed: Int) { @rng = random.new(seed) }
 
@@ -66,6 +81,10 @@ pub fn Network.times_struck(self, fault: Fault) -> Int { @struck.get(fault) else
 
 // A packet that no fault strikes arrives in the same tick, after those that were sent before it.
 pub fn Network.send(edit self, now: Tick, take packet: Packet) {
+  claim every other: Packet {
+    if @carries(other) { other == old packet or (old self).carries(other) }
+  }
+
   @sent += 1
   (fault, lateness) = @choose_fault(packet) else {
     @schedule(now, packet)
@@ -103,6 +122,8 @@ fn Network.schedule(edit self, due: Tick, take packet: Packet) {
 
 // Takes the next packet that has arrived by `now`.
 pub fn Network.next_arrival(edit self, now: Tick) -> Packet? {
+  claim if result is some(packet) { (old self).carries(packet) }
+
   if (try @in_flight.peek()).due > now { return none }
   (try @in_flight.pop(arrives_first)).packet
 }
