@@ -2,7 +2,7 @@
 // what the users did. It also compares all that each phone prints with the model's screen.
 import ./account { Account }
 import ./model { Model }
-import ./network { Fault, Packet }
+import ./network { Fault }
 import ./player
 import ./protocol { Act, Body, Message }
 import ./timeline
@@ -25,8 +25,7 @@ pub fn Audit.new() -> Audit { Audit {} }
 
 // Returns false if the step was refused.
 pub fn Audit.take_step(edit self, step: Step) -> Bool {
-  var arrived = List<Packet>()
-  @world.take_step(step, packet => arrived.push(packet)) catch Refused(_) { return false }
+  arrived = @world.take_traced_step(step) catch Refused(_) { return false }
   @model.take_step(step)
   for packet in arrived { @model.deliver(packet) }
   if step is :gesture(user, :act(act)) { @record(user, act) }

@@ -39,6 +39,7 @@ pub type World {
   pub readonly devices: Map<Text, Device> = Map(),
   pub readonly network: Network = Network.new(),
   pub readonly crashes: Int = 0,
+  arrivals: List<Packet>? = none,  // Only kept during a traced step.
   page_size: PageSize = default_page_size,
 }
 
@@ -49,8 +50,7 @@ pub fn World.device(self, user: Str) -> edit Device fails Refused {
 }
 
 // Whatever happens to a phone or to the server takes one tick. Settings take no time.
-// `watch` is shown each packet that reaches the server or a phone.
-pub fn World.take_step(edit self, step: Step, watch: fn(Packet) = ignore) {
+pub fn World.take_step(edit self, step: Step) {
   match step {
     :join(user) => {
       if @devices.has(user) { fail Refused { reason: "{user} has already joined" } }
@@ -90,14 +90,19 @@ pub fn World.take_step(edit self, step: Step, watch: fn(Packet) = ignore) {
       _ = @device(user)
       @network.plan(fault, user, kind)
     }
-    :wait(ticks) => for _ in 0..ticks { @tick(watch) }
-    :heal => @heal(watch)
+    :wait(ticks) => for _ in 0..ticks { @tick() }
+    :heal => @heal()
   }
 
-  if takes_a_tick(step) { @tick(watch) }
+  if takes_a_tick(step) { @tick() }
 }
 
-pub fn ignore(_packet: Packet) {}
+// Takes a step, and returns the packets that reached the server or a phone, for an audit.
+pub fn World.take_traced_step(edit self, step: Step) -> List<Packet> {
+  @arrivals = List<Packet>()
+  @take_step(step)
+  @arrivals.take() else panic("a step doesn't end its own trace")
+}
 
 fn takes_a_tick(step: Step) -> Bool {
   match step {
@@ -128,7 +133,7 @@ fn World.make_gesture(edit self, user: Str, gesture: Gesture) {
 }
 
 // Has each phone send what's due, and then delivers all that has arrived, including the replies.
-fn World.tick(edit self, watch: fn(Packet)) {
+fn World.tick(edit self) {
   @now += 1
   for user, edit device in @devices {
     if not device.is_connected() { continue }
@@ -137,14 +142,14 @@ fn World.tick(edit self, watch: fn(Packet)) {
     }
   }
 
-  while @network.next_arrival(@now) is some(packet) { @deliver(packet, watch) }
+  while @network.next_arrival(@now) is some(packet) { @deliver(packet) }
 }
 
 // A packet is dropped if whoever it's for is down or offline.
-fn World.deliver(edit self, packet: Packet, watch: fn(Packet)) {
+fn World.deliver(edit self, packet: Packet) {
   match packet.payload {
     :to_server(request) => if @is_server_running {
-      watch(packet)
+      @note_arrival(packet)
       for outgoing in @server.handle(packet.user, request) {
         @network.send(@now, Packet { user: outgoing.to, payload: :to_phone(outgoing.reply) })
       }
@@ -152,14 +157,18 @@ fn World.deliver(edit self, packet: Packet, watch: fn(Packet)) {
     :to_phone(reply) => {
       edit device = @devices[packet.user]
       if not device.is_connected() { return }
-      watch(packet)
       device.phone.receive(reply)
+      @note_arrival(packet)
     }
   }
 }
 
+fn World.note_arrival(edit self, packet: Packet) {
+  if edit @arrivals is some(arrivals) { arrivals.push(packet) }
+}
+
 // Ends all faults, brings everything back up, and waits until every phone has caught up.
-fn World.heal(edit self, watch: fn(Packet)) {
+fn World.heal(edit self) {
   @network.heal()
   @is_server_running = true
   for _, edit device in @devices {
@@ -167,7 +176,7 @@ fn World.heal(edit self, watch: fn(Packet)) {
     device.set_online(true)
   }
 
-  while not @is_settled() { @tick(watch) }
+  while not @is_settled() { @tick() }
 }
 
 fn World.is_settled(self) -> Bool {
