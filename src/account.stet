@@ -1,6 +1,7 @@
 // What a phone keeps on its disk: the history, what it has yet to send, and how far its user has
 // read. Each method stands for one transaction, so a crash falls between two calls.
 import ./history { History, only_advances }
+import ./past { Past }
 import ./protocol { Act, Action, Origin, Update }
 import ./stretches { Id }
 import ./unread { Unread }
@@ -87,6 +88,12 @@ pub fn Account.receive(edit self, update: Update) {
   // The server can't have a message of this user's that the phone never sent.
   require every message in update.messages {
     message.origin.author != @user or message.origin.serial <= @last_serial
+  }
+
+  claim every past: Past {
+    if past.is_possible() and past.confirms(update) and (old @history).follows(past) {
+      @history.follows(past)
+    }
   }
 
   @history.apply(update)

@@ -28,7 +28,8 @@ pub type Conversation {
     every j in i + 1..@messages.size { @messages[i].origin != @messages[j].origin }
   }
 
-  // The past ends with the present, and is never rewritten.
+  // The past starts empty, ends with the present, and is never rewritten.
+  claim @past.had(Head {})
   claim @past.at.size == @log.size + 1 and @past.at[@log.size] == @messages
   claim @past.is_possible()
   claim every method { (old @past).leads_to(@past) }

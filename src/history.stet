@@ -236,3 +236,11 @@ proof fn keeps_following(before: History, update: Update, after: History, past: 
     }
   }
 }
+
+pub proof fn still_follows(past: Past, later: Past, history: History) {
+  about past.leads_to(later), history.follows(past)
+
+  require past.leads_to(later), history.follows(past)
+
+  claim history.follows(later)
+}

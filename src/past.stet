@@ -80,3 +80,11 @@ pub spec fn Past.confirms(self, update: Update) -> Bool {
 pub spec fn Past.had_revision(self, version: Int, id: Int, revision: Revision) -> Bool {
   revision.version <= version < @at.size and @at[revision.version].get(id - 1)?.revision == revision
 }
+
+pub proof fn still_confirms(past: Past, later: Past, update: Update) {
+  about past.leads_to(later), past.confirms(update)
+
+  require past.leads_to(later), past.confirms(update)
+
+  claim later.confirms(update)
+}

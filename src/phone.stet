@@ -1,6 +1,7 @@
 // The rules that a phone follows: what it asks the server for, and when it asks again.
 import ./account { Account, holds_copy }
 import ./history { only_advances }
+import ./past { Past }
 import ./protocol { Act, PageSize, Reply, Request }
 import ./stretches { Id, Span }
 
@@ -36,6 +37,8 @@ pub type Phone { pub readonly account: Account, session: Session = Session {} }
       }
     }
   }
+
+  claim every method except [receive] { identical(@account.history, old @account.history) }
 
   // Nothing counts as read until the user says so.
   claim every method except [mark_read] { @account.last_read == old @account.last_read }
@@ -100,6 +103,14 @@ fn Phone.want(edit self, page: Span) {
 
 // Takes any reply, even to a request that the phone has repeated or forgotten.
 pub fn Phone.receive(edit self, reply: Reply) {
+  claim every past: Past {
+    if past.is_possible()
+        and past.confirms(reply.update())
+        and (old @account).history.follows(past) {
+      @account.history.follows(past)
+    }
+  }
+
   waiting = @account.outbox.size
 
   // allow(slow-guard): the check reads each of the update's messages once, as applying it does.

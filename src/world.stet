@@ -1,5 +1,6 @@
 // Runs a server and some phones on the simulated network, one step at a time.
 import ./network { Fault, Kind, Network, Packet, Percent }
+import ./past { Past }
 import ./phone { Phone, Tick }
 import ./protocol { Act, PageSize }
 import ./server { Server }
@@ -41,6 +42,18 @@ pub type World {
   pub readonly crashes: Int = 0,
   arrivals: List<Packet>? = none,  // Only kept during a traced step.
   page_size: PageSize = default_page_size,
+}
+  // Every reply that's on its way is true, so every phone stays right about the server's past.
+  claim every packet: Packet {
+    if @network.carries(packet) { is_true(packet, @server.conversation.past) }
+  }
+
+  claim every _, device in @devices {
+    device.phone.account.history.follows(@server.conversation.past)
+  }
+
+spec fn is_true(packet: Packet, past: Past) -> Bool {
+  if packet.payload is :to_phone(reply) { past.confirms(reply.update()) } else { true }
 }
 
 pub fn World.new() -> World { World {} }
@@ -147,6 +160,8 @@ fn World.tick(edit self) {
 
 // A packet is dropped if whoever it's for is down or offline.
 fn World.deliver(edit self, packet: Packet) {
+  proved require is_true(packet, @server.conversation.past)
+
   match packet.payload {
     :to_server(request) => if @is_server_running {
       @note_arrival(packet)
