@@ -1,10 +1,14 @@
 // Runs a server and some phones on the simulated network, one step at a time.
+part rules
+
 import ./network { Fault, Kind, Network, Packet, Percent }
 import ./past { Past }
 import ./phone { Phone, Tick }
 import ./protocol { Act, PageSize }
 import ./server { Server }
 import ./stretches { Id }
+import ./timeline
+import ./unread { agrees_with_past, true_count }
 
 // What a user does with a phone.
 pub type Gesture = act(Act) | scroll | jump(Id) | mark_read
@@ -48,6 +52,7 @@ pub type World {
     if @network.carries(packet) { is_true(packet, @server.conversation.past) }
   }
 
+  claim every user, device in @devices { device.phone.account.user == user }
   claim every _, device in @devices {
     device.phone.account.history.follows(@server.conversation.past)
   }

@@ -1,0 +1,55 @@
+// The rules in NOTES.md that compare a phone with the server. Each holds for every World, and so
+// after any steps, whichever packets were lost, repeated or delayed, and whatever crashed.
+part of world
+
+// Rule 1: messages that are side by side on a phone are side by side on the server.
+pub proof fn neighbors_are_real(world: World, user: Text) {
+  require world.devices.has(user)
+
+  spec rows = timeline.rows(world.devices[user].phone.account.history)
+  spec real = world.server.conversation.messages
+  claim every i in 1..rows.size {
+    if rows[i - 1] is :message(above) and rows[i] is :message(below) {
+      real.get(above.id - 1)?.origin == above.origin and real.get(above.id)?.origin == below.origin
+    }
+  }
+
+  holds_real_messages(world, user)
+}
+
+// Rule 2: a message says what it really said at some version, and no earlier than the phone's "as
+// of".
+pub proof fn nothing_is_stale(world: World, user: Text, id: Id) {
+  require world.devices.has(user)
+
+  spec history = world.devices[user].phone.account.history
+  claim if history.messages.get(id) is some(held) {
+    world.server.conversation.past.at.get(max(held.revision.version, history.synced.version))
+        is some(real)
+      and real.get(id - 1) == held
+  }
+}
+
+// Rule 4: a count is true of the server's messages at the version that's printed beside it.
+pub proof fn unread_counts_are_right(world: World, user: Text) {
+  require world.devices.has(user)
+
+  spec account = world.devices[user].phone.account
+  spec real = world.server.conversation.past.at[account.history.synced.version]
+  claim match account.unread() {
+    :exact(count) => count == true_count(real, user, account.last_read)
+    :minimum(count) => count <= true_count(real, user, account.last_read)
+  }
+
+  agrees_with_past(account.history, world.server.conversation.past)
+}
+
+proof fn holds_real_messages(world: World, user: Text) {
+  require world.devices.has(user)
+  claim every id, origin in world.devices[user].phone.account.history.messages.origins {
+    world.server.conversation.messages.get(id - 1)?.origin == origin
+  }
+
+  spec history = world.devices[user].phone.account.history
+  prove history.messages.are_real(world.server.conversation.past, history.latest.version)
+}
