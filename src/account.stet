@@ -13,7 +13,21 @@ pub type Account {
   pub readonly outbox: List<Action> = [],
   pub readonly last_serial: Size = 0,
   pub readonly last_read: Size = 0,
+  // All that the user has ever done, in the order of its serials.
+  pub readonly acts: ProofOnly<List<Act>> = proof_only([]),
 }
+  claim @acts.size == @last_serial
+  claim every action in @outbox { @acts.get(action.serial - 1) == action.act }
+  claim every method except [queue] { @acts == old @acts }
+
+  // No message that the user ever sent has gone missing.
+  claim every index, act in @acts {
+    if act is :post(_) {
+      (any action in @outbox { action.serial == index + 1 })
+        or holds_copy(@history, @user, index + 1)
+    }
+  }
+
   // A message is never both in the outbox and in the history, or twice in the outbox.
   claim every action in @outbox {
     if action.act is :post(_) { not holds_copy(@history, @user, action.serial) }
@@ -70,6 +84,7 @@ fn Account.refusal_to_change(self, id: Id) -> Refusal? {
 // Puts what the user did in the outbox.
 pub fn Account.queue(edit self, act: Act) {
   claim if act is :post(_) { succeeds }
+  claim @acts == if succeeds { old @acts + [act] } else { old @acts }
   claim if succeeds {
     @outbox == old @outbox + [Action { serial: @last_serial, act }]
   }
@@ -79,6 +94,7 @@ pub fn Account.queue(edit self, act: Act) {
   }
 
   @last_serial += 1
+  @acts = proof_only(@acts + [act])
   @outbox.push(Action { serial: @last_serial, act })
 }
 

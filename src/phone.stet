@@ -39,6 +39,7 @@ pub type Phone { pub readonly account: Account, session: Session = Session {} }
   }
 
   claim every method except [receive] { identical(@account.history, old @account.history) }
+  claim every method except [act] { @account.acts == old @account.acts }
 
   // Nothing counts as read until the user says so.
   claim every method except [mark_read] { @account.last_read == old @account.last_read }
@@ -58,6 +59,9 @@ pub fn Phone.crash(edit self) { @session = Session {} }
 pub fn Phone.reconnect(edit self) { @session = Session { wanted: @session.wanted } }
 
 pub fn Phone.act(edit self, act: Act) {
+  claim if act is :post(_) { succeeds }
+  claim if succeeds { @account.acts == old @account.acts + [act] }
+
   @account.queue(act)
   @session.send_at = 0
 }

@@ -30,6 +30,30 @@ pub proof fn nothing_is_stale(world: World, user: Text, id: Id) {
   }
 }
 
+// Rule 3: a message that the user sent is either pending or has a row, and never has two.
+pub proof fn a_post_appears_once(world: World, user: Text, serial: Serial) {
+  require world.devices.has(user)
+
+  spec account = world.devices[user].phone.account
+
+  require account.acts.get(serial - 1) is some(:post(_))
+
+  spec rows = timeline.rows(account.history)
+  claim (any action in account.outbox { action.serial == serial })
+    != any row in rows { is_copy(row, user, serial) }
+  claim every i in 0..rows.size {
+    every j in i + 1..rows.size {
+      not (is_copy(rows[i], user, serial) and is_copy(rows[j], user, serial))
+    }
+  }
+
+  holds_real_messages(world, user)
+}
+
+pub spec fn is_copy(row: timeline.Row, user: Str, serial: Int) -> Bool {
+  row is :message(message) and message.origin.author == user and message.origin.serial == serial
+}
+
 // Rule 4: a count is true of the server's messages at the version that's printed beside it.
 pub proof fn unread_counts_are_right(world: World, user: Text) {
   require world.devices.has(user)

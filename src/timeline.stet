@@ -48,10 +48,23 @@ pub fn rows(history: History) -> List<Row> {
   claim skips_nothing(result, history.latest.newest)
   claim every row in result { is_faithful(row, history) }
 
+  // Each message that's held has a row, and no two rows overlap.
+  claim every id, _ in history.messages.origins {
+    any row in result { row is :message(message) and message.id == id }
+  }
+
+  claim every i in 0..result.size {
+    every j in i + 1..result.size { result[i].last() < result[j].first() }
+  }
+
   newest = history.latest.newest
   var rows = List<Row>(), done: Size = 0
   while done < newest {
     invariant done <= newest and skips_nothing(rows, done)
+    invariant every above in rows { above.last() <= done }
+    invariant every id, _ in history.messages.origins {
+      id > done or any above in rows { above is :message(message) and message.id == id }
+    }
 
     row = row_at(history, done + 1)
     done = row.last()

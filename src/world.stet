@@ -4,7 +4,7 @@ part rules
 import ./network { Fault, Kind, Network, Packet, Percent }
 import ./past { Past }
 import ./phone { Phone, Tick }
-import ./protocol { Act, PageSize }
+import ./protocol { Act, PageSize, Serial }
 import ./server { Server }
 import ./stretches { Id }
 import ./timeline
