@@ -84,6 +84,13 @@ fn Account.refusal_to_change(self, id: Id) -> Refusal? {
 // Puts what the user did in the outbox.
 pub fn Account.queue(edit self, act: Act) {
   claim if act is :post(_) { succeeds }
+  claim if act is :revise(id, _) | :delete(id) {
+    succeeds
+      == (@history.messages.get(id) is some(message)
+        and message.origin.author == @user
+        and message.revision.body is not :deleted)
+  }
+
   claim @acts == if succeeds { old @acts + [act] } else { old @acts }
   claim if succeeds {
     @outbox == old @outbox + [Action { serial: @last_serial, act }]
@@ -126,6 +133,10 @@ pub fn Account.receive(edit self, update: Update) {
 
 // Drops the edits and deletions that the server has carried out. Posts wait for their copies.
 pub fn Account.acknowledge(edit self, last_applied: Size) {
+  claim every action in old @outbox {
+    @outbox.has(action) == (action.serial > last_applied or action.act is :post(_))
+  }
+
   @outbox.retain(action => action.serial > last_applied or action.act is :post(_))
 }
 

@@ -66,7 +66,11 @@ pub fn Phone.act(edit self, act: Act) {
   @session.send_at = 0
 }
 
-pub fn Phone.mark_read(edit self) { @account.mark_read() }
+pub fn Phone.mark_read(edit self) {
+  claim @account.last_read == @account.history.latest.newest
+
+  @account.mark_read()
+}
 
 // Scrolls up to the first gap, and asks for the page at its newer end.
 pub fn Phone.scroll(edit self, page_size: PageSize) {
@@ -139,6 +143,18 @@ pub fn Phone.poll(edit self, now: Tick, page_size: PageSize) -> List<Request> {
   // It fetches the page that the user is waiting for, and no other.
   claim every page: Span {
     result.has(:fetch(page)) == (@session.wanted == page and now >= old @session.fetch_at)
+  }
+
+  // While anything is unconfirmed, it keeps sending the oldest of it.
+  claim if not @account.outbox.is_empty() and now >= old @session.send_at {
+    @session.send_at == now + 5 and any request in result {
+      request is :send(actions) and actions.size > 0 and actions.is_prefix_of(@account.outbox)
+    }
+  }
+
+  // A sync starts where the phone has caught up to, so its answer can't skip a change.
+  claim every request in result {
+    if request is :sync(since, _) { since == @account.history.synced }
   }
 
   var requests = List<Request>()
