@@ -74,6 +74,34 @@ test "a lost acknowledgment and a crash leave one copy" {
   expect world.server.conversation.messages.size == 1
 }
 
+// The audit believes the simulator about what arrived, so these make sure that outages are real.
+test "nothing reaches a server that's down" {
+  var world = after_a_week_offline()
+  world.take_step(:crash_server)
+  expect world.take_traced_step(by_ann(:post("6"))).is_empty()
+  expect world.server.conversation.messages.size == 5
+}
+
+test "nothing reaches a phone that's down or offline" {
+  var world = after_a_week_offline()
+  world.take_steps([each(:crash_phone("bob"), :set_online("bob", false)), by_ann(:delete(1))])
+  world.take_step(:wait(30))
+  expect world.bodies("bob")[0] == :posted("1")
+}
+
+test "a phone that crashes forgets its scroll" {
+  var world = after_a_week_offline()
+  world.take_steps([:plan_fault(:lose, "bob", :page), :gesture("bob", :scroll)])
+  world.take_steps([:crash_phone("bob"), :restart_phone("bob"), :wait(30)])
+  expect world.bodies("bob")[1] is none
+}
+
+test "a server that crashes forgets whom to push to" {
+  var world = after_a_week_offline()
+  world.take_steps([:crash_server, :restart_server])
+  expect world.take_traced_step(by_ann(:delete(1))).map(packet => packet.kind()) == [:send, :ack]
+}
+
 test "a heartbeat finds a deletion whose push was lost" {
   var world = after_a_week_offline()
   world.take_steps([:plan_fault(:lose, "bob", :push), by_ann(:delete(1))])
