@@ -56,6 +56,13 @@ pub spec fn answers(reply: Reply, user: Str, request: Request, conversation: Con
   }
 }
 
+pub spec fn announces(reply: Reply, before: Head, conversation: Conversation) -> Bool {
+  reply is :push(update)
+    and update.since == before.version
+    and before.newest <= conversation.messages.size
+    and update.messages == conversation.messages[before.newest..]
+}
+
 // Whether each action is a repeat, or the next after `done`, or follows the one before it.
 pub spec fn skips_none(actions: [Action], done: Int) -> Bool {
   every index, action in actions {
@@ -99,6 +106,17 @@ pub fn Server.handle(edit self, user: Str, request: Request) -> List<Outgoing> {
 }
 
 fn Server.carry_out(edit self, author: Str, actions: [Action]) -> List<Outgoing> {
+  // Everyone else who's connected is told of each change, with all the new messages.
+  claim if @conversation.head() != (old @conversation).head() {
+    every other in old @connected {
+      other == author or any outgoing in result { outgoing.to == other }
+    }
+  }
+
+  claim every outgoing in result[1..] {
+    announces(outgoing.reply, (old @conversation).head(), @conversation)
+  }
+
   before = @conversation.head()
   for index, action in actions {
     invariant (old @conversation.past).leads_to(@conversation.past)
@@ -121,6 +139,10 @@ fn Server.carry_out(edit self, author: Str, actions: [Action]) -> List<Outgoing>
 
   push = Reply.push(@update(before.version, @messages_after(before.newest, after.newest)))
   for user in @connected {
+    invariant every other in @connected {
+      _rest.has(other) or other == author or any sent in outgoing { sent.to == other }
+    }
+
     if user != author { outgoing.push(Outgoing { to: user, reply: push }) }
   }
 
