@@ -97,6 +97,8 @@ pub type NoSuchMessage {}
 
 // Goes to a message, as by a link or a search. If it's in a gap, asks for the page that it starts.
 pub fn Phone.jump(edit self, id: Id, page_size: PageSize) {
+  claim if fails { identical(self, old self) }
+
   history = @account.history
   if id > history.latest.newest { fail NoSuchMessage {} }
   @session.wanted = none

@@ -58,3 +58,15 @@ test "a jump to a message that's held replaces a scroll that's still waiting" {
   phone.jump(9, 2)
   expect phone.poll(2, 2).is_empty()
 }
+
+test "a new action, or room in the batch, doesn't wait for the retry" {
+  var phone = synced_phone()
+  for n in 1..=51 {
+    phone.act(:post("text {n}"))
+    expect phone.poll(2, 2) is [:send(actions)] and actions.size == min(n, 50)
+  }
+
+  expect phone.poll(3, 2).is_empty()
+  phone.receive(:page(page([post(10, "bob")], newest: 10)))
+  expect phone.poll(3, 2) is [:send(batch)] and batch.last()?.serial == 51
+}

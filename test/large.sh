@@ -29,8 +29,11 @@ END
 # After a long mix has healed, every phone shows what the server has.
 "$PROGRAM" mix --steps 100000 --heal --script | grep -v -e '^show' -e '^note' > script
 for name in server ann bob cy; do
-  { cat script; echo "show $name"; } | "$PROGRAM" run > shown
-  tail -n +2 shown > "$name"
+  { cat script; echo "show $name"; } | "$PROGRAM" run > "$name.shown"
+  tail -n +2 "$name.shown" > "$name"
   cmp server "$name"
 done
 test "$(wc -l < server)" -gt 10000
+
+# They could all be cut short alike, so count the lines against the server's heading.
+test "$(grep -c '^  #' server)" -eq "$(head -n 1 server.shown | cut -d ' ' -f 2 | tr -d ,)"
