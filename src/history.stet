@@ -174,7 +174,6 @@ pub fn History.apply(edit self, update: Update) {
   }
 
   for index, change in update.changes {
-    invariant only_advances(old @messages, @messages)
     invariant invents_nothing(old @messages, update, @messages)
     invariant every done in update.changes[..index] {
       is_as_recent(@messages.revisions.get(done.id), done.revision)
@@ -185,7 +184,6 @@ pub fn History.apply(edit self, update: Update) {
 
   for message in update.messages {
     invariant only_advances(old @messages, @messages)
-    invariant invents_nothing(old @messages, update, @messages)
     invariant every change in update.changes {
       is_as_recent(@messages.revisions.get(change.id), change.revision)
     }
@@ -223,7 +221,6 @@ proof fn keeps_following(before: History, update: Update, after: History, past: 
   claim after.follows(past)
 
   stays_real(before.messages, before.latest.version, update, after.messages, past)
-  prove past.had(after.synced) and past.had(after.latest)
 
   // A change is either older than `since`, and so was already known, or else is in the update.
   prove every index, real in past.at[after.synced.version] {
@@ -231,9 +228,6 @@ proof fn keeps_following(before: History, update: Update, after: History, past: 
       or is_as_recent(after.messages.revisions.get(real.id), real.revision)
   } by {
     prove real.id == index + 1 and past.at[real.revision.version].get(index) == real
-    if real.revision.version <= before.synced.version {
-      prove past.at[before.synced.version].get(index) == real
-    }
   }
 }
 

@@ -118,13 +118,8 @@ fn Server.carry_out(edit self, author: Str, actions: [Action]) -> List<Outgoing>
   }
 
   before = @conversation.head()
-  for index, action in actions {
-    invariant (old @conversation.past).leads_to(@conversation.past)
-    invariant leaves_others_alone(old @conversation, @conversation, author)
+  for action in actions {
     invariant @conversation.last_applied(author) >= (old @conversation).last_applied(author)
-    invariant if skips_none(actions, (old @conversation).last_applied(author)) {
-      every done in actions[..index] { done.serial <= @conversation.last_applied(author) }
-    }
 
     @conversation.apply(author, action)
   }

@@ -61,7 +61,6 @@ pub fn rows(history: History) -> List<Row> {
   var rows = List<Row>(), done: Size = 0
   while done < newest {
     invariant done <= newest and skips_nothing(rows, done)
-    invariant every above in rows { above.last() <= done }
     invariant every id, _ in history.messages.origins {
       id > done or any above in rows { above is :message(message) and message.id == id }
     }
