@@ -24,9 +24,10 @@
 ## Other rules
 - Each user has one phone, and there's one conversation. A new phone starts with nothing read.
 - A phone that reconnects gets every edit and deletion that it missed, in one reply, but only the
-  newest page of messages. It never fills a gap unless its user scrolls or jumps.
+  newest page of messages. It never fetches an older page unless its user scrolls or jumps.
 - A phone asks again after 5 ticks without an answer, and syncs every 20 in case a push was lost.
-- A new scroll or jump replaces one that's still waiting. A deleted message takes up room in a page.
+- A scroll or jump that's made offline is fetched on reconnecting. A new one replaces one that's still
+  waiting, even if it has nothing to fetch. A deleted message takes up room in a page.
 - Your own messages and deleted ones are never unread, and an edit doesn't make one unread again.
 - A message can't be edited or deleted until it's confirmed. Your own edit or deletion only shows
   once the server has carried it out, and an edit that's queued behind its deletion is dropped.

@@ -47,24 +47,45 @@ A phone's packets are `send`, `fetch` and `sync`, which the server answers with 
 or a script that can't be read, and 1 for an impossible step, such as editing someone else's message.
 
 ## What's proved
+These hold whichever packets are lost, repeated or delayed, and whatever crashes. They're about steps
+that finish, so they don't rule out a panic or a wait that never ends.
+- **Agreement.** Every update from the server is true of the moment that it names. Every message on
+  a phone is one that the server really had, with no edit or deletion missing up to the phone's "as
+  of". A phone that can't catch up to an update without skipping a change knows that it's behind.
 - **Gaps.** A phone's stretches are exactly the messages that it has fetched, and those that touch
-  are joined. Its rows cover every message number that it knows of, once and in order, so two
-  messages are side by side only if they're consecutive. No gap hides a message that it holds.
-- **Late pages.** Whatever arrives, in any order, a deleted message stays deleted, and a message
-  only changes to a later version. A change is kept even if its message hasn't been fetched.
-- **Sending once.** On a phone, a post stays in the outbox until the server's copy is in the
-  history, and is never in both. This relies on a check at run time, that the server hasn't sent a
-  message of the user's that the phone never wrote. The server never posts the same send twice.
-- **Ownership.** On the server, an action only changes its own author's messages, and never a
-  deleted one.
-- **Unread counts.** An exact count is right and a minimum isn't too high, provided that what the
-  phone holds agrees with the server as of the change that's printed.
+  are joined. Its rows cover every message number that it knows of, once and in order, and two
+  messages are side by side only if they are on the server. No gap hides a message that it holds.
+- **Late pages.** Whatever a phone receives, in any order, a deleted message stays deleted, and a
+  message only changes to a later version. A change is kept even if its message hasn't been fetched.
+- **Sending once.** Each message that a phone has ever sent is either pending once or has one row,
+  and never both. The server never posts the same send twice. This relies on the check below.
+- **Edits and deletions.** The server carries out each user's actions in order. A valid edit or
+  deletion changes the message that it names and no other. Nobody changes someone else's message, or
+  a deleted one.
+- **Answers.** A fetch that reaches the server is answered with the messages that it names, a sync
+  with every missed change and only the newest page, and a send with the copies of its posts. A push
+  goes out to everyone else who's connected.
+- **Unread counts.** An exact count is right and a minimum isn't too high, for the server's messages
+  at the phone's "as of". Only reading moves the read marker, to the newest message the phone knows of.
+- **Scrolling.** A scroll asks for a page with the newest missing message. The phone goes on wanting
+  a page until it has it, unless it crashes or its user scrolls or jumps again.
+- **Printing.** A timeline has one line for each row and each pending action, in order, and no others
+  but its heading and the divider. The function that prints lines leaves none out.
+
+## What's checked at run time
+A phone checks each reply for a message of its user's that it never sent, and panics if there is one.
+The server would panic if a phone asked for a message that doesn't exist.
 
 ## What's only tested
-Those proofs are each about one node. That the server's replies keep a phone in agreement with it,
-that retries get every post, edit and deletion through in order, and that all phones end up the same
-are tested: generated and seeded runs check the rules in NOTES.md after each step, against a plain
-record of what the users did. The simulated network, the parser and the printed text are tested too.
+- That retries get everything through, when they're sent, and that all phones end up the same.
+- That the simulator hands each gesture and packet to the right node, and keeps a phone's saved state
+  through a crash. So it's only tested that a confirmed message has the words that its author typed.
+- That a pending edit or deletion stays until the server has carried it out, and which page a jump gets.
+- The wording of each line, the passing of lines from `show` to the printer, the parser and the mixer.
+
+Generated and seeded runs, in which people also repeat themselves, check the rules in NOTES.md after
+each step. They compare every phone's lines with those of a plain model, which sees only what the users
+did and which packets arrived, and end by checking that everyone catches up within a limit.
 
 A run of a million messages takes a second or two. An outbox is rescanned for each reply, so
 draining a huge one is slower: 100,000 unsent messages take over a second, and 400,000 about 20.
@@ -72,4 +93,5 @@ draining a huge one is slower: 100,000 unsent messages take over a second, and 4
 ## The code
 In src/, `protocol` is what's said. `conversation` and `server` are the server's rules. `stretches`,
 `history`, `account`, `phone`, `timeline` and `unread` are a phone's. `network` and `world` simulate
-them, and the rest is the command.
+them. `past` is the record of every version that the proofs compare with, and `rules` states what holds
+of a whole world. The rest is the command.
