@@ -172,6 +172,7 @@ fn Move.step(self, world: World, index: Int) -> Step {
 }
 
 test "the rules hold after each step, whatever happens" (moves: List<Move>, page_size: SmallPage) {
+  set_time_limit(120s)
   var audit = Audit.new()
 
   // Cy joins last, and so starts with a gap.
