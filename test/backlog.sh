@@ -1,6 +1,6 @@
 #!/bin/sh
-# A phone's work for a reply mustn't grow with its outbox. Each run here needs about two seconds, and
-# would need minutes if it did. The limit is on CPU time, so a busy machine doesn't trip it.
+# A phone's work for a reply mustn't grow with its outbox. Each run here needs a few seconds, and
+# would need far more if it did. The limit is on CPU time, so a busy machine doesn't trip it.
 ulimit -t 20
 status=0
 
@@ -13,6 +13,31 @@ drains() {
 drains "posts made offline" 1000000 <<END
 ann offline
 ann chatter 1000000
+END
+
+drains "edits and deletions made while the server was down" 1200000 <<END
+ann chatter 400000
+server crash
+$(seq 400000 | sed 's/.*/ann edit #& again/')
+$(seq 400000 | sed 's/.*/ann delete #&/')
+END
+
+drains "two backlogs at once, on a bad network" 1000000 <<END
+chance lose 100
+ann chatter 500000
+bob chatter 500000
+chance lose 30
+chance repeat 30
+chance delay 30
+wait 30000
+END
+
+drains "a backlog that's stuck while pushes keep coming" 400000 <<END
+ann offline
+ann chatter 200000
+$(seq 50000 | sed 's/.*/lose ann send/')
+ann online
+bob chatter 200000
 END
 
 exit $status
