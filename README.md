@@ -87,8 +87,7 @@ Generated and seeded runs, in which people also repeat themselves, check the rul
 each step. They compare every phone's lines with those of a plain model, which sees only what the users
 did and which packets arrived, and end by checking that everyone catches up within a limit.
 
-A run of a million messages takes a second or two. An outbox is rescanned for each reply, so
-draining a huge one is slower: 100,000 unsent messages take over a second, and 400,000 about 20.
+A run of a million messages takes a second or two, even if they were all written offline.
 
 ## The code
 In src/, `protocol` is what's said. `conversation` and `server` are the server's rules. `stretches`,

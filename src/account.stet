@@ -2,7 +2,7 @@
 // read. Each method stands for one transaction, so a crash falls between two calls.
 import ./history { History, only_advances }
 import ./past { Past }
-import ./protocol { Act, Action, Origin, Update }
+import ./protocol { Act, Action, Update }
 import ./stretches { Id }
 import ./unread { Unread }
 
@@ -10,7 +10,7 @@ pub type Account {
   pub readonly user: Text,
   pub readonly history: History = History.new(),
   // What the user has done that the server hasn't confirmed, oldest first.
-  pub readonly outbox: List<Action> = [],
+  pub readonly outbox: Deque<Action> = Deque(),
   pub readonly last_serial: Size = 0,
   pub readonly last_read: Size = 0,
   // All that the user has ever done, in the order of its serials.
@@ -33,9 +33,7 @@ pub type Account {
     if action.act is :post(_) { not holds_copy(@history, @user, action.serial) }
   }
 
-  claim every i in 0..@outbox.size {
-    every j in i + 1..@outbox.size { @outbox[i].serial < @outbox[j].serial }
-  }
+  claim is_oldest_first(@outbox.items())
 
   // No serial is used again.
   claim every action in @outbox { action.serial <= @last_serial }
@@ -61,6 +59,12 @@ pub type Account {
 
 pub spec fn holds_copy(history: History, user: Str, serial: Int) -> Bool {
   any _, origin in history.messages.origins { origin.author == user and origin.serial == serial }
+}
+
+pub spec fn is_oldest_first(actions: [Action]) -> Bool {
+  every i in 0..actions.size {
+    every j in i + 1..actions.size { actions[i].serial < actions[j].serial }
+  }
 }
 
 pub table Refusal | reason: Str {
@@ -93,7 +97,7 @@ pub fn Account.queue(edit self, act: Act) {
 
   claim @acts == if succeeds { old @acts + [act] } else { old @acts }
   claim if succeeds {
-    @outbox == old @outbox + [Action { serial: @last_serial, act }]
+    @outbox.items() == old @outbox.items() + [Action { serial: @last_serial, act }]
   }
 
   if act is :revise(id, _) | :delete(id) and @refusal_to_change(id) is some(refusal) {
@@ -102,7 +106,7 @@ pub fn Account.queue(edit self, act: Act) {
 
   @last_serial += 1
   @acts = proof_only(@acts + [act])
-  @outbox.push(Action { serial: @last_serial, act })
+  @outbox.push_back(Action { serial: @last_serial, act })
 }
 
 // Applies an update, and matches the user's pending messages with the server's copies in it. A copy
@@ -122,13 +126,17 @@ pub fn Account.receive(edit self, update: Update) {
   @history.apply(update)
   if @outbox.is_empty() { return }
 
-  copies = Set.of(update.messages.map(message => @history.messages.origins[message.id]))
-  prove every message in update.messages { copies.has(@history.messages.origins[message.id]) }
+  origins = update.messages.map(message => @history.messages.origins[message.id])
+  serials = origins.filter(origin => origin.author == @user).map(origin => origin.serial)
+  prove every message in update.messages { origins.has(@history.messages.origins[message.id]) }
+  prove every origin in origins { origin.author != @user or serials.has(origin.serial) }
+  prove every serial in serials { holds_copy(@history, @user, serial) }
   prove every id, origin in @history.messages.origins {
-    copies.has(origin) or (old @history).messages.origins.get(id) == origin
+    origins.has(origin) or (old @history).messages.origins.get(id) == origin
   }
 
-  @outbox.retain(action => not copies.has(Origin { author: @user, serial: action.serial }))
+  last = serials.max() else return
+  drop_up_to(edit @outbox, last, action => serials.has(action.serial))
 }
 
 // Drops the edits and deletions that the server has carried out. Posts wait for their copies.
@@ -137,7 +145,30 @@ pub fn Account.acknowledge(edit self, last_applied: Size) {
     @outbox.has(action) == (action.serial > last_applied or action.act is :post(_))
   }
 
-  @outbox.retain(action => action.serial > last_applied or action.act is :post(_))
+  drop_up_to(edit @outbox, last_applied, action => action.act is not :post(_))
+}
+
+// Drops the confirmed actions among those up to serial `last`. It never visits the later ones,
+// since a reply is about one batch at most, and the backlog behind that may be huge.
+fn drop_up_to(edit outbox: Deque<Action>, last: Int, is_confirmed: fn(Action) -> Bool) {
+  proved require is_oldest_first(outbox.items())
+  claim is_oldest_first(outbox.items())
+  claim every action in outbox { (old outbox).has(action) }
+  claim every action in old outbox {
+    outbox.has(action) == (action.serial > last or not is_confirmed(action))
+  }
+
+  var at: Size = 0
+  while at < outbox.size and outbox[at].serial <= last {
+    invariant at <= outbox.size and is_oldest_first(outbox.items())
+    invariant every action in outbox { (old outbox).has(action) }
+    invariant every i in 0..at { not is_confirmed(outbox[i]) }
+    invariant every action in old outbox {
+      outbox.has(action) or (action.serial <= last and is_confirmed(action))
+    }
+
+    if is_confirmed(outbox[at]) { outbox.remove(at) } else { at += 1 }
+  }
 }
 
 // Marks everything that the phone knows of as read, including what's in its gaps.

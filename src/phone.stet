@@ -150,7 +150,9 @@ pub fn Phone.poll(edit self, now: Tick, page_size: PageSize) -> List<Request> {
   // While anything is unconfirmed, it keeps sending the oldest of it.
   claim if not @account.outbox.is_empty() and now >= old @session.send_at {
     @session.send_at == now + 5 and any request in result {
-      request is :send(actions) and actions.size > 0 and actions.is_prefix_of(@account.outbox)
+      request is :send(actions)
+        and actions.size > 0
+        and actions.is_prefix_of(@account.outbox.items())
     }
   }
 
@@ -167,7 +169,8 @@ pub fn Phone.poll(edit self, now: Tick, page_size: PageSize) -> List<Request> {
   }
 
   if not @account.outbox.is_empty() and now >= @session.send_at {
-    requests.push(:send(@account.outbox.first_items(max_batch)))
+    batch = List.filled_by(min(@account.outbox.size, max_batch), index => @account.outbox[index])
+    requests.push(:send(batch))
     @session.send_at = now + retry_ticks
   }
 
