@@ -110,6 +110,17 @@ test "a heartbeat finds a deletion whose push was lost" {
   expect world.bodies("bob")[0] == :deleted
 }
 
+test "a lost sync is tried again, even if an old answer turns up meanwhile" {
+  var world = after_a_week_offline()
+  world.take_steps([:set_online("bob", false), :plan_fault(:repeat, "bob", :news)])
+  world.take_steps([:set_online("bob", true), :set_online("bob", false), by_ann(:delete(1))])
+
+  // The second copy of that answer arrives a tick after the next sync is lost.
+  world.take_steps([:wait(26), :plan_fault(:lose, "bob", :sync), :set_online("bob", true)])
+  world.take_step(:wait(5))
+  expect world.bodies("bob")[0] == :deleted
+}
+
 test "outboxes longer than a batch drain side by side, each in order" {
   var world = World.new()
   world.take_steps([:join("ann"), :join("bob"), :crash_server])
