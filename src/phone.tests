@@ -1,5 +1,6 @@
 import ./protocol { Action, Head, Update }
 import ./samples { page, post, push }
+import ./server { Server }
 
 // A phone that synced at tick 1, and got the last two of nine messages.
 fn synced_phone() -> Phone {
@@ -69,4 +70,44 @@ test "a new action, or room in the batch, doesn't wait for the retry" {
   expect phone.poll(3, 2).is_empty()
   phone.receive(:page(page([post(10, "bob")], newest: 10)))
   expect phone.poll(3, 2) is [:send(batch)] and batch.last()?.serial == 51
+}
+
+// Each of these gives a phone something to ask for.
+type Occasion = heartbeat | reconnect | crash | post | scroll
+
+fn Phone.meet(edit self, occasion: Occasion) {
+  match occasion {
+    :heartbeat => {}
+    :reconnect => @reconnect()
+    :crash => @crash()
+    :post => @act(:post("hi"))
+    :scroll => @scroll(1)
+  }
+}
+
+test "no old reply passes for the answer to a lost request" (
+  earlier: List<Occasion>,
+  last: Occasion,
+) {
+  var phone = Phone.new("bob"), server = Server.new(), replies = List<Reply>(), now: Tick = 1
+  for index, occasion in earlier {
+    // Ann posts two messages to a page of one, and their pushes are lost, which leaves a gap.
+    posts = List.filled_by(2, n => Action { serial: 2 * index + n + 1, act: :post("hi") })
+    _ = server.handle("ann", :send(posts))
+
+    phone.meet(occasion)
+    for request in phone.poll(now, 1) {
+      answers = server.handle("bob", request)
+      phone.receive(answers[0].reply)
+      replies.push(answers[0].reply)
+    }
+
+    now += 20
+  }
+
+  phone.meet(last)
+  lost = phone.poll(now, 1)
+  for reply in replies { phone.receive(reply) }
+  expect not lost.is_empty() and phone.poll(now + 4, 1).is_empty()
+  expect phone.poll(now + 5, 1) == lost
 }
