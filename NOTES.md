@@ -26,6 +26,7 @@
 - A phone that reconnects gets every edit and deletion that it missed, in one reply, but only the
   newest page of messages. It never fetches an older page unless its user scrolls or jumps.
 - A phone asks again after 5 ticks without an answer, and syncs every 20 in case a push was lost.
+  A late or repeated answer to an earlier sync doesn't count as the answer to a new one.
 - A scroll or jump that's made offline is fetched on reconnecting. A new one replaces one that's still
   waiting, even if it has nothing to fetch. A deleted message takes up room in a page.
 - Your own messages and deleted ones are never unread, and an edit doesn't make one unread again.

@@ -1,7 +1,6 @@
 // A simulated network between the phones and the server, which loses, repeats and delays packets.
 import random
-import ./phone { Tick }
-import ./protocol { Reply, Request }
+import ./protocol { Reply, Request, Tick }
 
 pub type Payload = to_server(Request) | to_phone(Reply)
 
@@ -14,10 +13,10 @@ pub fn Packet.kind(self) -> Kind {
   match @payload {
     :to_server(:send(_)) => :send
     :to_server(:fetch(_)) => :fetch
-    :to_server(:sync(_, _)) => :sync
+    :to_server(:sync(_, _, _)) => :sync
     :to_phone(:ack(_, _)) => :ack
     :to_phone(:page(_)) => :page
-    :to_phone(:news(_)) => :news
+    :to_phone(:news(_, _)) => :news
     :to_phone(:push(_)) => :push
   }
 }

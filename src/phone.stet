@@ -2,11 +2,8 @@
 import ./account { Account, holds_copy }
 import ./history { only_advances }
 import ./past { Past }
-import ./protocol { Act, PageSize, Reply, Request }
+import ./protocol { Act, PageSize, Reply, Request, Tick }
 import ./stretches { Id, Span }
-
-// Simulated time.
-pub type Tick = Int where it >= 0
 
 const retry_ticks = 5
 
@@ -22,7 +19,7 @@ type Session {
   wanted: Span? = none,  // The page that the user is waiting for.
   fetch_at: Tick = 0,
   last_sync: Tick? = none,
-  is_sync_answered: Bool = false,
+  open_sync: Tick? = none,  // When the sync that has no answer yet was first asked.
 }
 
 pub type Phone { pub readonly account: Account, session: Session = Session {} }
@@ -127,7 +124,7 @@ pub fn Phone.receive(edit self, reply: Reply) {
   @account.receive(reply.update())
   match reply {
     :ack(last_applied, _) => @account.acknowledge(last_applied)
-    :news(_) => @session.is_sync_answered = true
+    :news(asked_at, _) => if @session.open_sync == asked_at { @session.open_sync = none }
     :page(_) | :push(_) => {}
   }
 
@@ -158,14 +155,15 @@ pub fn Phone.poll(edit self, now: Tick, page_size: PageSize) -> List<Request> {
 
   // A sync starts where the phone has caught up to, so its answer can't skip a change.
   claim every request in result {
-    if request is :sync(since, _) { since == @account.history.synced }
+    if request is :sync(_, since, _) { since == @account.history.synced }
   }
 
   var requests = List<Request>()
   if @is_sync_due(now) {
-    requests.push(:sync(@account.history.synced, page_size))
+    asked_at = @session.open_sync else now
+    requests.push(:sync(asked_at, @account.history.synced, page_size))
     @session.last_sync = now
-    @session.is_sync_answered = false
+    @session.open_sync = asked_at
   }
 
   if not @account.outbox.is_empty() and now >= @session.send_at {
@@ -184,7 +182,7 @@ pub fn Phone.poll(edit self, now: Tick, page_size: PageSize) -> List<Request> {
 
 fn Phone.is_sync_due(self, now: Tick) -> Bool {
   last_sync = @session.last_sync else return true
-  seems_current = @session.is_sync_answered and not @account.history.is_behind()
+  seems_current = @session.open_sync is none and not @account.history.is_behind()
   now - last_sync >= if seems_current { heartbeat_ticks } else { retry_ticks }
 }
 

@@ -1,4 +1,4 @@
-import ./protocol { Action, Head, Update }
+import ./protocol { Action, Head, Tick, Update }
 import ./samples { page, post, push }
 import ./server { Server }
 
@@ -6,22 +6,30 @@ import ./server { Server }
 fn synced_phone() -> Phone {
   var phone = Phone.new("bob")
   _ = phone.poll(1, 2)
-  phone.receive(:news(Update { ..page([post(8), post(9)], newest: 9), since: 0 }))
+  phone.receive(:news(1, Update { ..page([post(8), post(9)], newest: 9), since: 0 }))
   phone
 }
 
 fn fetching(first: Id, last: Id) -> List<Request> { [:fetch(Span { first, last })] }
 
-const sync_request: Request = :sync(Head { version: 9, newest: 9 }, 2)
+fn sync_request(asked_at: Tick) -> Request { :sync(asked_at, Head { version: 9, newest: 9 }, 2) }
 
 test "a phone syncs rarely, unless it knows that it has missed something" {
   var phone = synced_phone()
   expect phone.poll(20, 2).is_empty()
-  expect phone.poll(21, 2) == [sync_request]
+  expect phone.poll(21, 2) == [sync_request(21)]
 
   var behind = synced_phone()
   behind.receive(:push(push(1, :deleted, version: 11, newest: 9)))
-  expect behind.poll(6, 2) == [sync_request]
+  expect behind.poll(6, 2) == [sync_request(6)]
+}
+
+test "a slow answer still counts once its sync has been retried" {
+  var phone = synced_phone()
+  for now in [21, 26] { expect phone.poll(now, 2) == [sync_request(21)] }
+  phone.receive(:news(21, page([], newest: 9)))
+  expect phone.poll(45, 2).is_empty()
+  expect phone.poll(46, 2) == [sync_request(46)]
 }
 
 test "a scroll asks again until its page arrives" {
@@ -50,7 +58,7 @@ test "a crash forgets a scroll, but not a message" {
   phone.act(:post("hi"))
   _ = phone.poll(2, 2)
   phone.crash()
-  expect phone.poll(3, 2) == [sync_request, :send([Action { serial: 1, act: :post("hi") }])]
+  expect phone.poll(3, 2) == [sync_request(3), :send([Action { serial: 1, act: :post("hi") }])]
 }
 
 test "a jump to a message that's held replaces a scroll that's still waiting" {
@@ -89,7 +97,10 @@ test "no old reply passes for the answer to a lost request" (
   earlier: List<Occasion>,
   last: Occasion,
 ) {
-  var phone = Phone.new("bob"), server = Server.new(), replies = List<Reply>(), now: Tick = 1
+  var phone = Phone.new("bob")
+  var server = Server.new()
+  var replies = List<Reply>()
+  var now: Tick = 1
   for index, occasion in earlier {
     // Ann posts two messages to a page of one, and their pushes are lost, which leaves a gap.
     posts = List.filled_by(2, n => Action { serial: 2 * index + n + 1, act: :post("hi") })

@@ -43,21 +43,25 @@ pub type Act = post(Text) | revise(Id, Text) | delete(Id)
 
 pub data Action { serial: Serial, act: Act }
 
+// Simulated time.
+pub type Tick = Int where it >= 0
+
 pub type PageSize = Int where it >= 1, "must be at least 1"
 
 pub type Request =
   | send(List<Action>)
   | fetch(Span)
-  | sync(since: Head, PageSize)  // Asks for every missed change, but only the newest messages.
+  // Asks for every missed change, but only the newest messages. A retry has the same `asked_at`.
+  | sync(asked_at: Tick, since: Head, PageSize)
 
 pub type Reply =
   | ack(last_applied: Size, Update)
   | page(Update)
-  | news(Update)  // Answers a sync.
-  | push(Update)  // Announces what someone else has just done.
+  | news(asked_at: Tick, Update)  // Answers the sync that was first asked at that tick.
+  | push(Update)                  // Announces what someone else has just done.
 
 pub fn Reply.update(self) -> read Update {
   match self {
-    :ack(_, update) | :page(update) | :news(update) | :push(update) => update
+    :ack(_, update) | :page(update) | :news(_, update) | :push(update) => update
   }
 }

@@ -37,7 +37,8 @@ pub spec fn answers(reply: Reply, user: Str, request: Request, conversation: Con
     :fetch(span) => reply is :page(update) and every message in conversation.messages {
       update.messages.has(message) == (span.first <= message.id <= span.last)
     }
-    :sync(since, page_size) => reply is :news(update)
+    :sync(asked_at, since, page_size) => reply is :news(answered, update)
+      and answered == asked_at
       and update.since == since.version
       and every message in conversation.messages {
         update.messages.has(message)
@@ -96,9 +97,9 @@ pub fn Server.handle(edit self, user: Str, request: Request) -> List<Outgoing> {
   reply: Reply = match request {
     :send(actions) => return @carry_out(user, actions)
     :fetch(span) => :page(@update(head.version, @messages_after(span.first - 1, span.last)))
-    :sync(since, page_size) => {
+    :sync(asked_at, since, page_size) => {
       skipped = max(since.newest, head.newest - page_size)
-      :news(@update(since.version, @messages_after(skipped, head.newest)))
+      :news(asked_at, @update(since.version, @messages_after(skipped, head.newest)))
     }
   }
 

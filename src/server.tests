@@ -22,14 +22,14 @@ test "a fetch gets the messages that it names" {
 test "a sync gets the newest page, and changes to older messages" {
   var server = with_posts(5)
   _ = server.handle("ann", sending(6, :delete(1)))
-  sent = server.handle("bob", :sync(Head { version: 1, newest: 1 }, 2))
+  sent = server.handle("bob", :sync(1, Head { version: 1, newest: 1 }, 2))
   expect sent[0].reply.update().messages == [post(4), post(5)]
   expect sent[0].reply.update().changes.map(change => change.id) == [1]
 }
 
 test "a repeat is acknowledged with the server's copy, and isn't pushed again" {
   var server = Server.new()
-  _ = server.handle("bob", :sync(Head {}, 2))
+  _ = server.handle("bob", :sync(1, Head {}, 2))
   expect server.handle("ann", sending(1, :post("text 1"))).map(sent => sent.to) == ["ann", "bob"]
   expect server.handle("ann", sending(1, :post("text 1")))
     == [Outgoing { to: "ann", reply: :ack(1, page([post(1)], newest: 1)) }]

@@ -3,8 +3,8 @@ part rules
 
 import ./network { Fault, Kind, Network, Packet, Percent }
 import ./past { Past }
-import ./phone { Phone, Tick }
-import ./protocol { Act, PageSize, Serial }
+import ./phone { Phone }
+import ./protocol { Act, PageSize, Serial, Tick }
 import ./server { Server }
 import ./stretches { Id }
 import ./timeline
