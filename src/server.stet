@@ -92,6 +92,18 @@ pub fn Server.handle(edit self, user: Str, request: Request) -> List<Outgoing> {
     every action in actions { action.serial <= @conversation.last_applied(user) }
   }
 
+  // Whoever is heard from gets a push for each later change, until the server crashes.
+  claim @connected.has(user) and every other in old @connected { @connected.has(other) }
+  claim if @conversation.head() != (old @conversation).head() {
+    every other in old @connected {
+      other == user or any outgoing in result { outgoing.to == other }
+    }
+  }
+
+  claim every outgoing in result[1..] {
+    announces(outgoing.reply, (old @conversation).head(), @conversation)
+  }
+
   _ = @connected.add(user)
   head = @conversation.head()
   reply: Reply = match request {
