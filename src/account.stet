@@ -117,6 +117,7 @@ pub fn Account.receive(edit self, update: Update) {
     message.origin.author != @user or message.origin.serial <= @last_serial
   }
 
+  claim @history.has_heard(update)
   claim every past: Past {
     if past.is_possible() and past.confirms(update) and (old @history).follows(past) {
       @history.follows(past)

@@ -136,6 +136,19 @@ pub spec fn invents_nothing(before: Messages, update: Update, after: Messages) -
     }
 }
 
+// Whether a phone has taken in all of an update, and has caught up to it or knows that it's behind.
+pub spec fn History.has_heard(self, update: Update) -> Bool {
+  @latest.version >= update.head.version
+    and (update.since > @synced.version or @synced.version >= update.head.version)
+    and (every change in update.changes {
+      is_as_recent(@messages.revisions.get(change.id), change.revision)
+    })
+    and every message in update.messages {
+      @messages.origins.has(message.id)
+        and is_as_recent(@messages.revisions.get(message.id), message.revision)
+    }
+}
+
 pub fn History.apply(edit self, update: Update) {
   // A change is kept whether or not its message has been fetched.
   claim every change in update.changes {

@@ -110,6 +110,7 @@ fn Phone.want(edit self, page: Span) {
 
 // Takes any reply, even to a request that the phone has repeated or forgotten.
 pub fn Phone.receive(edit self, reply: Reply) {
+  claim @account.history.has_heard(reply.update())
   claim every past: Past {
     if past.is_possible()
         and past.confirms(reply.update())
