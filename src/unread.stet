@@ -21,6 +21,13 @@ pub fn count(history: History, reader: Str, last_read: Size) -> Unread {
     }
   }
 
+  // A minimum leaves out no unread message that the phone can show, so it can't just be 0.
+  claim every truth: List<Message> {
+    if agrees(history, truth) and result is :minimum(n) {
+      n >= visible_count(history, truth, reader, last_read)
+    }
+  }
+
   // It only settles for a minimum when something is missing.
   claim (result is :minimum(_))
     == (history.synced.version < history.latest.version
@@ -35,6 +42,7 @@ pub fn count(history: History, reader: Str, last_read: Size) -> Unread {
     invariant every truth: List<Message> {
       if agrees(history, truth) {
         total <= true_count(truth[..index], reader, last_read)
+          and total >= visible_count(history, truth[..index], reader, last_read)
           and (not is_exact or total == true_count(truth[..index], reader, last_read))
       }
     }
@@ -55,6 +63,16 @@ pub spec fn true_count(truth: [Message], reader: Str, last_read: Int) -> Int {
     message.id > last_read
       and message.origin.author != reader
       and message.revision.body is not :deleted
+  })
+}
+
+// Counts the truly unread messages whose text is on the phone's screen.
+pub spec fn visible_count(history: History, truth: [Message], reader: Str, last_read: Int) -> Int {
+  truth.count(message => {
+    message.id > last_read
+      and message.origin.author != reader
+      and history.messages.origins.has(message.id)
+      and history.messages.revisions.get(message.id)?.body is some(:posted(_) | :edited(_))
   })
 }
 
