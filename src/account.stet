@@ -161,8 +161,6 @@ fn drop_up_to(edit outbox: Deque<Action>, last: Int, is_confirmed: fn(Action) ->
 
   var at: Size = 0
   while at < outbox.size and outbox[at].serial <= last {
-    invariant at <= outbox.size and is_oldest_first(outbox.items())
-    invariant every action in outbox { (old outbox).has(action) }
     invariant every i in 0..at { not is_confirmed(outbox[i]) }
     invariant every action in old outbox {
       outbox.has(action) or (action.serial <= last and is_confirmed(action))

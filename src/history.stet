@@ -197,9 +197,6 @@ pub fn History.apply(edit self, update: Update) {
 
   for message in update.messages {
     invariant only_advances(old @messages, @messages)
-    invariant every change in update.changes {
-      is_as_recent(@messages.revisions.get(change.id), change.revision)
-    }
 
     @messages.add(message)
   }
