@@ -36,7 +36,7 @@ to a phone or the server takes one tick, in which a healthy network delivers eve
 | `ann offline`, `ann online` | disconnects or reconnects her phone |
 | `ann crash`, `ann restart`, `server crash`, `server restart` | stops or starts a node |
 | `lose ann ack`, `repeat ann send`, `delay ann page` | strikes her next packet of that kind. A delayed packet, or a second copy, comes 30 ticks late |
-| `chance lose 20`, `seed 7` | strikes 20% of packets, and likewise for `repeat` and `delay` |
+| `chance lose 20`, `seed 7` | loses 20% of packets. A chance of `repeat` applies to the rest, and one of `delay` to what's left after that |
 | `page-size 5` | sets how many messages are in a page, which is 3 at first |
 | `wait 30` | lets ticks pass |
 | `heal` | ends all faults and outages, and waits until every phone has caught up. Gaps stay |
@@ -64,9 +64,10 @@ that finish, so they don't rule out a panic or a wait that never ends.
   a deleted one.
 - **Answers.** A fetch that reaches the server is answered with the messages that it names, a sync
   with every missed change and only the newest page, and a send with the copies of its posts. A push
-  goes out to everyone else who's connected.
+  goes out to everyone else whom the server has heard from since it last crashed.
 - **Unread counts.** An exact count is right and a minimum isn't too high, for the server's messages
-  at the phone's "as of". Only reading moves the read marker, to the newest message the phone knows of.
+  at the phone's "as of". A minimum counts every unread one of those that's on the screen. Only
+  reading moves the read marker, to the newest message the phone knows of.
 - **Scrolling.** A scroll asks for a page with the newest missing message. The phone goes on wanting
   a page until it has it, unless it crashes or its user scrolls or jumps again.
 - **Printing.** A timeline has one line for each row and each pending action, in order, and no others
@@ -80,14 +81,18 @@ The server would panic if a phone asked for a message that doesn't exist.
 - That retries get everything through, when they're sent, and that all phones end up the same.
 - That the simulator hands each gesture and packet to the right node, and keeps a phone's saved state
   through a crash. So it's only tested that a confirmed message has the words that its author typed.
-- That a pending edit or deletion stays until the server has carried it out, and which page a jump gets.
-- The wording of each line, the passing of lines from `show` to the printer, the parser and the mixer.
+- That a pending edit or deletion stays until the server has carried it out.
+- Which page a jump gets, and that a scroll asks for a full page.
+- What each line says, including a message's text and a count's label of exact or minimum.
+- The passing of lines from `show` to the printer, the parser and the mixer.
 
 Generated and seeded runs, in which people also repeat themselves, check the rules in NOTES.md after
 each step. They compare every phone's lines with those of a plain model, which sees only what the users
 did and which packets arrived, and end by checking that everyone catches up within a limit.
 
-A run of a million messages takes a second or two, even if they were all written offline.
+A run of a million messages takes a second or two, even if they were all written offline. Every
+phone is simulated on every tick, so time grows with the square of their number: 10,000 take about
+5 seconds. Each `show` walks the whole conversation, gaps included.
 
 ## The code
 In src/, `protocol` is what's said. `conversation` and `server` are the server's rules. `stretches`,
