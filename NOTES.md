@@ -1,37 +1,35 @@
 # Notes
 
 ## Open questions about the spec
-- **When is an unread count true?** A phone can't know what happened after it last heard from the
-  server, so a count is about the last change that the phone has caught up to, which is printed
-  beside it. Even a minimum can be too high *now*, if messages have been deleted since. A
-  phone that's offline, or has never reached the server, can say "0 unread (exact)" with messages
-  waiting. The alternative is to call every count a minimum until a sync has been answered.
-- **Does reading cover the gaps?** It does, so messages that were never fetched stop being unread.
-  The alternative is to stop at the first gap, and leave the count a minimum.
-- **Where does an unconfirmed message go?** Only the server knows its place, so it's shown below a
-  divider, and never side by side with a confirmed one. If its acknowledgment was lost and its copy
-  is in a gap, it can sit below a later message of its author's until a retry is answered.
-- **Does a deleted message "appear"?** It keeps its row and its author, and loses its text. Its
-  author still sees the text, above "deleting #N", until the server has carried the deletion out.
-  The alternative is to hide it at once.
-- **What does a crash lose?** Timers, connections, a scroll in progress, and packets that arrive
-  while the node is down. Each node saves a change whole before it shows or sends it. Disks that
-  fail or lie aren't simulated.
-- **How large may a run be?** The spec sets no limit, so none is enforced. `mix --phones` in the
-  millions runs out of time or memory. The alternative is to refuse it, above a number that you choose.
+None.
 
 ## Rules that must always hold
 1. Two messages are side by side only when nothing lies unfetched between them.
 2. Text that I've seen deleted never comes back, and an edit is never undone by an older one, even
    if my phone heard of the change before it had the message.
-3. A message that I sent appears exactly once, even if its acknowledgment was lost.
+3. A message that I sent appears exactly once on the device that sent it, and never twice on any,
+   even if its acknowledgment was lost or two devices sent the same words.
 4. An exact unread count is right, and a minimum is never too high.
 5. Nobody else can edit or delete my messages.
-6. Once the network works and I've scrolled through, I see what everyone else sees, with each
-   person's messages in the order they sent them.
+6. Once the network works and I've scrolled through, I see the messages that everyone else sees, with
+   each device's in the order it sent them.
+7. What I've read stays read. A device's marker never moves back, or past the furthest I've read on
+   any device.
+8. An edit never overwrites another device's edit that its own device hadn't heard of.
 
 ## Other rules
-- Each user has one phone, and there's one conversation. A new phone starts with nothing read.
+"Phone" means any device.
+
+### Devices
+- There's one conversation. A person's first device has her name, and her others are `NAME/LABEL`.
+  Each starts with an empty history, and has its own gaps, pending actions, packets and outages.
+- A message is its author's on all her devices. Between devices, arrival at the server sets the order.
+- A crash loses timers, connections, a scroll in progress, and packets that arrive while the node is
+  down. Each node saves a change whole before it shows or sends it. Disks don't fail or lie.
+- A run has no size limit, so `mix --phones` or `--devices` in the millions runs out of time or memory.
+- In a mix, each person's devices join one after another, before the next person's.
+
+### Syncing and scrolling
 - A phone that reconnects gets every edit and deletion that it missed, in one reply, but only the
   newest page of messages. It never fetches an older page unless its user scrolls or jumps.
 - A phone asks again after 5 ticks without an answer, and syncs every 20 in case a push was lost.
@@ -40,7 +38,36 @@
   So a phone that stayed online can still end up with a gap.
 - A scroll or jump that's made offline is fetched on reconnecting. A new one replaces one that's still
   waiting, even if it has nothing to fetch. A deleted message takes up room in a page.
-- Your own messages and deleted ones are never unread, and an edit doesn't make one unread again.
-- A message can't be edited or deleted until it's confirmed. Your own edit or deletion only shows
-  once the server has carried it out, and an edit that's queued behind its deletion is dropped.
+
+### Posts, edits and deletions
+- An unconfirmed message is shown below a divider, and never side by side with a confirmed one. If its
+  acknowledgment was lost and its copy is in a gap, it can sit below a later message of its author's
+  until a retry is answered.
+- A message can't be edited or deleted until it's confirmed. Then any of its author's devices that
+  holds it may change it. The change only shows once the server has carried it out, so she still sees
+  the text above "deleting #N".
+- A deleted message keeps its row and its author, and loses its text.
+- The server turns an edit down if another device has edited the message, and this one hadn't heard
+  of that edit, or a later one, when she made hers. That isn't a change, and holds nothing up. A
+  deletion is never turned down, and an edit of a deleted message is dropped silently.
+- When a turned-down edit stops being pending, its device shows its words on a last line, in message
+  order, unless the device has since edited or deleted that message, or knows that it's deleted.
+  The line survives faults and crashes. It goes for good when that device next does `read`, edits or
+  deletes the message, or hears that it's deleted. A `read` while the edit is pending doesn't count.
 - Control characters in a message are replaced when it's printed.
+
+### Reading
+- An unread count is about the last change that the phone has caught up to, which is printed beside
+  it. Even a minimum can be too high *now*, if messages have been deleted since. A phone that's
+  offline, or has never reached the server, can say "0 unread (exact)" with messages waiting.
+- Your own messages, from any device, and deleted ones are never unread, and an edit doesn't make one
+  unread again.
+- Reading covers the gaps, so messages that were never fetched stop being unread.
+- A person's devices share one read marker, and the furthest wins. `read` takes effect on its device
+  at once. If it moves the marker, the device starts a new sync that tick, or on reconnecting.
+- Every sync carries the device's marker, and its answer brings hers back. When hers moves on the
+  server, her other devices get a push of it. No other packet carries a marker.
+- Like any push, that one says how far the conversation has got. So a device that has missed a post
+  then shows a gap, and a minimum.
+- The server keeps markers through a crash, and `heal` waits until it and her devices agree. Reading
+  isn't a change, has no pending line, and sends nothing to other people.
