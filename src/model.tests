@@ -8,7 +8,7 @@ import ./world { Gesture, Step }
 // A post, an edit or a deletion that the server has carried out.
 data Event { id: Int, author: Text, serial: Int, body: Body }
 
-data Person {
+data Device {
   acts: List<Act> = [],
   carried_out: Int = 0,
   acknowledged: Int = 0,
@@ -22,23 +22,23 @@ data Person {
   is_running: Bool = true,
 }
 
-pub type Model { events: List<Event> = [], people: Map<Text, Person> = Map(), page_size: Int = 3 }
+pub type Model { events: List<Event> = [], devices: Map<Text, Device> = Map(), page_size: Int = 3 }
 
 pub fn Model.new() -> Model { Model {} }
 
-pub fn Model.as_of(self, user: Str) -> Int { @people[user].as_of }
+pub fn Model.as_of(self, name: Str) -> Int { @devices[name].as_of }
 
-pub fn Model.last_read(self, user: Str) -> Int { @people[user].last_read }
+pub fn Model.last_read(self, name: Str) -> Int { @devices[name].last_read }
 
 // Whether the user has scrolled or jumped to a message that hasn't come.
-fn Model.is_waiting(self, user: Str) -> Bool {
-  @people[user].wanted.any(id => not @people[user].fetched.has(id))
+fn Model.is_waiting(self, name: Str) -> Bool {
+  @devices[name].wanted.any(id => not @devices[name].fetched.has(id))
 }
 
 // Whether every phone has heard of every change, and has nothing left to send or to fetch.
 pub fn Model.is_settled(self) -> Bool {
-  @people.all((user, person) => {
-    person.as_of == @events.size and @pending(user).is_empty() and not @is_waiting(user)
+  @devices.all((name, device) => {
+    device.as_of == @events.size and @pending(name).is_empty() and not @is_waiting(name)
   })
 }
 
@@ -48,29 +48,29 @@ fn Model.newest_at(self, version: Int) -> Int {
 
 pub fn Model.take_step(edit self, step: Step) {
   match step {
-    :join(user) => @people[user] = Person {}
-    :gesture(user, gesture) => @make_gesture(user, gesture)
-    :set_online(user, is_online) => @people[user].is_online = is_online
-    :crash_phone(user) => {
-      @people[user].is_running = false
-      @people[user].wanted = []
+    :join(name) => @devices[name] = Device {}
+    :gesture(name, gesture) => @make_gesture(name, gesture)
+    :set_online(name, is_online) => @devices[name].is_online = is_online
+    :crash_phone(name) => {
+      @devices[name].is_running = false
+      @devices[name].wanted = []
     }
-    :restart_phone(user) => @people[user].is_running = true
+    :restart_phone(name) => @devices[name].is_running = true
     :set_page_size(size) => @page_size = size
-    :heal => for _, edit person in @people { (person.is_online, person.is_running) = (true, true) }
+    :heal => for _, edit device in @devices { (device.is_online, device.is_running) = (true, true) }
     else => {}
   }
 }
 
-fn Model.make_gesture(edit self, user: Str, gesture: Gesture) {
-  newest = @newest_at(@people[user].latest)
-  edit person = @people[user]
-  missing = List.filled_by(newest, index => index + 1).filter(id => not person.fetched.has(id))
+fn Model.make_gesture(edit self, name: Str, gesture: Gesture) {
+  newest = @newest_at(@devices[name].latest)
+  edit device = @devices[name]
+  missing = List.filled_by(newest, index => index + 1).filter(id => not device.fetched.has(id))
   match gesture {
-    :act(act) => person.acts.push(act)
-    :mark_read => person.last_read = newest
-    :scroll => person.wanted = page_from(missing.last() else 0, -1, missing, @page_size)
-    :jump(id) => person.wanted = page_from(id, 1, missing, @page_size)
+    :act(act) => device.acts.push(act)
+    :mark_read => device.last_read = newest
+    :scroll => device.wanted = page_from(missing.last() else 0, -1, missing, @page_size)
+    :jump(id) => device.wanted = page_from(id, 1, missing, @page_size)
   }
 }
 
@@ -86,20 +86,20 @@ fn page_from(start: Int, direction: Int, missing: [Int], size: Int) -> List<Int>
 
 pub fn Model.deliver(edit self, packet: Packet) {
   match packet.payload {
-    :to_server(:send(actions)) => for action in actions { @carry_out(packet.user, action.serial) }
+    :to_server(:send(actions)) => for action in actions { @carry_out(packet.device, action.serial) }
     :to_server(_) => {}
     :to_phone(reply) => {
-      edit person = @people[packet.user]
-      person.hear(reply.update())
-      if reply is :ack(serial, _) { person.acknowledged = max(person.acknowledged, serial) }
+      edit device = @devices[packet.device]
+      device.hear(reply.update())
+      if reply is :ack(serial, _) { device.acknowledged = max(device.acknowledged, serial) }
     }
   }
 }
 
 fn Model.carry_out(edit self, author: Str, serial: Int) {
-  if serial != @people[author].carried_out + 1 { return }
-  @people[author].carried_out = serial
-  (id, body) = match @people[author].acts[serial - 1] {
+  if serial != @devices[author].carried_out + 1 { return }
+  @devices[author].carried_out = serial
+  (id, body) = match @devices[author].acts[serial - 1] {
     :post(text) => (@newest_at(@events.size) + 1, Body.posted(text))
     :revise(id, text) => (id, Body.edited(text))
     :delete(id) => (id, Body.deleted)
@@ -109,7 +109,7 @@ fn Model.carry_out(edit self, author: Str, serial: Int) {
   @events.push(Event { id, author, serial, body })
 }
 
-fn Person.hear(edit self, update: Update) {
+fn Device.hear(edit self, update: Update) {
   @latest = max(@latest, update.head.version)
   if update.since <= @as_of { @as_of = max(@as_of, update.head.version) }
   @fetched.extend(update.messages.map(message => message.id))
@@ -119,50 +119,50 @@ fn Person.hear(edit self, update: Update) {
 }
 
 // Returns the lines that `show` should print for a user.
-pub fn Model.screen(self, user: Str) -> List<Text> {
-  var lines: List<Text> = [@heading(user)]
-  lines.append(@timeline(@people[user]))
-  pending = @pending(user)
+pub fn Model.screen(self, name: Str) -> List<Text> {
+  var lines: List<Text> = [@heading(name)]
+  lines.append(@timeline(@devices[name]))
+  pending = @pending(name)
   if not pending.is_empty() { lines.push("  --- not yet confirmed ---") }
   lines.append(pending)
   lines.push("")
   lines
 }
 
-fn Model.heading(self, user: Str) -> Text {
-  person = @people[user]
-  var count = 0, is_exact = person.as_of == person.latest
-  for id in person.last_read + 1..=@newest_at(person.as_of) {
-    if person.fetched.has(id) {
-      event = @events[person.heard[id] - 1]
-      if event.author != user and event.body is not :deleted { count += 1 }
+fn Model.heading(self, name: Str) -> Text {
+  device = @devices[name]
+  var count = 0, is_exact = device.as_of == device.latest
+  for id in device.last_read + 1..=@newest_at(device.as_of) {
+    if device.fetched.has(id) {
+      event = @events[device.heard[id] - 1]
+      if event.author != name and event.body is not :deleted { count += 1 }
     } else {
       is_exact = false
     }
   }
 
-  status = match (person.is_running, person.is_online) {
+  status = match (device.is_running, device.is_online) {
     (false, _) => " (crashed)"
     (true, false) => " (offline)"
     (true, true) => ""
   }
 
   label = if is_exact { "exact" } else { "minimum" }
-  marker = if person.last_read == 0 { "" } else { " after #{person.last_read}" }
-  "{user}{status}: {count} unread ({label}){marker}, as of change {person.as_of}"
+  marker = if device.last_read == 0 { "" } else { " after #{device.last_read}" }
+  "{name}{status}: {count} unread ({label}){marker}, as of change {device.as_of}"
 }
 
-fn Model.timeline(self, person: Person) -> List<Text> {
+fn Model.timeline(self, device: Device) -> List<Text> {
   var lines = List<Text>()
-  ids = List.filled_by(@newest_at(person.latest), index => index + 1)
-  for run in ids.chunks_by(id => person.fetched.has(id)) {
-    if person.fetched.has(run[0]) {
-      for id in run { lines.push(@events[person.heard[id] - 1].line()) }
+  ids = List.filled_by(@newest_at(device.latest), index => index + 1)
+  for run in ids.chunks_by(id => device.fetched.has(id)) {
+    if device.fetched.has(run[0]) {
+      for id in run { lines.push(@events[device.heard[id] - 1].line()) }
       continue
     }
 
     span = if run.size == 1 { "#{run[0]}" } else { "#{run[0]} to #{run[run.size - 1]}" }
-    waiting = match run.count(id => person.heard.has(id)) {
+    waiting = match run.count(id => device.heard.has(id)) {
       0 => ""
       1 => ", 1 change waiting"
       count => ", {count} changes waiting"
@@ -182,18 +182,18 @@ fn Event.line(self) -> Text {
   }
 }
 
-fn Model.pending(self, user: Str) -> List<Text> {
-  person = @people[user]
+fn Model.pending(self, name: Str) -> List<Text> {
+  device = @devices[name]
   var confirmed = Set<Int>(), lines = List<Text>()
   for event in @events {
-    if event.author == user and person.fetched.has(event.id) { _ = confirmed.add(event.serial) }
+    if event.author == name and device.fetched.has(event.id) { _ = confirmed.add(event.serial) }
   }
 
-  for index, act in person.acts {
+  for index, act in device.acts {
     match act {
-      :post(text) => if not confirmed.has(index + 1) { lines.push("  {user}: {text}") }
-      :revise(id, _) => if index >= person.acknowledged { lines.push("  editing #{id}") }
-      :delete(id) => if index >= person.acknowledged { lines.push("  deleting #{id}") }
+      :post(text) => if not confirmed.has(index + 1) { lines.push("  {name}: {text}") }
+      :revise(id, _) => if index >= device.acknowledged { lines.push("  editing #{id}") }
+      :delete(id) => if index >= device.acknowledged { lines.push("  deleting #{id}") }
     }
   }
 

@@ -4,8 +4,8 @@ import ./protocol { Reply, Request, Tick }
 
 pub type Payload = to_server(Request) | to_phone(Reply)
 
-// `user` says whose phone is at the other end from the server.
-pub data Packet { user: Text, payload: Payload }
+// `device` says which phone is at the other end from the server.
+pub data Packet { device: Text, payload: Payload }
 
 pub type Kind = send | fetch | sync | ack | page | news | push
 
@@ -63,9 +63,9 @@ pub fn Network.seed(edit self, seed: Int) { @rng = random.new(seed) }
 
 pub fn Network.set_chance(edit self, fault: Fault, percent: Percent) { @chances[fault] = percent }
 
-// Has a fault strike this user's next packet of this kind that has no fault planned yet.
-pub fn Network.plan(edit self, fault: Fault, user: Str, kind: Kind) {
-  @planned.get_or_insert((user, kind), Deque()).push_back(fault)
+// Has a fault strike this device's next packet of this kind that has no fault planned yet.
+pub fn Network.plan(edit self, fault: Fault, device: Str, kind: Kind) {
+  @planned.get_or_insert((device, kind), Deque()).push_back(fault)
 }
 
 // Ends all faults. Packets that are already late stay late.
@@ -102,7 +102,7 @@ pub fn Network.send(edit self, now: Tick, take packet: Packet) {
 }
 
 fn Network.choose_fault(edit self, packet: Packet) -> (Fault, Tick)? {
-  if edit @planned.get((packet.user, packet.kind())) is some(faults) {
+  if edit @planned.get((packet.device, packet.kind())) is some(faults) {
     if faults.pop_front() is some(fault) { return (fault, late_ticks) }
   }
 

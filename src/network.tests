@@ -1,25 +1,25 @@
-fn packet(user: Str) -> Packet { Packet { user, payload: :to_server(:send([])) } }
+fn packet(device: Str) -> Packet { Packet { device, payload: :to_server(:send([])) } }
 
 // Whose packets have arrived by `now`, in order.
 fn Network.arrivals(edit self, now: Tick) -> List<Text> {
-  var users = List<Text>()
-  while @next_arrival(now) is some(arrived) { users.push(arrived.user) }
-  users
+  var devices = List<Text>()
+  while @next_arrival(now) is some(arrived) { devices.push(arrived.device) }
+  devices
 }
 
 test "a healthy network delivers at once and in order" {
   var network = Network.new()
-  for user in ["c", "a", "b"] { network.send(1, packet(user)) }
+  for device in ["c", "a", "b"] { network.send(1, packet(device)) }
   expect network.arrivals(1) == ["c", "a", "b"]
 }
 
-test "a planned fault strikes one packet, of the user and the kind that it names" {
+test "a planned fault strikes one packet, of the device and the kind that it names" {
   var network = Network.new()
   network.plan(:lose, "lost", :send)
   network.plan(:repeat, "twice", :send)
   network.plan(:delay, "late", :send)
   network.plan(:lose, "fine", :page)
-  for user in ["lost", "twice", "late", "fine", "late"] { network.send(1, packet(user)) }
+  for device in ["lost", "twice", "late", "fine", "late"] { network.send(1, packet(device)) }
   expect network.arrivals(late_ticks) == ["twice", "fine", "late"]
   expect network.arrivals(1 + late_ticks) == ["twice", "late"]
   expect network.is_empty()

@@ -7,10 +7,10 @@ import ./world { World }
 pub fn play(edit world: World, command: Command) -> List<Text> {
   match command {
     :step(step) => world.take_step(step)
-    :chatter(user, count) => {
-      _ = world.device(user)
+    :chatter(name, count) => {
+      _ = world.device(name)
       for index in 0..count {
-        world.take_step(:gesture(user, :act(:post("chatter {index + 1} of {count}"))))
+        world.take_step(:gesture(name, :act(:post("chatter {index + 1} of {count}"))))
       }
     }
     :show(names) => return show(world, if names.is_empty() { world.devices.keys() } else { names })

@@ -3,10 +3,10 @@
 part of world
 
 // Rule 1: messages that are side by side on a phone are side by side on the server.
-pub proof fn neighbors_are_real(world: World, user: Text) {
-  require world.devices.has(user)
+pub proof fn neighbors_are_real(world: World, name: Text) {
+  require world.devices.has(name)
 
-  spec rows = timeline.rows(world.devices[user].phone.account.history)
+  spec rows = timeline.rows(world.devices[name].phone.account.history)
   spec real = world.server.conversation.messages
   claim every i in 1..rows.size {
     if rows[i - 1] is :message(above) and rows[i] is :message(below) {
@@ -14,15 +14,15 @@ pub proof fn neighbors_are_real(world: World, user: Text) {
     }
   }
 
-  holds_real_messages(world, user)
+  holds_real_messages(world, name)
 }
 
 // Rule 2: a message says what it really said at some version, and no earlier than the phone's "as
 // of".
-pub proof fn nothing_is_stale(world: World, user: Text, id: Id) {
-  require world.devices.has(user)
+pub proof fn nothing_is_stale(world: World, name: Text, id: Id) {
+  require world.devices.has(name)
 
-  spec history = world.devices[user].phone.account.history
+  spec history = world.devices[name].phone.account.history
   claim if history.messages.get(id) is some(held) {
     world.server.conversation.past.at.get(max(held.revision.version, history.synced.version))
         is some(real)
@@ -31,49 +31,49 @@ pub proof fn nothing_is_stale(world: World, user: Text, id: Id) {
 }
 
 // Rule 3: a message that the user sent is either pending or has a row, and never has two.
-pub proof fn a_post_appears_once(world: World, user: Text, serial: Serial) {
-  require world.devices.has(user)
+pub proof fn a_post_appears_once(world: World, name: Text, serial: Serial) {
+  require world.devices.has(name)
 
-  spec account = world.devices[user].phone.account
+  spec account = world.devices[name].phone.account
 
   require account.acts.get(serial - 1) is some(:post(_))
 
   spec rows = timeline.rows(account.history)
   claim (any action in account.outbox { action.serial == serial })
-    != any row in rows { is_copy(row, user, serial) }
+    != any row in rows { is_copy(row, name, serial) }
   claim every i in 0..rows.size {
     every j in i + 1..rows.size {
-      not (is_copy(rows[i], user, serial) and is_copy(rows[j], user, serial))
+      not (is_copy(rows[i], name, serial) and is_copy(rows[j], name, serial))
     }
   }
 
-  holds_real_messages(world, user)
+  holds_real_messages(world, name)
 }
 
-pub spec fn is_copy(row: timeline.Row, user: Str, serial: Int) -> Bool {
-  row is :message(message) and message.origin.author == user and message.origin.serial == serial
+pub spec fn is_copy(row: timeline.Row, name: Str, serial: Int) -> Bool {
+  row is :message(message) and message.origin.author == name and message.origin.serial == serial
 }
 
 // Rule 4: a count is true of the server's messages at the version that's printed beside it.
-pub proof fn unread_counts_are_right(world: World, user: Text) {
-  require world.devices.has(user)
+pub proof fn unread_counts_are_right(world: World, name: Text) {
+  require world.devices.has(name)
 
-  spec account = world.devices[user].phone.account
+  spec account = world.devices[name].phone.account
   spec real = world.server.conversation.past.at[account.history.synced.version]
   claim match account.unread() {
-    :exact(count) => count == true_count(real, user, account.last_read)
-    :minimum(count) => count <= true_count(real, user, account.last_read)
+    :exact(count) => count == true_count(real, name, account.last_read)
+    :minimum(count) => count <= true_count(real, name, account.last_read)
   }
 
   agrees_with_past(account.history, world.server.conversation.past)
 }
 
-proof fn holds_real_messages(world: World, user: Text) {
-  require world.devices.has(user)
-  claim every id, origin in world.devices[user].phone.account.history.messages.origins {
+proof fn holds_real_messages(world: World, name: Text) {
+  require world.devices.has(name)
+  claim every id, origin in world.devices[name].phone.account.history.messages.origins {
     world.server.conversation.messages.get(id - 1)?.origin == origin
   }
 
-  spec history = world.devices[user].phone.account.history
+  spec history = world.devices[name].phone.account.history
   prove history.messages.are_real(world.server.conversation.past, history.latest.version)
 }

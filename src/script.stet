@@ -6,13 +6,13 @@ import ./world { Step }
 
 pub type Command =
   | step(Step)
-  | chatter(user: Text, count: Int)
+  | chatter(name: Text, count: Int)
   | show(names: List<Text>)  // With no names, it shows every phone.
   | note(Text)
 
 pub data BadLine { reason: Text }
 
-// A line that starts with any other word is about the user of that name.
+// A line that starts with any other word is about the device of that name.
 const keywords: List<Text> = [
   "join", "show", "note", "wait", "heal", "seed", "page-size", "chance", "lose", "repeat", "delay",
   "server", "network",
@@ -25,17 +25,17 @@ pub fn parse(line: Str) -> Command? {
   match words {
     ["show", ..] => :show(words[1..].map(word => Text(word)))
     ["note", ..] => :note(text_after(line, 1))
-    [user, "chatter", count] if not keywords.has(user) => :chatter(user, parse_count(count))
-    [user, ..] if not keywords.has(user) => :step(parse_user_step(user, words[1..], line))
+    [name, "chatter", count] if not keywords.has(name) => :chatter(name, parse_count(count))
+    [name, ..] if not keywords.has(name) => :step(parse_device_step(name, words[1..], line))
     else => :step(parse_world_step(words))
   }
 }
 
 fn parse_world_step(words: [Str]) -> Step {
   match words {
-    ["join", user] => {
-      if keywords.has(user) or user.starts_with("#") { bad("{user} can't be a user's name") }
-      :join(user)
+    ["join", name] => {
+      if keywords.has(name) or name.starts_with("#") { bad("{name} can't be a user's name") }
+      :join(name)
     }
     ["server", "crash"] => :crash_server
     ["server", "restart"] => :restart_server
@@ -49,9 +49,9 @@ fn parse_world_step(words: [Str]) -> Step {
       Fault.from_name(fault) else bad("expected lose, repeat or delay, not {fault}"),
       Percent.of(parse_count(percent)) else bad("a chance is from 0 to 100"),
     )
-    [word, user, kind] if Fault.from_name(word) is some(fault) => {
+    [word, name, kind] if Fault.from_name(word) is some(fault) => {
       kinds = Kind.all.map(each_kind => each_kind.name).join(", ")
-      :plan_fault(fault, user, Kind.from_name(kind) else bad("expected one of {kinds}, not {kind}"))
+      :plan_fault(fault, name, Kind.from_name(kind) else bad("expected one of {kinds}, not {kind}"))
     }
     else => bad("expected {usage(words[0])}")
   }
@@ -69,20 +69,20 @@ table usage(keyword: Str) -> Str {
   else        => "a fault, a name and a kind of packet, as in: lose ann ack"
 }
 
-fn parse_user_step(user: Str, words: [Str], line: Str) -> Step {
+fn parse_device_step(name: Str, words: [Str], line: Str) -> Step {
   match words {
-    ["post", _, ..] => :gesture(user, :act(:post(text_after(line, 2))))
-    ["edit", id, _, ..] => :gesture(user, :act(:revise(parse_id(id), text_after(line, 3))))
-    ["delete", id] => :gesture(user, :act(:delete(parse_id(id))))
-    ["scroll"] => :gesture(user, :scroll)
-    ["jump", id] => :gesture(user, :jump(parse_id(id)))
-    ["read"] => :gesture(user, :mark_read)
-    ["online"] => :set_online(user, true)
-    ["offline"] => :set_online(user, false)
-    ["crash"] => :crash_phone(user)
-    ["restart"] => :restart_phone(user)
+    ["post", _, ..] => :gesture(name, :act(:post(text_after(line, 2))))
+    ["edit", id, _, ..] => :gesture(name, :act(:revise(parse_id(id), text_after(line, 3))))
+    ["delete", id] => :gesture(name, :act(:delete(parse_id(id))))
+    ["scroll"] => :gesture(name, :scroll)
+    ["jump", id] => :gesture(name, :jump(parse_id(id)))
+    ["read"] => :gesture(name, :mark_read)
+    ["online"] => :set_online(name, true)
+    ["offline"] => :set_online(name, false)
+    ["crash"] => :crash_phone(name)
+    ["restart"] => :restart_phone(name)
     else => bad(
-      "after {user}, expected post TEXT, chatter COUNT, edit #N TEXT, delete #N, scroll, jump #N, "
+      "after {name}, expected post TEXT, chatter COUNT, edit #N TEXT, delete #N, scroll, jump #N, "
         + "read, offline, online, crash or restart"
     )
   }

@@ -14,17 +14,17 @@ import ./unread { agrees_with_past, true_count }
 pub type Gesture = act(Act) | scroll | jump(Id) | mark_read
 
 pub type Step =
-  | join(user: Text)
-  | gesture(user: Text, Gesture)
-  | set_online(user: Text, Bool)
-  | crash_phone(user: Text)
-  | restart_phone(user: Text)
+  | join(name: Text)
+  | gesture(name: Text, Gesture)
+  | set_online(name: Text, Bool)
+  | crash_phone(name: Text)
+  | restart_phone(name: Text)
   | crash_server
   | restart_server
   | set_page_size(PageSize)
   | set_seed(Int)
   | set_chance(Fault, Percent)
-  | plan_fault(Fault, user: Text, Kind)
+  | plan_fault(Fault, name: Text, Kind)
   | wait(ticks: Tick)
   | heal
 
@@ -52,7 +52,7 @@ pub type World {
     if @network.carries(packet) { is_true(packet, @server.conversation.past) }
   }
 
-  claim every user, device in @devices { device.phone.account.user == user }
+  claim every name, device in @devices { device.phone.account.user == name }
   claim every _, device in @devices {
     device.phone.account.history.follows(@server.conversation.past)
   }
@@ -63,32 +63,32 @@ spec fn is_true(packet: Packet, past: Past) -> Bool {
 
 pub fn World.new() -> World { World {} }
 
-pub fn World.device(self, user: Str) -> edit Device fails Refused {
-  @devices.get(user) else fail Refused { reason: "{user} hasn't joined" }
+pub fn World.device(self, name: Str) -> edit Device fails Refused {
+  @devices.get(name) else fail Refused { reason: "{name} hasn't joined" }
 }
 
 // Whatever happens to a phone or to the server takes one tick. Settings take no time.
 pub fn World.take_step(edit self, step: Step) {
   match step {
-    :join(user) => {
-      if @devices.has(user) { fail Refused { reason: "{user} has already joined" } }
-      @devices[user] = Device { phone: Phone.new(user) }
+    :join(name) => {
+      if @devices.has(name) { fail Refused { reason: "{name} has already joined" } }
+      @devices[name] = Device { phone: Phone.new(name) }
     }
-    :gesture(user, gesture) => @make_gesture(user, gesture)
-    :set_online(user, is_online) => @device(user).set_online(is_online)
-    :crash_phone(user) => {
-      edit device = @device(user)
+    :gesture(name, gesture) => @make_gesture(name, gesture)
+    :set_online(name, is_online) => @device(name).set_online(is_online)
+    :crash_phone(name) => {
+      edit device = @device(name)
       if not device.is_running {
-        fail Refused { reason: "{user}'s phone has already crashed" }
+        fail Refused { reason: "{name}'s phone has already crashed" }
       }
 
       device.phone.crash()
       device.is_running = false
       @crashes += 1
     }
-    :restart_phone(user) => {
-      edit device = @device(user)
-      if device.is_running { fail Refused { reason: "{user}'s phone hasn't crashed" } }
+    :restart_phone(name) => {
+      edit device = @device(name)
+      if device.is_running { fail Refused { reason: "{name}'s phone hasn't crashed" } }
       device.is_running = true
     }
     :crash_server => {
@@ -104,9 +104,9 @@ pub fn World.take_step(edit self, step: Step) {
     :set_page_size(size) => @page_size = size
     :set_seed(seed) => @network.seed(seed)
     :set_chance(fault, percent) => @network.set_chance(fault, percent)
-    :plan_fault(fault, user, kind) => {
-      _ = @device(user)
-      @network.plan(fault, user, kind)
+    :plan_fault(fault, name, kind) => {
+      _ = @device(name)
+      @network.plan(fault, name, kind)
     }
     :wait(ticks) => for _ in 0..ticks { @tick() }
     :heal => @heal()
@@ -136,15 +136,15 @@ fn Device.set_online(edit self, is_online: Bool) {
   @is_online = is_online
 }
 
-fn World.make_gesture(edit self, user: Str, gesture: Gesture) {
+fn World.make_gesture(edit self, name: Str, gesture: Gesture) {
   page_size = @page_size
-  edit device = @device(user)
-  if not device.is_running { fail Refused { reason: "{user}'s phone has crashed" } }
+  edit device = @device(name)
+  if not device.is_running { fail Refused { reason: "{name}'s phone has crashed" } }
   match gesture {
     :act(act) => device.phone.act(act) catch refusal { fail Refused { reason: refusal.reason } }
     :scroll => device.phone.scroll(page_size)
     :jump(id) => device.phone.jump(id, page_size) catch _ {
-      fail Refused { reason: "{user}'s phone hasn't heard of message {id}" }
+      fail Refused { reason: "{name}'s phone hasn't heard of message {id}" }
     }
     :mark_read => device.phone.mark_read()
   }
@@ -153,10 +153,10 @@ fn World.make_gesture(edit self, user: Str, gesture: Gesture) {
 // Has each phone send what's due, and then delivers all that has arrived, including the replies.
 fn World.tick(edit self) {
   @now += 1
-  for user, edit device in @devices {
+  for name, edit device in @devices {
     if not device.is_connected() { continue }
     for request in device.phone.poll(@now, @page_size) {
-      @network.send(@now, Packet { user, payload: :to_server(request) })
+      @network.send(@now, Packet { device: name, payload: :to_server(request) })
     }
   }
 
@@ -170,12 +170,12 @@ fn World.deliver(edit self, packet: Packet) {
   match packet.payload {
     :to_server(request) => if @is_server_running {
       @note_arrival(packet)
-      for outgoing in @server.handle(packet.user, request) {
-        @network.send(@now, Packet { user: outgoing.to, payload: :to_phone(outgoing.reply) })
+      for outgoing in @server.handle(packet.device, request) {
+        @network.send(@now, Packet { device: outgoing.to, payload: :to_phone(outgoing.reply) })
       }
     }
     :to_phone(reply) => {
-      edit device = @devices[packet.user]
+      edit device = @devices[packet.device]
       if not device.is_connected() { return }
       device.phone.receive(reply)
       @note_arrival(packet)
