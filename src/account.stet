@@ -2,35 +2,35 @@
 // read. Each method stands for one transaction, so a crash falls between two calls.
 import ./history { History, only_advances }
 import ./past { Past }
-import ./protocol { Act, Action, Update }
+import ./protocol { Act, Action, Update, user_of }
 import ./stretches { Id }
 import ./unread { Unread }
 
 pub type Account {
-  pub readonly user: Text,
+  pub readonly name: Text,  // The device's, such as "ann" or "ann/laptop".
   pub readonly history: History = History.new(),
   // What the user has done that the server hasn't confirmed, oldest first.
   pub readonly outbox: Deque<Action> = Deque(),
   pub readonly last_serial: Size = 0,
   pub readonly last_read: Size = 0,
-  // All that the user has ever done, in the order of its serials.
+  // All that the user has ever done on this phone, in the order of its serials.
   pub readonly acts: ProofOnly<List<Act>> = proof_only([]),
 }
   claim @acts.size == @last_serial
   claim every action in @outbox { @acts.get(action.serial - 1) == action.act }
   claim every method except [queue] { @acts == old @acts }
 
-  // No message that the user ever sent has gone missing.
+  // No message that this phone ever sent has gone missing.
   claim every index, act in @acts {
     if act is :post(_) {
       (any action in @outbox { action.serial == index + 1 })
-        or holds_copy(@history, @user, index + 1)
+        or holds_copy(@history, @name, index + 1)
     }
   }
 
   // A message is never both in the outbox and in the history, or twice in the outbox.
   claim every action in @outbox {
-    if action.act is :post(_) { not holds_copy(@history, @user, action.serial) }
+    if action.act is :post(_) { not holds_copy(@history, @name, action.serial) }
   }
 
   claim is_oldest_first(@outbox.items())
@@ -38,14 +38,14 @@ pub type Account {
   // No serial is used again.
   claim every action in @outbox { action.serial <= @last_serial }
   claim every _, origin in @history.messages.origins {
-    origin.author != @user or origin.serial <= @last_serial
+    origin.device != @name or origin.serial <= @last_serial
   }
 
   // A message only leaves the outbox once the history has the server's copy.
   claim every method {
     every action in old @outbox {
       if action.act is :post(_) {
-        @outbox.has(action) or holds_copy(@history, @user, action.serial)
+        @outbox.has(action) or holds_copy(@history, @name, action.serial)
       }
     }
   }
@@ -57,8 +57,8 @@ pub type Account {
   claim every method { @last_read >= old @last_read }
   claim every method except [mark_read] { @last_read == old @last_read }
 
-pub spec fn holds_copy(history: History, user: Str, serial: Int) -> Bool {
-  any _, origin in history.messages.origins { origin.author == user and origin.serial == serial }
+pub spec fn holds_copy(history: History, name: Str, serial: Int) -> Bool {
+  any _, origin in history.messages.origins { origin.device == name and origin.serial == serial }
 }
 
 pub spec fn is_oldest_first(actions: [Action]) -> Bool {
@@ -73,15 +73,17 @@ pub table Refusal | reason: Str {
   already_deleted | "that message has been deleted"
 }
 
-pub fn Account.new(user: Str) -> Account {
+pub fn Account.new(name: Str) -> Account {
   claim result.last_read == 0
 
-  Account { user }
+  Account { name }
 }
+
+pub fn Account.user(self) -> Str { user_of(@name) }
 
 fn Account.refusal_to_change(self, id: Id) -> Refusal? {
   message = @history.messages.get(id) else return :not_held
-  if message.origin.author != @user { return :not_yours }
+  if message.origin.author() != @user() { return :not_yours }
   if message.revision.body is :deleted { :already_deleted } else { none }
 }
 
@@ -91,7 +93,7 @@ pub fn Account.queue(edit self, act: Act) {
   claim if act is :revise(id, _) | :delete(id) {
     succeeds
       == (@history.messages.get(id) is some(message)
-        and message.origin.author == @user
+        and message.origin.author() == @user()
         and message.revision.body is not :deleted)
   }
 
@@ -109,12 +111,12 @@ pub fn Account.queue(edit self, act: Act) {
   @outbox.push_back(Action { serial: @last_serial, act })
 }
 
-// Applies an update, and matches the user's pending messages with the server's copies in it. A copy
-// counts however it came, so a lost acknowledgment can't leave a message showing twice.
+// Applies an update, and matches this phone's pending messages with the server's copies in it. A
+// copy counts however it came, so a lost acknowledgment can't leave a message showing twice.
 pub fn Account.receive(edit self, update: Update) {
-  // The server can't have a message of this user's that the phone never sent.
+  // The server can't have a message from this phone that it never sent.
   require every message in update.messages {
-    message.origin.author != @user or message.origin.serial <= @last_serial
+    message.origin.device != @name or message.origin.serial <= @last_serial
   }
 
   claim @history.has_heard(update)
@@ -128,10 +130,10 @@ pub fn Account.receive(edit self, update: Update) {
   if @outbox.is_empty() { return }
 
   origins = update.messages.map(message => @history.messages.origins[message.id])
-  serials = origins.filter(origin => origin.author == @user).map(origin => origin.serial)
+  serials = origins.filter(origin => origin.device == @name).map(origin => origin.serial)
   prove every message in update.messages { origins.has(@history.messages.origins[message.id]) }
-  prove every origin in origins { origin.author != @user or serials.has(origin.serial) }
-  prove every serial in serials { holds_copy(@history, @user, serial) }
+  prove every origin in origins { origin.device != @name or serials.has(origin.serial) }
+  prove every serial in serials { holds_copy(@history, @name, serial) }
   prove every id, origin in @history.messages.origins {
     origins.has(origin) or (old @history).messages.origins.get(id) == origin
   }
@@ -180,4 +182,4 @@ pub fn Account.mark_read(edit self) {
   @last_read = @history.latest.newest
 }
 
-pub fn Account.unread(self) -> Unread { unread.count(@history, @user, @last_read) }
+pub fn Account.unread(self) -> Unread { unread.count(@history, @user(), @last_read) }

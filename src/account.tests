@@ -44,3 +44,11 @@ test "what I read while my phone was behind stays read when it catches up" {
   account.receive(Update { ..page([post(1), post(2), post(3)], newest: 3), since: 0 })
   expect account.unread() == :exact(1)
 }
+
+test "another device's message is mine, but doesn't confirm the one that's pending here" {
+  var account = Account.new("ann/laptop")
+  account.queue(:post("text 1"))
+  account.receive(Update { ..page([post(1, "ann"), post(2, "ann/tablet")], newest: 2), since: 0 })
+  expect account.outbox.size == 1 and account.unread() == :exact(0)
+  expect account.queue(:delete(each(1, 2))) succeeds
+}

@@ -1,15 +1,14 @@
 // Takes steps in a World, and checks the rules in NOTES.md after each, against a plain record of
 // what the users did. It also compares all that each phone prints with the model's screen.
 import ./account { Account }
-import ./model { Model }
+import ./model { Model, owner }
 import ./network { Fault }
 import ./player
-import ./protocol { Act, Body, Message }
+import ./protocol { Act, Message }
 import ./timeline
 import ./world { Refused, Step, World }
 
-// A post, and everything that its author has made it say, oldest first.
-data Post { author: Text, serial: Int, bodies: List<Body> }
+data Post { device: Text, serial: Int, text: Text }
 
 pub type Audit {
   pub readonly world: World = World.new(),
@@ -17,7 +16,7 @@ pub type Audit {
   posts: List<Post> = [],
   actions: Map<Text, Int> = Map(),
   planned_faults: Int = 0,
-  // For each user and message, the index in `bodies` of what was last on the screen.
+  // For each device and message, the index in the model's `bodies` of what was last on the screen.
   seen: Map<(Text, Int), Int> = Map(),
 }
 
@@ -28,40 +27,34 @@ pub fn Audit.take_step(edit self, step: Step) -> Bool {
   arrived = @world.take_traced_step(step) catch Refused(_) { return false }
   @model.take_step(step)
   for packet in arrived { @model.deliver(packet) }
-  if step is :gesture(user, :act(act)) { @record(user, act) }
+  if step is :gesture(name, :act(act)) { @record(name, act) }
   if step is :plan_fault(_, _, _) { @planned_faults += 1 }
   for _, device in copy @world.devices {
     account = device.phone.account
     @check_rows(account)
     @check_own_posts(account)
     @check_unread(account)
-    expect player.play(edit @world, :show([account.user])) == @model.screen(account.user)
+    expect player.play(edit @world, :show([account.name])) == @model.screen(account.name)
   }
 
   true
 }
 
-fn Audit.record(edit self, user: Str, act: Act) {
-  @actions.increment(user)
-  (id, body) = match act {
-    :post(text) => {
-      @posts.push(Post { author: user, serial: @actions[user], bodies: [:posted(text)] })
-      return
+fn Audit.record(edit self, name: Str, act: Act) {
+  @actions.increment(name)
+  match act {
+    :post(text) => @posts.push(Post { device: name, serial: @actions[name], text })
+    :revise(id, _) | :delete(id) => {
+      expect owner(@posts[@find_post(@truth()[id - 1])].device) == owner(name)
     }
-    :revise(id, text) => (id, Body.edited(text))
-    :delete(id) => (id, Body.deleted)
   }
-
-  edit post = @posts[@find_post(@truth()[id - 1])]
-  expect post.author == user
-  if not post.bodies.has(:deleted) { post.bodies.push(body) }
 }
 
 fn Audit.truth(self) -> [Message] { @world.server.conversation.messages }
 
 fn Audit.find_post(self, message: Message) -> Int {
   @posts.find_where(post => {
-    post.author == message.origin.author and post.serial == message.origin.serial
+    post.device == message.origin.device and post.serial == message.origin.serial
   }) else panic("a message appeared that nobody sent")
 }
 
@@ -82,12 +75,14 @@ fn Audit.check_rows(edit self, account: Account) {
 
         // The text can't say how old it is, since an edit may bring back earlier words.
         age = @times_changed(message.id, message.revision.version) - 1
-        expect @posts[@find_post(message)].bodies.get(age) == message.revision.body
-        expect age >= (@seen.get((account.user, message.id)) else 0)
-        @seen[(account.user, message.id)] = age
+        bodies = @model.bodies(message.id)
+        expect bodies[0] == :posted(@posts[@find_post(message)].text)
+        expect bodies.get(age) == message.revision.body
+        expect age >= (@seen.get((account.name, message.id)) else 0)
+        @seen[(account.name, message.id)] = age
 
         // No change that the phone has caught up to is missing.
-        expect age + 1 >= @times_changed(message.id, @model.as_of(account.user))
+        expect age + 1 >= @times_changed(message.id, @model.as_of(account.name))
       }
     }
   }
@@ -96,15 +91,18 @@ fn Audit.check_rows(edit self, account: Account) {
 // Rule 3.
 fn Audit.check_own_posts(self, account: Account) {
   rows = timeline.rows(account.history)
-  for post in @posts.filter(post => post.author == account.user) {
+  for post in @posts.filter(post => owner(post.device) == owner(account.name)) {
     confirmed = rows.count(row => {
       row is :message(message)
-        and message.origin.author == post.author
+        and message.origin.device == post.device
         and message.origin.serial == post.serial
     })
 
+    expect confirmed <= 1
+    if post.device != account.name { continue }
+
     pending = account.outbox.count(action => {
-      action.serial == post.serial and action.act is :post(text) and post.bodies[0] == :posted(text)
+      action.serial == post.serial and action.act == :post(post.text)
     })
 
     expect confirmed + pending == 1
@@ -113,13 +111,13 @@ fn Audit.check_own_posts(self, account: Account) {
 
 // Rule 4. It rewinds the server's messages to the version that the phone's count is about.
 fn Audit.check_unread(self, account: Account) {
-  version = @model.as_of(account.user)
+  version = @model.as_of(account.name)
   posted = Set.of(@world.server.conversation.log[..version])
   unread = @truth().count(message => {
     posted.has(message.id)
       and not (message.revision.body is :deleted and message.revision.version <= version)
-      and message.id > @model.last_read(account.user)
-      and message.origin.author != account.user
+      and message.id > @model.last_read(account.name)
+      and owner(message.origin.device) != owner(account.name)
   })
 
   match account.unread() {
@@ -133,9 +131,9 @@ fn Audit.check_unread(self, account: Account) {
 fn Audit.check_recovery(edit self) {
   for fault in Fault.all { expect @take_step(:set_chance(fault, 0)) }
   _ = @take_step(:restart_server)
-  for user in @world.devices.keys() {
-    _ = @take_step(:restart_phone(user))
-    expect @take_step(:set_online(user, true))
+  for name in @world.devices.keys() {
+    _ = @take_step(:restart_phone(name))
+    expect @take_step(:set_online(name, true))
   }
 
   // A heartbeat and a retry fit in 30 ticks. Each fault that was planned may cost as many again.
@@ -155,16 +153,20 @@ pub fn Audit.finish(edit self) {
   expect @take_step(:heal)
   expect @model.is_settled()
   expect @truth().size == @posts.size
-  for user in @world.devices.keys() {
-    expect @truth().filter(message => message.origin.author == user).map(m => m.revision.body)
-      == @posts.filter(post => post.author == user).map(post => post.bodies[post.bodies.size - 1])
+  for message in @truth() {
+    expect @model.bodies(message.id).last() == message.revision.body
+  }
+
+  for name in @world.devices.keys() {
+    expect @truth().filter(message => message.origin.device == name).map(m => m.origin.serial)
+      == @posts.filter(post => post.device == name).map(post => post.serial)
 
     for _ in 0..@posts.size {
-      if @world.devices[user].phone.account.history.messages.origins.size == @posts.size { break }
-      expect @take_step(:gesture(user, :scroll))
+      if @world.devices[name].phone.account.history.messages.origins.size == @posts.size { break }
+      expect @take_step(:gesture(name, :scroll))
     }
 
-    account = @world.devices[user].phone.account
+    account = @world.devices[name].phone.account
     expect timeline.rows(account.history) == @truth().map(message => timeline.Row.message(message))
     expect account.outbox.is_empty() and account.unread() is :exact(_)
   }

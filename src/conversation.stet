@@ -1,13 +1,13 @@
 // The server's copy of the conversation, which decides the order of everything. A crash keeps it.
 import ./past { Past }
-import ./protocol { Act, Action, Body, Change, Head, Message, Origin, Revision, Version }
+import ./protocol { Act, Action, Body, Change, Head, Message, Origin, Revision, Version, user_of }
 import ./stretches { Id }
 
 pub type Conversation {
   pub readonly messages: List<Message> = [],
   // The message that each version changed. It has no text, so a deletion leaves none behind.
   pub readonly log: List<Id> = [],
-  // The serial of each author's last action that was carried out.
+  // The serial of each device's last action that was carried out.
   applied: Map<Text, Size> = Map(),
   posts: Map<Origin, Id> = Map(),
   pub readonly past: ProofOnly<Past> = proof_only(Past { at: [[]] }),
@@ -20,7 +20,7 @@ pub type Conversation {
   }
 
   claim every message in @messages {
-    message.origin.serial <= (@applied.get(message.origin.author) else 0)
+    message.origin.serial <= (@applied.get(message.origin.device) else 0)
   }
 
   // Nothing is posted twice, however often it's sent.
@@ -38,11 +38,11 @@ pub fn Conversation.new() -> Conversation { Conversation {} }
 
 pub fn Conversation.head(self) -> Head { Head { version: @log.size, newest: @messages.size } }
 
-pub fn Conversation.last_applied(self, author: Str) -> Size { @applied.get(author) else 0 }
+pub fn Conversation.last_applied(self, device: Str) -> Size { @applied.get(device) else 0 }
 
 // What an act makes a message say, or none if it has to leave that message alone.
-pub spec fn new_body(message: Message, author: Str, act: Act) -> Body? {
-  if message.origin.author != author or message.revision.body is :deleted { return none }
+pub spec fn new_body(message: Message, device: Str, act: Act) -> Body? {
+  if message.origin.author() != user_of(device) or message.revision.body is :deleted { return none }
   match act {
     :revise(id, text) if id == message.id => :edited(text)
     :delete(id) if id == message.id => :deleted
@@ -50,21 +50,21 @@ pub spec fn new_body(message: Message, author: Str, act: Act) -> Body? {
   }
 }
 
-// Carries out an action if it's its author's next. So a repeat does nothing, and an old edit that
+// Carries out an action if it's its device's next. So a repeat does nothing, and an old edit that
 // arrives late can't replace a newer one.
-pub fn Conversation.apply(edit self, author: Str, action: Action) {
-  spec is_next = action.serial == (old self).last_applied(author) + 1
+pub fn Conversation.apply(edit self, device: Str, action: Action) {
+  spec is_next = action.serial == (old self).last_applied(device) + 1
   claim if not is_next { identical(self, old self) }
-  claim if is_next { @last_applied(author) == action.serial }
+  claim if is_next { @last_applied(device) == action.serial }
   claim every other: Text {
-    other == author or @last_applied(other) == (old self).last_applied(other)
+    other == device or @last_applied(other) == (old self).last_applied(other)
   }
 
-  // A post goes at the end, with its author and its text.
+  // A post goes at the end, with its device and its text.
   claim @messages.size == (old @messages).size + Int(is_next and action.act is :post(_))
   claim if is_next and action.act is :post(text) {
     @messages.last() is some(message)
-      and message.origin.author == author
+      and message.origin.device == device
       and message.origin.serial == action.serial
       and message.revision.body == :posted(text)
   }
@@ -73,13 +73,13 @@ pub fn Conversation.apply(edit self, author: Str, action: Action) {
   claim every index, was in old @messages {
     @messages[index].origin == was.origin
       and (@messages[index] == was
-        or (was.origin.author == author and was.revision.body is not :deleted))
+        or (was.origin.author() == user_of(device) and was.revision.body is not :deleted))
   }
 
   // A valid edit or deletion is carried out as a new version of the message that it names, and
   // changes no other.
   claim every index, was in old @messages {
-    if is_next and new_body(was, author, action.act) is some(body) {
+    if is_next and new_body(was, device, action.act) is some(body) {
       @messages[index].revision.body == body
         and @messages[index].revision.version == (old @log).size + 1
     } else {
@@ -89,44 +89,44 @@ pub fn Conversation.apply(edit self, author: Str, action: Action) {
 
   claim @log.size == (old @log).size + Int(@messages != old @messages)
 
-  if action.serial != @last_applied(author) + 1 { return }
-  @applied[author] = action.serial
+  if action.serial != @last_applied(device) + 1 { return }
+  @applied[device] = action.serial
   match action.act {
     :post(text) => {
       id = @messages.size + 1
-      origin = Origin { author, serial: action.serial }
+      origin = Origin { device, serial: action.serial }
       @log.push(id)
       revision = Revision { version: @log.size, body: :posted(text) }
       @messages.push(Message { id, origin, revision })
       @posts[origin] = id
       @past = proof_only(@past.then(@messages))
     }
-    :revise(id, text) => @revise(author, id, :edited(text))
-    :delete(id) => @revise(author, id, :deleted)
+    :revise(id, text) => @revise(device, id, :edited(text))
+    :delete(id) => @revise(device, id, :deleted)
   }
 }
 
-// A change that isn't allowed is dropped, so that it can't hold up its author's later actions.
-fn Conversation.revise(edit self, author: Str, id: Id, body: Body) {
+// A change that isn't allowed is dropped, so that it can't hold up its device's later actions.
+fn Conversation.revise(edit self, device: Str, id: Id, body: Body) {
   proved require body is not :posted(_)
 
-  if id > @messages.size or not @messages[id - 1].may_be_changed_by(author) { return }
+  if id > @messages.size or not @messages[id - 1].may_be_changed_by(user_of(device)) { return }
   @log.push(id)
   @messages[id - 1].revision = Revision { version: @log.size, body }
   @past = proof_only(@past.then(@messages))
 }
 
 // Returns the message that an action posted or named, as it is now.
-pub fn Conversation.subject(self, author: Str, action: Action) -> Message? {
+pub fn Conversation.subject(self, device: Str, action: Action) -> Message? {
   claim if result is some(message) { @messages.has(message) }
   claim every message in @messages {
-    if action.act is :post(_) and message.origin == Origin { author, serial: action.serial } {
+    if action.act is :post(_) and message.origin == Origin { device, serial: action.serial } {
       result == message
     }
   }
 
   id = match action.act {
-    :post(_) => try @posts.get(Origin { author, serial: action.serial })
+    :post(_) => try @posts.get(Origin { device, serial: action.serial })
     :revise(id, _) | :delete(id) => id
   }
 

@@ -1,7 +1,7 @@
 import ./protocol { Act }
 
-fn Conversation.act(edit self, author: Str, serial: Int, act: Act) {
-  @apply(author, Action { serial, act })
+fn Conversation.act(edit self, device: Str, serial: Int, act: Act) {
+  @apply(device, Action { serial, act })
 }
 
 fn Conversation.bodies(self) -> List<Body> { @messages.map(message => message.revision.body) }

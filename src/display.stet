@@ -18,14 +18,14 @@ pub fn phone_lines(device: Device) -> List<Text> {
   claim every index, row in rows { result[1 + index] == row_line(row, shown) }
   claim if shown.outbox.size > 0 { result[1 + rows.size] == divider }
   claim every index, action in shown.outbox {
-    result[2 + rows.size + index] == pending_line(shown.user, action.act)
+    result[2 + rows.size + index] == pending_line(shown.user(), action.act)
   }
 
   account = device.phone.account
   var lines: List<Text> = [heading(device)]
   for row in timeline.rows(account.history) { lines.push(row_line(row, account)) }
   if not account.outbox.is_empty() { lines.push(divider) }
-  for action in account.outbox { lines.push(pending_line(account.user, action.act)) }
+  for action in account.outbox { lines.push(pending_line(account.user(), action.act)) }
   lines
 }
 
@@ -38,7 +38,7 @@ fn heading(device: Device) -> Text {
     " (offline)"
   }
 
-  "{device.phone.account.user}{status}: {unread_text(device.phone.account)}"
+  "{device.phone.account.name}{status}: {unread_text(device.phone.account)}"
 }
 
 fn unread_text(account: Account) -> Text {
@@ -60,7 +60,7 @@ fn row_line(row: Row, account: Account) -> Text {
 
 // Labels go before the colon, where a message's own text can't imitate them.
 fn message_line(message: Message) -> Text {
-  start = "  #{message.id} {message.origin.author}"
+  start = "  #{message.id} {message.origin.author()}"
   match message.revision.body {
     :posted(text) => "{start}: {text}"
     :edited(text) => "{start} (edited): {text}"

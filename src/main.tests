@@ -23,6 +23,8 @@ test "a script that can't be read prints nothing, and exits with 2" with scenari
     expect run_command("run x") == stopped(2, "\"x\": no such file or folder")
     expect run_command("run", input: "note hi\n\nwait soon")
       == stopped(2, "line 3: expected a whole number, not soon")
+    expect run_command("run", input: "join ann\nshow\njoin ann/work/laptop\n")
+      == stopped(2, "line 3: expected NAME or NAME/DEVICE, not ann/work/laptop")
   })
 }
 
@@ -33,6 +35,10 @@ test "a step that's impossible exits with 1" with scenarios {
     ("show ann cy", "line 4: cy hasn't joined"),
     ("lose cy ack", "line 4: cy hasn't joined"),
     ("join ann", "line 4: ann has already joined"),
+    ("join cy/laptop", "line 4: cy hasn't joined"),
+    ("ann/laptop post hi", "line 4: ann/laptop hasn't joined"),
+    ("join ann/laptop\njoin ann/laptop", "line 5: ann/laptop has already joined"),
+    ("join bob/ann\nbob/ann edit #1 ours", "line 5: that message is someone else's"),
     ("bob delete #1", "line 4: that message is someone else's"),
     ("bob jump #2", "line 4: bob's phone hasn't heard of message 2"),
     ("bob restart", "line 4: bob's phone hasn't crashed"),

@@ -122,7 +122,7 @@ fn next_move(edit rng: random.Rng, world: World, user: Str, step: Int) -> Text {
 // Picks a message, and returns its author and its number if the author could change it now.
 fn changeable(edit rng: random.Rng, world: World) -> (Text, Int)? {
   message = try rng.choice(world.server.conversation.messages)
-  author = message.origin.author
+  author = message.origin.author()
   device = world.devices[author]
   held = try device.phone.account.history.messages.get(message.id)
   if device.is_running and held.may_be_changed_by(author) { (author, message.id) } else { none }

@@ -6,7 +6,7 @@ import ./protocol { Act, Body, Update }
 import ./world { Gesture, Step }
 
 // A post, an edit or a deletion that the server has carried out.
-data Event { id: Int, author: Text, serial: Int, body: Body }
+data Event { id: Int, device: Text, serial: Int, body: Body }
 
 data Device {
   acts: List<Act> = [],
@@ -25,6 +25,13 @@ data Device {
 pub type Model { events: List<Event> = [], devices: Map<Text, Device> = Map(), page_size: Int = 3 }
 
 pub fn Model.new() -> Model { Model {} }
+
+pub fn owner(device: Str) -> Str { device[..device.find('/') else device.size] }
+
+// Everything that a message has said, oldest first.
+pub fn Model.bodies(self, id: Int) -> List<Body> {
+  @events.filter(event => event.id == id).map(event => event.body)
+}
 
 pub fn Model.as_of(self, name: Str) -> Int { @devices[name].as_of }
 
@@ -96,17 +103,17 @@ pub fn Model.deliver(edit self, packet: Packet) {
   }
 }
 
-fn Model.carry_out(edit self, author: Str, serial: Int) {
-  if serial != @devices[author].carried_out + 1 { return }
-  @devices[author].carried_out = serial
-  (id, body) = match @devices[author].acts[serial - 1] {
+fn Model.carry_out(edit self, name: Str, serial: Int) {
+  if serial != @devices[name].carried_out + 1 { return }
+  @devices[name].carried_out = serial
+  (id, body) = match @devices[name].acts[serial - 1] {
     :post(text) => (@newest_at(@events.size) + 1, Body.posted(text))
     :revise(id, text) => (id, Body.edited(text))
     :delete(id) => (id, Body.deleted)
   }
 
   if @events.any(event => event.id == id and event.body is :deleted) { return }
-  @events.push(Event { id, author, serial, body })
+  @events.push(Event { id, device: name, serial, body })
 }
 
 fn Device.hear(edit self, update: Update) {
@@ -135,7 +142,7 @@ fn Model.heading(self, name: Str) -> Text {
   for id in device.last_read + 1..=@newest_at(device.as_of) {
     if device.fetched.has(id) {
       event = @events[device.heard[id] - 1]
-      if event.author != name and event.body is not :deleted { count += 1 }
+      if owner(event.device) != owner(name) and event.body is not :deleted { count += 1 }
     } else {
       is_exact = false
     }
@@ -176,9 +183,9 @@ fn Model.timeline(self, device: Device) -> List<Text> {
 
 fn Event.line(self) -> Text {
   match @body {
-    :posted(text) => "  #{@id} {@author}: {text}"
-    :edited(text) => "  #{@id} {@author} (edited): {text}"
-    :deleted => "  #{@id} {@author} (deleted)"
+    :posted(text) => "  #{@id} {owner(@device)}: {text}"
+    :edited(text) => "  #{@id} {owner(@device)} (edited): {text}"
+    :deleted => "  #{@id} {owner(@device)} (deleted)"
   }
 }
 
@@ -186,12 +193,12 @@ fn Model.pending(self, name: Str) -> List<Text> {
   device = @devices[name]
   var confirmed = Set<Int>(), lines = List<Text>()
   for event in @events {
-    if event.author == name and device.fetched.has(event.id) { _ = confirmed.add(event.serial) }
+    if event.device == name and device.fetched.has(event.id) { _ = confirmed.add(event.serial) }
   }
 
   for index, act in device.acts {
     match act {
-      :post(text) => if not confirmed.has(index + 1) { lines.push("  {name}: {text}") }
+      :post(text) => if not confirmed.has(index + 1) { lines.push("  {owner(name)}: {text}") }
       :revise(id, _) => if index >= device.acknowledged { lines.push("  editing #{id}") }
       :delete(id) => if index >= device.acknowledged { lines.push("  deleting #{id}") }
     }

@@ -16,7 +16,7 @@ const max_batch = 50
 // What a phone has only in memory. A time of 0 means at once.
 type Session {
   send_at: Tick = 0,
-  wanted: Span? = none,  // The page that the user is waiting for.
+  wanted: Span? = none,  // The page that the name is waiting for.
   fetch_at: Tick = 0,
   last_sync: Tick? = none,
   open_sync: Tick? = none,  // When the sync that has no answer yet was first asked.
@@ -30,7 +30,7 @@ pub type Phone { pub readonly account: Account, session: Session = Session {} }
   claim every method {
     every action in old @account.outbox {
       if action.act is :post(_) {
-        @account.outbox.has(action) or holds_copy(@account.history, @account.user, action.serial)
+        @account.outbox.has(action) or holds_copy(@account.history, @account.name, action.serial)
       }
     }
   }
@@ -48,7 +48,7 @@ pub type Phone { pub readonly account: Account, session: Session = Session {} }
       or (@session.wanted is none and old @session.wanted is some(page) and @holds_all(page))
   }
 
-pub fn Phone.new(user: Str) -> Phone { Phone { account: Account.new(user) } }
+pub fn Phone.new(name: Str) -> Phone { Phone { account: Account.new(name) } }
 
 pub fn Phone.crash(edit self) { @session = Session {} }
 

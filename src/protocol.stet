@@ -4,7 +4,10 @@ import ./stretches { Id, Span }
 // The server counts every post, edit and deletion. A version is that count at some moment.
 pub type Version = Int where it >= 0
 
-// Each phone counts what its user does, from 1. A post is recognized by its author and this number,
+// Whose device this is. A user's first device has her name, and her others are like "ann/laptop".
+pub fn user_of(device: Str) -> Str { device.cut('/').0 }
+
+// Each phone counts what its user does, from 1. A post is recognized by its device and this number,
 // and never by its text, since people often say the same thing twice.
 pub type Serial = Int where it >= 1
 
@@ -14,12 +17,14 @@ pub type Body = posted(Text) | edited(Text) | deleted
 pub data Revision { version: Version, body: Body }
 
 // The part of a message that never changes.
-pub data Origin { author: Text, serial: Serial }
+pub data Origin { device: Text, serial: Serial }
+
+pub fn Origin.author(self) -> Str { user_of(@device) }
 
 pub data Message { id: Id, origin: Origin, revision: Revision }
 
 pub fn Message.may_be_changed_by(self, user: Str) -> Bool {
-  @origin.author == user and @revision.body is not :deleted
+  @origin.author() == user and @revision.body is not :deleted
 }
 
 // An edit or a deletion. It doesn't say who wrote the message, so it isn't enough to show it.
@@ -58,7 +63,7 @@ pub type Reply =
   | ack(last_applied: Size, Update)
   | page(Update)
   | news(asked_at: Tick, Update)  // Answers the sync that was first asked at that tick.
-  | push(Update)                  // Announces what someone else has just done.
+  | push(Update)                  // Announces what another device has just done.
 
 pub fn Reply.update(self) -> read Update {
   match self {

@@ -30,7 +30,7 @@ pub proof fn nothing_is_stale(world: World, name: Text, id: Id) {
   }
 }
 
-// Rule 3: a message that the user sent is either pending or has a row, and never has two.
+// Rule 3: a message that a phone sent is either pending or has a row, and never has two.
 pub proof fn a_post_appears_once(world: World, name: Text, serial: Serial) {
   require world.devices.has(name)
 
@@ -51,7 +51,7 @@ pub proof fn a_post_appears_once(world: World, name: Text, serial: Serial) {
 }
 
 pub spec fn is_copy(row: timeline.Row, name: Str, serial: Int) -> Bool {
-  row is :message(message) and message.origin.author == name and message.origin.serial == serial
+  row is :message(message) and message.origin.device == name and message.origin.serial == serial
 }
 
 // Rule 4: a count is true of the server's messages at the version that's printed beside it.
@@ -61,8 +61,8 @@ pub proof fn unread_counts_are_right(world: World, name: Text) {
   spec account = world.devices[name].phone.account
   spec real = world.server.conversation.past.at[account.history.synced.version]
   claim match account.unread() {
-    :exact(count) => count == true_count(real, name, account.last_read)
-    :minimum(count) => count <= true_count(real, name, account.last_read)
+    :exact(count) => count == true_count(real, user_of(name), account.last_read)
+    :minimum(count) => count <= true_count(real, user_of(name), account.last_read)
   }
 
   agrees_with_past(account.history, world.server.conversation.past)

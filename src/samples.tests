@@ -3,10 +3,10 @@ import ./protocol { Body, Change, Head, Message, Origin, Revision, Update, Versi
 import ./stretches { Id }
 
 // A message as it was first posted, in a conversation that began with nothing but posts.
-pub fn post(id: Id, author: Str = "ann") -> Message {
+pub fn post(id: Id, device: Str = "ann") -> Message {
   Message {
     id,
-    origin: Origin { author, serial: id },
+    origin: Origin { device, serial: id },
     revision: Revision { version: id, body: :posted("text {id}") },
   }
 }

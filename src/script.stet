@@ -35,6 +35,8 @@ fn parse_world_step(words: [Str]) -> Step {
   match words {
     ["join", name] => {
       if keywords.has(name) or name.starts_with("#") { bad("{name} can't be a user's name") }
+      parts = name.split('/').list()
+      if parts.size > 2 or parts.has("") { bad("expected NAME or NAME/DEVICE, not {name}") }
       :join(name)
     }
     ["server", "crash"] => :crash_server

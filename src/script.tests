@@ -25,6 +25,11 @@ test "mistakes are refused" {
     "join",
     "join server",
     "join #1",
+    "join ann/work/laptop",
+    "join ann//laptop",
+    "join ann/",
+    "join /laptop",
+    "join /",
     "wait -1",
     "wait 99999999999999999999",
     "page-size 0",

@@ -1,10 +1,10 @@
 // The rules that the server follows. It only speaks when a request arrives, and never retries.
 import ./conversation { Conversation }
-import ./protocol { Action, Head, Message, Origin, Reply, Request, Update, Version }
+import ./protocol { Action, Head, Message, Origin, Reply, Request, Update, Version, user_of }
 
 pub type Server {
   pub readonly conversation: Conversation = Conversation.new(),
-  // Those who get pushes: everyone who has been heard from since the last crash.
+  // Those who get pushes: every device that has been heard from since the last crash.
   connected: Set<Text> = Set(),
 }
   // Nothing, even a crash, takes back what has happened.
@@ -20,19 +20,24 @@ pub fn Server.crash(edit self) {
   @connected.clear()
 }
 
-// Whether every message that's new or changed is this user's own.
-pub spec fn leaves_others_alone(before: Conversation, after: Conversation, user: Str) -> Bool {
+// Whether every message that's new or changed belongs to this device's user.
+pub spec fn leaves_others_alone(before: Conversation, after: Conversation, device: Str) -> Bool {
   before.messages.size <= after.messages.size
     and (every index, was in before.messages { after.messages[index].origin == was.origin })
     and (every index, message in after.messages {
-      message.origin.author == user or before.messages.get(index) == message
+      message.origin.author() == user_of(device) or before.messages.get(index) == message
     })
     and every other: Text {
-      other == user or after.last_applied(other) == before.last_applied(other)
+      other == device or after.last_applied(other) == before.last_applied(other)
     }
 }
 
-pub spec fn answers(reply: Reply, user: Str, request: Request, conversation: Conversation) -> Bool {
+pub spec fn answers(
+  reply: Reply,
+  device: Str,
+  request: Request,
+  conversation: Conversation,
+) -> Bool {
   match request {
     :fetch(span) => reply is :page(update) and every message in conversation.messages {
       update.messages.has(message) == (span.first <= message.id <= span.last)
@@ -45,11 +50,10 @@ pub spec fn answers(reply: Reply, user: Str, request: Request, conversation: Con
           == (message.id > since.newest and conversation.messages.size - message.id < page_size)
       }
     :send(actions) => reply is :ack(last_applied, update)
-      and last_applied == conversation.last_applied(user)
+      and last_applied == conversation.last_applied(device)
       and every action in actions {
         every message in conversation.messages {
-          if action.act is :post(_)
-              and message.origin == Origin { author: user, serial: action.serial } {
+          if action.act is :post(_) and message.origin == Origin { device, serial: action.serial } {
             update.messages.has(message)
           }
         }
@@ -71,7 +75,7 @@ pub spec fn skips_none(actions: [Action], done: Int) -> Bool {
   }
 }
 
-pub fn Server.handle(edit self, user: Str, request: Request) -> List<Outgoing> {
+pub fn Server.handle(edit self, device: Str, request: Request) -> List<Outgoing> {
   // All that the server says is true, and hides no edit or deletion.
   claim every outgoing in result {
     @conversation.past.confirms(outgoing.reply.update())
@@ -80,23 +84,23 @@ pub fn Server.handle(edit self, user: Str, request: Request) -> List<Outgoing> {
 
   // Only a send changes the conversation, and nobody else's part of it.
   claim request is :send(_) or identical(@conversation, old @conversation)
-  claim leaves_others_alone(old @conversation, @conversation, user)
+  claim leaves_others_alone(old @conversation, @conversation, device)
 
   // Every request is answered, with what it asked for.
-  claim result.size > 0 and result[0].to == user
-  claim answers(result[0].reply, user, request, @conversation)
+  claim result.size > 0 and result[0].to == device
+  claim answers(result[0].reply, device, request, @conversation)
 
-  // A batch is carried out in full, unless it skips one of its author's actions.
+  // A batch is carried out in full, unless it skips one of its device's actions.
   claim if request is :send(actions)
-      and skips_none(actions, (old @conversation).last_applied(user)) {
-    every action in actions { action.serial <= @conversation.last_applied(user) }
+      and skips_none(actions, (old @conversation).last_applied(device)) {
+    every action in actions { action.serial <= @conversation.last_applied(device) }
   }
 
   // Whoever is heard from gets a push for each later change, until the server crashes.
-  claim @connected.has(user) and every other in old @connected { @connected.has(other) }
+  claim @connected.has(device) and every other in old @connected { @connected.has(other) }
   claim if @conversation.head() != (old @conversation).head() {
     every other in old @connected {
-      other == user or any outgoing in result { outgoing.to == other }
+      other == device or any outgoing in result { outgoing.to == other }
     }
   }
 
@@ -104,10 +108,10 @@ pub fn Server.handle(edit self, user: Str, request: Request) -> List<Outgoing> {
     announces(outgoing.reply, (old @conversation).head(), @conversation)
   }
 
-  _ = @connected.add(user)
+  _ = @connected.add(device)
   head = @conversation.head()
   reply: Reply = match request {
-    :send(actions) => return @carry_out(user, actions)
+    :send(actions) => return @carry_out(device, actions)
     :fetch(span) => :page(@update(head.version, @messages_after(span.first - 1, span.last)))
     :sync(asked_at, since, page_size) => {
       skipped = max(since.newest, head.newest - page_size)
@@ -115,14 +119,14 @@ pub fn Server.handle(edit self, user: Str, request: Request) -> List<Outgoing> {
     }
   }
 
-  [Outgoing { to: user, reply }]
+  [Outgoing { to: device, reply }]
 }
 
-fn Server.carry_out(edit self, author: Str, actions: [Action]) -> List<Outgoing> {
-  // Everyone else who's connected is told of each change, with all the new messages.
+fn Server.carry_out(edit self, device: Str, actions: [Action]) -> List<Outgoing> {
+  // Every other device that's connected is told of each change, with all the new messages.
   claim if @conversation.head() != (old @conversation).head() {
     every other in old @connected {
-      other == author or any outgoing in result { outgoing.to == other }
+      other == device or any outgoing in result { outgoing.to == other }
     }
   }
 
@@ -132,26 +136,26 @@ fn Server.carry_out(edit self, author: Str, actions: [Action]) -> List<Outgoing>
 
   before = @conversation.head()
   for action in actions {
-    invariant @conversation.last_applied(author) >= (old @conversation).last_applied(author)
+    invariant @conversation.last_applied(device) >= (old @conversation).last_applied(device)
 
-    @conversation.apply(author, action)
+    @conversation.apply(device, action)
   }
 
   after = @conversation.head()
 
   // Repeats are answered too, since the first acknowledgment may have been lost.
-  copies = actions.filter_map(action => @conversation.subject(author, action))
-  ack = Reply.ack(@conversation.last_applied(author), @update(before.version, copies))
-  var outgoing: List<Outgoing> = [Outgoing { to: author, reply: ack }]
+  copies = actions.filter_map(action => @conversation.subject(device, action))
+  ack = Reply.ack(@conversation.last_applied(device), @update(before.version, copies))
+  var outgoing: List<Outgoing> = [Outgoing { to: device, reply: ack }]
   if after == before { return outgoing }
 
   push = Reply.push(@update(before.version, @messages_after(before.newest, after.newest)))
-  for user in @connected {
+  for name in @connected {
     invariant every other in @connected {
-      _rest.has(other) or other == author or any sent in outgoing { sent.to == other }
+      _rest.has(other) or other == device or any sent in outgoing { sent.to == other }
     }
 
-    if user != author { outgoing.push(Outgoing { to: user, reply: push }) }
+    if name != device { outgoing.push(Outgoing { to: name, reply: push }) }
   }
 
   outgoing

@@ -49,7 +49,7 @@ pub fn count(history: History, reader: Str, last_read: Size) -> Unread {
 
     if index < last_read { continue }
     if history.messages.get(index + 1) is some(message) {
-      if message.origin.author != reader and message.revision.body is not :deleted { total += 1 }
+      if message.origin.author() != reader and message.revision.body is not :deleted { total += 1 }
     } else {
       is_exact = false
     }
@@ -61,7 +61,7 @@ pub fn count(history: History, reader: Str, last_read: Size) -> Unread {
 pub spec fn true_count(truth: [Message], reader: Str, last_read: Int) -> Int {
   truth.count(message => {
     message.id > last_read
-      and message.origin.author != reader
+      and message.origin.author() != reader
       and message.revision.body is not :deleted
   })
 }
@@ -70,7 +70,7 @@ pub spec fn true_count(truth: [Message], reader: Str, last_read: Int) -> Int {
 pub spec fn visible_count(history: History, truth: [Message], reader: Str, last_read: Int) -> Int {
   truth.count(message => {
     message.id > last_read
-      and message.origin.author != reader
+      and message.origin.author() != reader
       and history.messages.origins.has(message.id)
       and history.messages.revisions.get(message.id)?.body is some(:posted(_) | :edited(_))
   })

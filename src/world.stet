@@ -4,7 +4,7 @@ part rules
 import ./network { Fault, Kind, Network, Packet, Percent }
 import ./past { Past }
 import ./phone { Phone }
-import ./protocol { Act, PageSize, Serial, Tick }
+import ./protocol { Act, PageSize, Serial, Tick, user_of }
 import ./server { Server }
 import ./stretches { Id }
 import ./timeline
@@ -52,7 +52,7 @@ pub type World {
     if @network.carries(packet) { is_true(packet, @server.conversation.past) }
   }
 
-  claim every name, device in @devices { device.phone.account.user == name }
+  claim every name, device in @devices { device.phone.account.name == name }
   claim every _, device in @devices {
     device.phone.account.history.follows(@server.conversation.past)
   }
@@ -72,6 +72,7 @@ pub fn World.take_step(edit self, step: Step) {
   match step {
     :join(name) => {
       if @devices.has(name) { fail Refused { reason: "{name} has already joined" } }
+      if user_of(name) != name { _ = @device(user_of(name)) }
       @devices[name] = Device { phone: Phone.new(name) }
     }
     :gesture(name, gesture) => @make_gesture(name, gesture)

@@ -130,30 +130,31 @@ test "outboxes longer than a batch drain side by side, each in order" {
 
   world.take_step(:heal)
   for user in ["ann", "bob"] {
-    sent = world.server.conversation.messages.filter(message => message.origin.author == user)
+    sent = world.server.conversation.messages.filter(message => message.origin.device == user)
     expect sent.map(message => message.revision.body)
       == List.filled_by(120, n => Body.posted("{n + 1}"))
   }
 }
 
-// With so few users, messages and words, generated moves often meet, and often say the same thing.
-type User = ann | bob | cy
+// With so few devices, messages and words, generated moves often meet, and often say the same
+// thing.
+type Seat = first | second | third
 type Word = yes | no | fresh
 type SmallId = Int where 1 <= it <= 6
 type Pause = Int where 1 <= it <= 35
 type SmallPage = Int where 1 <= it <= 3
 
 type Move =
-  | post(User, Word)
-  | revise(User, SmallId, Word)
-  | delete(User, SmallId)
-  | scroll(User)
-  | jump(User, SmallId)
-  | mark_read(User)
-  | toggle_online(User)
-  | toggle_running(User)
+  | post(Seat, Word)
+  | revise(Seat, SmallId, Word)
+  | delete(Seat, SmallId)
+  | scroll(Seat)
+  | jump(Seat, SmallId)
+  | mark_read(Seat)
+  | toggle_online(Seat)
+  | toggle_running(Seat)
   | toggle_server
-  | fault(Fault, User, Kind)
+  | fault(Fault, Seat, Kind)
   | chance(Fault, Percent)
   | pause(Pause)
 
@@ -161,44 +162,58 @@ fn Word.text(self, index: Int) -> Text {
   if self is :fresh { "text {index}" } else { @name }
 }
 
-fn Move.step(self, world: World, index: Int) -> Step {
+fn Move.step(self, world: World, names: [Text], index: Int) -> Step {
   match self {
-    :post(user, word) => :gesture(user.name, :act(:post(word.text(index))))
-    :revise(user, id, word) => :gesture(user.name, :act(:revise(id, word.text(index))))
-    :delete(user, id) => :gesture(user.name, :act(:delete(id)))
-    :scroll(user) => :gesture(user.name, :scroll)
-    :jump(user, id) => :gesture(user.name, :jump(id))
-    :mark_read(user) => :gesture(user.name, :mark_read)
-    :toggle_online(user) => :set_online(user.name, not world.devices[user.name].is_online)
-    :toggle_running(user) => if world.devices[user.name].is_running {
-      :crash_phone(user.name)
+    :post(seat, word) => :gesture(names[Int(seat)], :act(:post(word.text(index))))
+    :revise(seat, id, word) => :gesture(names[Int(seat)], :act(:revise(id, word.text(index))))
+    :delete(seat, id) => :gesture(names[Int(seat)], :act(:delete(id)))
+    :scroll(seat) => :gesture(names[Int(seat)], :scroll)
+    :jump(seat, id) => :gesture(names[Int(seat)], :jump(id))
+    :mark_read(seat) => :gesture(names[Int(seat)], :mark_read)
+    :toggle_online(seat) =>
+      :set_online(names[Int(seat)], not world.devices[names[Int(seat)]].is_online)
+    :toggle_running(seat) => if world.devices[names[Int(seat)]].is_running {
+      :crash_phone(names[Int(seat)])
     } else {
-      :restart_phone(user.name)
+      :restart_phone(names[Int(seat)])
     }
     :toggle_server => if world.is_server_running { :crash_server } else { :restart_server }
-    :fault(fault, user, kind) => :plan_fault(fault, user.name, kind)
+    :fault(fault, seat, kind) => :plan_fault(fault, names[Int(seat)], kind)
     :chance(fault, percent) => :set_chance(fault, percent)
     :pause(_) => :wait(1)
   }
 }
 
-test "the rules hold after each step, whatever happens" (moves: List<Move>, page_size: SmallPage) {
-  set_time_limit(120s)
+fn audit_moves(names: [Text], moves: [Move], page_size: SmallPage) {
   var audit = Audit.new()
 
-  // Cy joins last, and so starts with a gap.
-  var opening: List<Step> = [:set_page_size(page_size), :join("ann"), :join("bob")]
+  // The third joins last, and so starts with a gap.
+  var opening: List<Step> = [:set_page_size(page_size), :join(names[0]), :join(names[1])]
   for n in 1..=4 {
-    opening.push(:gesture(User.all[n % 2].name, :act(:post("opening {n}"))))
+    opening.push(:gesture(names[n % 2], :act(:post("opening {n}"))))
   }
 
-  opening.push(:join("cy"))
+  opening.push(:join(names[2]))
   for step in opening { expect audit.take_step(step) }
 
   for index, move in moves {
     times = if move is :pause(ticks) { ticks } else { 1 }
-    for _ in 0..times { _ = audit.take_step(move.step(audit.world, index)) }
+    for _ in 0..times { _ = audit.take_step(move.step(audit.world, names, index)) }
   }
 
   audit.finish()
+}
+
+test "the rules hold after each step, whatever happens" (moves: List<Move>, page_size: SmallPage) {
+  set_time_limit(120s)
+  audit_moves(["ann", "bob", "cy"], moves, page_size)
+}
+
+test "the rules hold when one person has several devices" (
+  moves: List<Move>,
+  page_size: SmallPage,
+  is_alone: Bool,
+) {
+  set_time_limit(120s)
+  audit_moves(["ann", if is_alone { "ann/tablet" } else { "anna" }, "ann/laptop"], moves, page_size)
 }
