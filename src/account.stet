@@ -2,7 +2,7 @@
 // read. Each method stands for one transaction, so a crash falls between two calls.
 import ./history { History, only_advances }
 import ./past { Past }
-import ./protocol { Act, Action, Update, user_of }
+import ./protocol { Act, Action, Update, Version, user_of }
 import ./stretches { Id }
 import ./unread { Unread }
 
@@ -99,16 +99,26 @@ pub fn Account.queue(edit self, act: Act) {
 
   claim @acts == if succeeds { old @acts + [act] } else { old @acts }
   claim if succeeds {
-    @outbox.items() == old @outbox.items() + [Action { serial: @last_serial, act }]
+    @outbox.last() is some(action)
+      and action.serial == @last_serial
+      and action.act == act
+      and @outbox.items() == old @outbox.items() + [action]
   }
 
-  if act is :revise(id, _) | :delete(id) and @refusal_to_change(id) is some(refusal) {
-    fail refusal
+  // An edit says just what the phone had heard of its message when it was made.
+  claim if succeeds and act is :revise(id, _) {
+    @outbox.last()?.seen == @history.messages.revisions.get(id)?.version
+  }
+
+  var seen: Version = 0
+  if act is :revise(id, _) | :delete(id) {
+    if @refusal_to_change(id) is some(refusal) { fail refusal }
+    seen = @history.messages.revisions[id].version
   }
 
   @last_serial += 1
   @acts = proof_only(@acts + [act])
-  @outbox.push_back(Action { serial: @last_serial, act })
+  @outbox.push_back(Action { serial: @last_serial, act, seen })
 }
 
 // Applies an update, and matches this phone's pending messages with the server's copies in it. A

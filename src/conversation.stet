@@ -10,6 +10,8 @@ pub type Conversation {
   // The serial of each device's last action that was carried out.
   applied: Map<Text, Size> = Map(),
   posts: Map<Origin, Id> = Map(),
+  // The device that last edited or deleted each message.
+  editors: Map<Id, Text> = Map(),
   pub readonly past: ProofOnly<Past> = proof_only(Past { at: [[]] }),
 }
   claim every index, message in @messages { message.id == index + 1 }
@@ -40,11 +42,20 @@ pub fn Conversation.head(self) -> Head { Head { version: @log.size, newest: @mes
 
 pub fn Conversation.last_applied(self, device: Str) -> Size { @applied.get(device) else 0 }
 
-// What an act makes a message say, or none if it has to leave that message alone.
-pub spec fn new_body(message: Message, device: Str, act: Act) -> Body? {
+// Whether a message's text is another device's edit, which is newer than version `seen`.
+pub spec fn Conversation.clashes(self, message: Message, device: Str, seen: Int) -> Bool {
+  message.revision.body is :edited(_)
+    and @editors.get(message.id) != device
+    and message.revision.version > seen
+}
+
+// What an action makes a message say, or none if it has to leave that message alone.
+pub spec fn Conversation.new_body(self, message: Message, device: Str, action: Action) -> Body? {
   if message.origin.author() != user_of(device) or message.revision.body is :deleted { return none }
-  match act {
-    :revise(id, text) if id == message.id => :edited(text)
+  match action.act {
+    :revise(id, text) if id == message.id and not @clashes(message, device, action.seen) => {
+      :edited(text)
+    }
     :delete(id) if id == message.id => :deleted
     else => none
   }
@@ -79,11 +90,12 @@ pub fn Conversation.apply(edit self, device: Str, action: Action) {
   // A valid edit or deletion is carried out as a new version of the message that it names, and
   // changes no other.
   claim every index, was in old @messages {
-    if is_next and new_body(was, device, action.act) is some(body) {
+    if is_next and (old self).new_body(was, device, action) is some(body) {
       @messages[index].revision.body == body
         and @messages[index].revision.version == (old @log).size + 1
+        and @editors.get(was.id) == device
     } else {
-      @messages[index] == was
+      @messages[index] == was and @editors.get(was.id) == (old @editors).get(was.id)
     }
   }
 
@@ -101,19 +113,27 @@ pub fn Conversation.apply(edit self, device: Str, action: Action) {
       @posts[origin] = id
       @past = proof_only(@past.then(@messages))
     }
-    :revise(id, text) => @revise(device, id, :edited(text))
-    :delete(id) => @revise(device, id, :deleted)
+    :revise(id, text) => @revise(device, action, id, :edited(text))
+    :delete(id) => @revise(device, action, id, :deleted)
   }
 }
 
 // A change that isn't allowed is dropped, so that it can't hold up its device's later actions.
-fn Conversation.revise(edit self, device: Str, id: Id, body: Body) {
+fn Conversation.revise(edit self, device: Str, action: Action, id: Id, body: Body) {
   proved require body is not :posted(_)
 
   if id > @messages.size or not @messages[id - 1].may_be_changed_by(user_of(device)) { return }
+  if body is :edited(_) and @has_unheard_edit(device, id, action.seen) { return }
   @log.push(id)
   @messages[id - 1].revision = Revision { version: @log.size, body }
+  @editors[id] = device
   @past = proof_only(@past.then(@messages))
+}
+
+// Only the last edit matters. If it's this device's own, the device had heard of those before it.
+fn Conversation.has_unheard_edit(self, device: Str, id: Id, seen: Version) -> Bool {
+  revision = @messages[id - 1].revision
+  revision.body is :edited(_) and revision.version > seen and @editors[id] != device
 }
 
 // Returns the message that an action posted or named, as it is now.

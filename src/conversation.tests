@@ -1,7 +1,7 @@
 import ./protocol { Act }
 
-fn Conversation.act(edit self, device: Str, serial: Int, act: Act) {
-  @apply(device, Action { serial, act })
+fn Conversation.act(edit self, device: Str, serial: Int, act: Act, seen: Int = 0) {
+  @apply(device, Action { serial, act, seen })
 }
 
 fn Conversation.bodies(self) -> List<Body> { @messages.map(message => message.revision.body) }
@@ -53,4 +53,34 @@ test "the changes since a version have only each message's last" {
   expect conversation.changes_since(0)
     == [Change { id: 1, revision: Revision { version: 3, body: :deleted } }]
   expect conversation.changes_since(3).is_empty()
+}
+
+// Version 1 is the post, and version 2 is the edit.
+fn edited_by_ann() -> Conversation {
+  var conversation = Conversation.new()
+  conversation.act("ann", 1, :post("six"))
+  conversation.act("ann", 2, :revise(1, "seven"), seen: 1)
+  conversation
+}
+
+test "an edit is turned down if its device hadn't heard of another's, and holds nothing up" {
+  var conversation = edited_by_ann()
+  conversation.act("ann/laptop", 1, :revise(1, each("seven", "eight")), seen: 1)
+  conversation.act("ann/laptop", 2, :post("wine"))
+  expect conversation.bodies() == [:edited("seven"), :posted("wine")]
+  expect conversation.head().version == 3
+}
+
+test "a device may edit what it has heard of, and over its own edits" {
+  var conversation = edited_by_ann()
+  conversation.act("ann/laptop", 1, :revise(1, "eight"), seen: 2)
+  conversation.act("ann/laptop", 2, :revise(1, "nine"), seen: 2)
+  conversation.act("ann", 3, :revise(1, "ten"), seen: each(1, 2, 3))
+  expect conversation.bodies() == [:edited("nine")]
+}
+
+test "a deletion is never turned down" {
+  var conversation = edited_by_ann()
+  conversation.act("ann/laptop", 1, :delete(1), seen: 1)
+  expect conversation.bodies() == [:deleted]
 }

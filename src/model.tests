@@ -10,6 +10,7 @@ data Event { id: Int, device: Text, serial: Int, body: Body }
 
 data Device {
   acts: List<Act> = [],
+  heard_before: List<Map<Int, Int>> = [],  // What `heard` was at each of the acts.
   carried_out: Int = 0,
   acknowledged: Int = 0,
   fetched: Set<Int> = Set(),
@@ -74,7 +75,10 @@ fn Model.make_gesture(edit self, name: Str, gesture: Gesture) {
   edit device = @devices[name]
   missing = List.filled_by(newest, index => index + 1).filter(id => not device.fetched.has(id))
   match gesture {
-    :act(act) => device.acts.push(act)
+    :act(act) => {
+      device.acts.push(act)
+      device.heard_before.push(device.heard)
+    }
     :mark_read => device.last_read = newest
     :scroll => device.wanted = page_from(missing.last() else 0, -1, missing, @page_size)
     :jump(id) => device.wanted = page_from(id, 1, missing, @page_size)
@@ -113,7 +117,14 @@ fn Model.carry_out(edit self, name: Str, serial: Int) {
   }
 
   if @events.any(event => event.id == id and event.body is :deleted) { return }
+  if body is :edited(_) and @clashes(name, serial, id) { return }
   @events.push(Event { id, device: name, serial, body })
+}
+
+// Whether another device has made any edit that this one hadn't heard of when it made this act.
+fn Model.clashes(self, name: Str, serial: Int, id: Int) -> Bool {
+  unheard = @events[@devices[name].heard_before[serial - 1][id]..]
+  unheard.any(event => event.id == id and event.body is :edited(_) and event.device != name)
 }
 
 fn Device.hear(edit self, update: Update) {

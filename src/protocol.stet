@@ -46,7 +46,8 @@ pub data Update {
 // Something that a user does to the conversation.
 pub type Act = post(Text) | revise(Id, Text) | delete(Id)
 
-pub data Action { serial: Serial, act: Act }
+// For an edit or a deletion, `seen` is the version of the message that its phone held at the time.
+pub data Action { serial: Serial, act: Act, seen: Version = 0 }
 
 // Simulated time.
 pub type Tick = Int where it >= 0
