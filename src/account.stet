@@ -2,7 +2,7 @@
 // read. Each method stands for one transaction, so a crash falls between two calls.
 import ./history { History, only_advances }
 import ./past { Past }
-import ./protocol { Act, Action, Update, Version, user_of }
+import ./protocol { Act, Action, Serial, Update, Version, user_of }
 import ./stretches { Id }
 import ./unread { Unread }
 
@@ -13,6 +13,10 @@ pub type Account {
   pub readonly outbox: Deque<Action> = Deque(),
   pub readonly last_serial: Size = 0,
   pub readonly last_read: Size = 0,
+  // The serial of this phone's latest edit or deletion of each message.
+  last_changes: Map<Id, Serial> = Map(),
+  // The words of those edits that were turned down, until the user reads or tries again.
+  kept_words: Map<Id, Text> = Map(),
   // All that the user has ever done on this phone, in the order of its serials.
   pub readonly acts: ProofOnly<List<Act>> = proof_only([]),
 }
@@ -114,6 +118,8 @@ pub fn Account.queue(edit self, act: Act) {
   if act is :revise(id, _) | :delete(id) {
     if @refusal_to_change(id) is some(refusal) { fail refusal }
     seen = @history.messages.revisions[id].version
+    @last_changes[id] = @last_serial + 1
+    _ = @kept_words.swap_remove(id)
   }
 
   @last_serial += 1
@@ -152,13 +158,30 @@ pub fn Account.receive(edit self, update: Update) {
   drop_up_to(edit @outbox, last, action => serials.has(action.serial))
 }
 
-// Drops the edits and deletions that the server has carried out. Posts wait for their copies.
-pub fn Account.acknowledge(edit self, last_applied: Size) {
+// Drops the edits and deletions that the server has dealt with, and keeps the words of those that
+// it turned down. Posts wait for their copies.
+pub fn Account.acknowledge(edit self, last_applied: Size, turned_down: [Serial]) {
   claim every action in old @outbox {
     @outbox.has(action) == (action.serial > last_applied or action.act is :post(_))
   }
 
+  for action in @outbox {
+    if action.serial > last_applied { break }
+    if action.act is :revise(id, text)
+        and turned_down.has(action.serial)
+        and @last_changes.get(id) == action.serial {
+      @kept_words[id] = text
+    }
+  }
+
   drop_up_to(edit @outbox, last_applied, action => action.act is not :post(_))
+}
+
+// Returns the turned-down edits to show, in message order. A deletion hides one for good, whether
+// the phone hears of it before or after the edit is turned down.
+pub fn Account.turned_down_edits(self) -> List<(Id, Text)> {
+  ids = @kept_words.keys().filter(id => @history.messages.revisions[id].body is not :deleted)
+  ids.sorted().map(id => (id, @kept_words[id]))
 }
 
 // Drops the confirmed actions among those up to serial `last`. It never visits the later ones,
@@ -190,6 +213,7 @@ pub fn Account.mark_read(edit self) {
   claim every id, _ in @history.messages.origins { id <= @last_read }
 
   @last_read = @history.latest.newest
+  @kept_words = Map()
 }
 
 pub fn Account.unread(self) -> Unread { unread.count(@history, @user(), @last_read) }

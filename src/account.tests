@@ -14,7 +14,7 @@ test "an acknowledgment clears an edit, but a post waits for its copy" {
   account.queue(:revise(1, "better"))
   account.queue(:post("more"))
   account.queue(:delete(1))
-  account.acknowledge(3)
+  account.acknowledge(3, turned_down: [])
   expect account.outbox.map(action => action.act) == [:post("more"), :delete(1)]
 }
 

@@ -1,6 +1,8 @@
 // The server's copy of the conversation, which decides the order of everything. A crash keeps it.
 import ./past { Past }
-import ./protocol { Act, Action, Body, Change, Head, Message, Origin, Revision, Version, user_of }
+import ./protocol {
+  Act, Action, Body, Change, Head, Message, Origin, Revision, Serial, Version, user_of,
+}
 import ./stretches { Id }
 
 pub type Conversation {
@@ -12,6 +14,8 @@ pub type Conversation {
   posts: Map<Origin, Id> = Map(),
   // The device that last edited or deleted each message.
   editors: Map<Id, Text> = Map(),
+  // The serials of each device's edits that were turned down, in order.
+  turned_down: Map<Text, List<Serial>> = Map(),
   pub readonly past: ProofOnly<Past> = proof_only(Past { at: [[]] }),
 }
   claim every index, message in @messages { message.id == index + 1 }
@@ -23,6 +27,10 @@ pub type Conversation {
 
   claim every message in @messages {
     message.origin.serial <= (@applied.get(message.origin.device) else 0)
+  }
+
+  claim every device, serials in @turned_down {
+    serials.is_sorted() and every serial in serials { serial <= (@applied.get(device) else 0) }
   }
 
   // Nothing is posted twice, however often it's sent.
@@ -41,6 +49,20 @@ pub fn Conversation.new() -> Conversation { Conversation {} }
 pub fn Conversation.head(self) -> Head { Head { version: @log.size, newest: @messages.size } }
 
 pub fn Conversation.last_applied(self, device: Str) -> Size { @applied.get(device) else 0 }
+
+pub spec fn Conversation.has_turned_down(self, device: Str, serial: Int) -> Bool {
+  @turned_down.get(device) is some(serials) and serials.has(serial)
+}
+
+// Returns the serials of a device's edits that were turned down, from `first` on.
+pub fn Conversation.turned_down_from(self, device: Str, first: Serial) -> List<Serial> {
+  claim every serial: Serial {
+    result.has(serial) == (serial >= first and @has_turned_down(device, serial))
+  }
+
+  serials = @turned_down.get(device) else return []
+  serials[serials.partition_point(serial => serial < first)..]
+}
 
 // Whether a message's text is another device's edit, which is newer than version `seen`.
 pub spec fn Conversation.clashes(self, message: Message, device: Str, seen: Int) -> Bool {
@@ -123,7 +145,11 @@ fn Conversation.revise(edit self, device: Str, action: Action, id: Id, body: Bod
   proved require body is not :posted(_)
 
   if id > @messages.size or not @messages[id - 1].may_be_changed_by(user_of(device)) { return }
-  if body is :edited(_) and @has_unheard_edit(device, id, action.seen) { return }
+  if body is :edited(_) and @has_unheard_edit(device, id, action.seen) {
+    @turned_down.get_or_insert(device, []).push(action.serial)
+    return
+  }
+
   @log.push(id)
   @messages[id - 1].revision = Revision { version: @log.size, body }
   @editors[id] = device

@@ -1,7 +1,7 @@
 // Words a phone's timeline, the server's messages and the network's totals, as lines of text.
 import ./account { Account }
 import ./protocol { Act, Message }
-import ./stretches { Span }
+import ./stretches { Id, Span }
 import ./timeline { Row }
 import ./world { Device, World }
 
@@ -11,9 +11,11 @@ const divider = "  --- not yet confirmed ---"
 pub fn phone_lines(device: Device) -> List<Text> {
   spec shown = device.phone.account
   spec rows = timeline.rows(shown.history)
+  spec edits = shown.turned_down_edits()
+  spec above_edits = 1 + rows.size + Int(shown.outbox.size > 0) + shown.outbox.size
 
-  // Each row and each pending action has one line, in order, and there are no others.
-  claim result.size == 1 + rows.size + Int(shown.outbox.size > 0) + shown.outbox.size
+  // Each row, pending action and turned-down edit has one line, in order, and there are no others.
+  claim result.size == above_edits + edits.size
   claim result[0] == heading(device)
   claim every index, row in rows { result[1 + index] == row_line(row, shown) }
   claim if shown.outbox.size > 0 { result[1 + rows.size] == divider }
@@ -21,11 +23,16 @@ pub fn phone_lines(device: Device) -> List<Text> {
     result[2 + rows.size + index] == pending_line(shown.user(), action.act)
   }
 
+  claim every index, (id, text) in edits {
+    result[above_edits + index] == turned_down_line(id, text)
+  }
+
   account = device.phone.account
   var lines: List<Text> = [heading(device)]
   for row in timeline.rows(account.history) { lines.push(row_line(row, account)) }
   if not account.outbox.is_empty() { lines.push(divider) }
   for action in account.outbox { lines.push(pending_line(account.user(), action.act)) }
+  for (id, text) in account.turned_down_edits() { lines.push(turned_down_line(id, text)) }
   lines
 }
 
@@ -87,6 +94,8 @@ fn pending_line(user: Str, act: Act) -> Text {
     :delete(id) => "  deleting #{id}"
   }
 }
+
+fn turned_down_line(id: Id, text: Str) -> Text { "  ! edit of #{id} turned down: {text}" }
 
 pub fn server_lines(world: World) -> List<Text> {
   conversation = world.server.conversation

@@ -13,6 +13,8 @@ data Device {
   heard_before: List<Map<Int, Int>> = [],  // What `heard` was at each of the acts.
   carried_out: Int = 0,
   acknowledged: Int = 0,
+  turned_down: Set<Int> = Set(),    // By the server, whether or not the device knows.
+  notices: Map<Int, Text> = Map(),  // The turned-down words on the screen, for each message.
   fetched: Set<Int> = Set(),
   heard: Map<Int, Int> = Map(),  // The highest version that has arrived, for each message.
   latest: Int = 0,
@@ -78,8 +80,12 @@ fn Model.make_gesture(edit self, name: Str, gesture: Gesture) {
     :act(act) => {
       device.acts.push(act)
       device.heard_before.push(device.heard)
+      if act is :revise(id, _) | :delete(id) { _ = device.notices.swap_remove(id) }
     }
-    :mark_read => device.last_read = newest
+    :mark_read => {
+      device.last_read = newest
+      device.notices.clear()
+    }
     :scroll => device.wanted = page_from(missing.last() else 0, -1, missing, @page_size)
     :jump(id) => device.wanted = page_from(id, 1, missing, @page_size)
   }
@@ -102,7 +108,10 @@ pub fn Model.deliver(edit self, packet: Packet) {
     :to_phone(reply) => {
       edit device = @devices[packet.device]
       device.hear(reply.update())
-      if reply is :ack(serial, _) { device.acknowledged = max(device.acknowledged, serial) }
+      if reply is :ack(serial, _, _) { device.acknowledge(serial) }
+      for id in device.notices.keys() {
+        if @events[device.heard[id] - 1].body is :deleted { _ = device.notices.swap_remove(id) }
+      }
     }
   }
 }
@@ -117,7 +126,11 @@ fn Model.carry_out(edit self, name: Str, serial: Int) {
   }
 
   if @events.any(event => event.id == id and event.body is :deleted) { return }
-  if body is :edited(_) and @clashes(name, serial, id) { return }
+  if body is :edited(_) and @clashes(name, serial, id) {
+    _ = @devices[name].turned_down.add(serial)
+    return
+  }
+
   @events.push(Event { id, device: name, serial, body })
 }
 
@@ -125,6 +138,16 @@ fn Model.carry_out(edit self, name: Str, serial: Int) {
 fn Model.clashes(self, name: Str, serial: Int, id: Int) -> Bool {
   unheard = @events[@devices[name].heard_before[serial - 1][id]..]
   unheard.any(event => event.id == id and event.body is :edited(_) and event.device != name)
+}
+
+fn Device.acknowledge(edit self, last: Int) {
+  while @acknowledged < last {
+    @acknowledged += 1
+    :revise(id, text) = @acts[@acknowledged - 1] else continue
+    later = @acts[@acknowledged..]
+    is_latest = not later.any(act => act is :revise(other, _) | :delete(other) and other == id)
+    if is_latest and @turned_down.has(@acknowledged) { @notices[id] = text }
+  }
 }
 
 fn Device.hear(edit self, update: Update) {
@@ -143,6 +166,12 @@ pub fn Model.screen(self, name: Str) -> List<Text> {
   pending = @pending(name)
   if not pending.is_empty() { lines.push("  --- not yet confirmed ---") }
   lines.append(pending)
+  for id in 1..=@events.size {
+    if @devices[name].notices.get(id) is some(text) {
+      lines.push("  ! edit of #{id} turned down: {text}")
+    }
+  }
+
   lines.push("")
   lines
 }

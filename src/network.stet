@@ -14,7 +14,7 @@ pub fn Packet.kind(self) -> Kind {
     :to_server(:send(_)) => :send
     :to_server(:fetch(_)) => :fetch
     :to_server(:sync(_, _, _)) => :sync
-    :to_phone(:ack(_, _)) => :ack
+    :to_phone(:ack(_, _, _)) => :ack
     :to_phone(:page(_)) => :page
     :to_phone(:news(_, _)) => :news
     :to_phone(:push(_)) => :push

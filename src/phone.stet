@@ -124,7 +124,7 @@ pub fn Phone.receive(edit self, reply: Reply) {
   // allow(slow-guard): the check reads each of the update's messages once, as applying it does.
   @account.receive(reply.update())
   match reply {
-    :ack(last_applied, _) => @account.acknowledge(last_applied)
+    :ack(last_applied, turned_down, _) => @account.acknowledge(last_applied, turned_down)
     :news(asked_at, _) => if @session.open_sync == asked_at { @session.open_sync = none }
     :page(_) | :push(_) => {}
   }

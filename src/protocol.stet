@@ -61,13 +61,14 @@ pub type Request =
   | sync(asked_at: Tick, since: Head, PageSize)
 
 pub type Reply =
-  | ack(last_applied: Size, Update)
+  // It lists the edits that were turned down, from the start of the send up to `last_applied`.
+  | ack(last_applied: Size, turned_down: List<Serial>, Update)
   | page(Update)
   | news(asked_at: Tick, Update)  // Answers the sync that was first asked at that tick.
   | push(Update)                  // Announces what another device has just done.
 
 pub fn Reply.update(self) -> read Update {
   match self {
-    :ack(_, update) | :page(update) | :news(_, update) | :push(update) => update
+    :ack(_, _, update) | :page(update) | :news(_, update) | :push(update) => update
   }
 }

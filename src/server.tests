@@ -32,7 +32,7 @@ test "a repeat is acknowledged with the server's copy, and isn't pushed again" {
   _ = server.handle("bob", :sync(1, Head {}, 2))
   expect server.handle("ann", sending(1, :post("text 1"))).map(sent => sent.to) == ["ann", "bob"]
   expect server.handle("ann", sending(1, :post("text 1")))
-    == [Outgoing { to: "ann", reply: :ack(1, page([post(1)], newest: 1)) }]
+    == [Outgoing { to: "ann", reply: :ack(1, [], page([post(1)], newest: 1)) }]
 }
 
 test "a crash keeps the messages, and forgets who was connected" {

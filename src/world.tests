@@ -136,6 +136,49 @@ test "outboxes longer than a batch drain side by side, each in order" {
   }
 }
 
+// Ann's laptop is offline, and hasn't heard that her phone has edited message 1.
+fn before_a_clash() -> World {
+  var world = World.new()
+  world.take_steps([:join("ann"), :join("ann/laptop"), by_ann(:post("six"))])
+  world.take_steps([:set_online("ann/laptop", false), by_ann(:revise(1, "seven"))])
+  world
+}
+
+fn by_laptop(act: Act) -> Step { :gesture("ann/laptop", :act(act)) }
+
+test "an edit's words are kept when it's confirmed by the answer to an earlier send" {
+  var world = before_a_clash()
+  world.take_steps([
+    :plan_fault(:lose, "ann/laptop", :news),
+    :plan_fault(:delay, "ann/laptop", :send),
+  ])
+  world.take_steps([by_laptop(:post("hi")), :set_online("ann/laptop", true)])
+  world.take_steps([:plan_fault(:lose, "ann/laptop", :ack), by_laptop(:revise(1, "eight"))])
+
+  // Every retry is lost, so the only answer is to the late send, which has just the post.
+  for _ in 0..10 { world.take_step(:plan_fault(:lose, "ann/laptop", :send)) }
+  world.take_step(:wait(28))
+  expect world.account("ann/laptop").outbox.size == 1
+  world.take_step(:wait(1))
+  expect world.account("ann/laptop").outbox.is_empty()
+  expect world.account("ann/laptop").turned_down_edits() == [(1, "eight")]
+}
+
+test "turned-down words outlast a server's crash, and a read while the edit is pending" {
+  var world = before_a_clash()
+  world.take_steps([by_laptop(:revise(1, "eight")), :plan_fault(:lose, "ann/laptop", :ack)])
+  world.take_steps([:set_online("ann/laptop", true), :crash_server])
+  world.take_steps([:gesture("ann/laptop", :mark_read), :heal])
+  expect world.account("ann/laptop").turned_down_edits() == [(1, "eight")]
+}
+
+test "a late acknowledgment shows no words of a message that I've seen deleted" {
+  var world = before_a_clash()
+  world.take_steps([by_laptop(:revise(1, "eight")), :plan_fault(:delay, "ann/laptop", :ack)])
+  world.take_steps([:set_online("ann/laptop", true), by_ann(:delete(1)), :heal])
+  expect world.account("ann/laptop").turned_down_edits().is_empty()
+}
+
 // With so few devices, messages and words, generated moves often meet, and often say the same
 // thing.
 type Seat = first | second | third
