@@ -56,10 +56,11 @@ pub type Account {
 
   claim every method { only_advances(old @history.messages, @history.messages) }
 
-  // Only reading moves the read marker, and never back, or past what the phone has heard of.
+  // Only reading, here or on another device, moves the read marker, and never back, or past what
+  // the phone has heard of.
   claim @last_read <= @history.latest.newest
   claim every method { @last_read >= old @last_read }
-  claim every method except [mark_read] { @last_read == old @last_read }
+  claim every method except [mark_read, share_marker] { @last_read == old @last_read }
 
 pub spec fn holds_copy(history: History, name: Str, serial: Int) -> Bool {
   any _, origin in history.messages.origins { origin.device == name and origin.serial == serial }
@@ -214,6 +215,15 @@ pub fn Account.mark_read(edit self) {
 
   @last_read = @history.latest.newest
   @kept_words = Map()
+}
+
+// Takes the marker that the user's devices share, unless this one has read further.
+pub fn Account.share_marker(edit self, last_read: Size) {
+  // A marker comes with an update, which says that there are that many messages.
+  require last_read <= @history.latest.newest
+  claim @last_read == max(old @last_read, last_read)
+
+  @last_read = max(@last_read, last_read)
 }
 
 pub fn Account.unread(self) -> Unread { unread.count(@history, @user(), @last_read) }

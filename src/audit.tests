@@ -18,6 +18,8 @@ pub type Audit {
   planned_faults: Int = 0,
   // For each device and message, the index in the model's `bodies` of what was last on the screen.
   seen: Map<(Text, Int), Int> = Map(),
+  markers: Map<Text, Int> = Map(),        // For each device, after the last step.
+  furthest_read: Map<Text, Int> = Map(),  // For each user.
 }
 
 pub fn Audit.new() -> Audit { Audit {} }
@@ -26,6 +28,10 @@ pub fn Audit.new() -> Audit { Audit {} }
 pub fn Audit.take_step(edit self, step: Step) -> Bool {
   arrived = @world.take_traced_step(step) catch Refused(_) { return false }
   @model.take_step(step)
+  if step is :gesture(name, :mark_read) {
+    @furthest_read[owner(name)] = max(@furthest(name), @model.last_read(name))
+  }
+
   for packet in arrived { @model.deliver(packet) }
   if step is :gesture(name, :act(act)) { @record(name, act) }
   if step is :plan_fault(_, _, _) { @planned_faults += 1 }
@@ -34,6 +40,7 @@ pub fn Audit.take_step(edit self, step: Step) -> Bool {
     @check_rows(account)
     @check_own_posts(account)
     @check_unread(account)
+    @check_marker(account)
     expect player.play(edit @world, :show([account.name])) == @model.screen(account.name)
   }
 
@@ -126,6 +133,14 @@ fn Audit.check_unread(self, account: Account) {
   }
 }
 
+fn Audit.furthest(self, name: Str) -> Int { @furthest_read.get(owner(name)) else 0 }
+
+// Rule 7.
+fn Audit.check_marker(edit self, account: Account) {
+  expect (@markers.get(account.name) else 0) <= account.last_read <= @furthest(account.name)
+  @markers[account.name] = account.last_read
+}
+
 // Brings everything back up, and checks each tick until the phones have caught up. Unlike `heal`,
 // which waits for as long as it takes, this fails if they're slow or stuck.
 fn Audit.check_recovery(edit self) {
@@ -169,5 +184,6 @@ pub fn Audit.finish(edit self) {
     account = @world.devices[name].phone.account
     expect timeline.rows(account.history) == @truth().map(message => timeline.Row.message(message))
     expect account.outbox.is_empty() and account.unread() is :exact(_)
+    expect account.last_read == @furthest(name)
   }
 }

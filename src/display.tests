@@ -53,5 +53,5 @@ test "headings say who has crashed, and how far the user has read" {
     == "ann (crashed): 0 unread (exact) after #1, as of change 1"
   expect server_lines(world) == ["server (crashed): 1 message, as of change 1", "  #1 ann: one"]
   expect network_line(world)
-    == "network at tick 5: 4 packets sent, 0 lost, 0 repeated, 0 delayed, 2 crashes"
+    == "network at tick 5: 6 packets sent, 0 lost, 0 repeated, 0 delayed, 2 crashes"
 }

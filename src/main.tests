@@ -64,6 +64,15 @@ test "a gap that ends a timeline is printed" with scenarios {
   })
 }
 
+test "a marker that's pushed past a missed post shows that post as a gap" with scenarios {
+  script =
+    "join ann\njoin ann/laptop\njoin bob\nlose ann push\nbob post a\nann/laptop read\nshow ann"
+  with_tool(() => {
+    expect run_command("run", input: script).stdout.lines()
+      == ["ann: 0 unread (minimum) after #1, as of change 0", "  ~~~ gap: #1 not fetched ~~~", ""]
+  })
+}
+
 test "the same words sent twice are printed twice, pending or confirmed" with scenarios {
   script = "join ann\nann offline\nann post ok\nann post ok\nshow\nann online\nshow"
   with_tool(() => {

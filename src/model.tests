@@ -1,6 +1,6 @@
 // A slow, plain model of what each screen should say. It's told what the users did and which
 // packets arrived, and never looks inside a phone or the server. It takes no text from the packets
-// either.
+// either, and checks each read marker in them against its own.
 import ./network { Packet }
 import ./protocol { Act, Body, Update }
 import ./world { Gesture, Step }
@@ -25,7 +25,12 @@ data Device {
   is_running: Bool = true,
 }
 
-pub type Model { events: List<Event> = [], devices: Map<Text, Device> = Map(), page_size: Int = 3 }
+pub type Model {
+  events: List<Event> = [],
+  devices: Map<Text, Device> = Map(),
+  markers: Map<Text, Int> = Map(),
+  page_size: Int = 3,
+}
 
 pub fn Model.new() -> Model { Model {} }
 
@@ -40,15 +45,22 @@ pub fn Model.as_of(self, name: Str) -> Int { @devices[name].as_of }
 
 pub fn Model.last_read(self, name: Str) -> Int { @devices[name].last_read }
 
+// The furthest marker that any of this device's user's syncs has brought to the server.
+fn Model.marker(self, name: Str) -> Int { @markers.get(owner(name)) else 0 }
+
 // Whether the user has scrolled or jumped to a message that hasn't come.
 fn Model.is_waiting(self, name: Str) -> Bool {
   @devices[name].wanted.any(id => not @devices[name].fetched.has(id))
 }
 
-// Whether every phone has heard of every change, and has nothing left to send or to fetch.
+// Whether every phone has heard of every change, has its user's marker, and has nothing left to
+// send or to fetch.
 pub fn Model.is_settled(self) -> Bool {
   @devices.all((name, device) => {
-    device.as_of == @events.size and @pending(name).is_empty() and not @is_waiting(name)
+    device.as_of == @events.size
+      and device.last_read == @marker(name)
+      and @pending(name).is_empty()
+      and not @is_waiting(name)
   })
 }
 
@@ -104,8 +116,17 @@ fn page_from(start: Int, direction: Int, missing: [Int], size: Int) -> List<Int>
 pub fn Model.deliver(edit self, packet: Packet) {
   match packet.payload {
     :to_server(:send(actions)) => for action in actions { @carry_out(packet.device, action.serial) }
-    :to_server(_) => {}
+    :to_server(:sync(_, _, _, last_read)) => {
+      expect last_read <= @devices[packet.device].last_read
+      @markers[owner(packet.device)] = max(@marker(packet.device), last_read)
+    }
+    :to_server(:fetch(_)) => {}
     :to_phone(reply) => {
+      if reply is :news(_, last_read, _) | :marker(last_read, _) {
+        expect last_read <= @marker(packet.device)
+        @devices[packet.device].last_read = max(@devices[packet.device].last_read, last_read)
+      }
+
       edit device = @devices[packet.device]
       device.hear(reply.update())
       if reply is :ack(serial, _, _) { device.acknowledge(serial) }

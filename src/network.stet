@@ -13,11 +13,11 @@ pub fn Packet.kind(self) -> Kind {
   match @payload {
     :to_server(:send(_)) => :send
     :to_server(:fetch(_)) => :fetch
-    :to_server(:sync(_, _, _)) => :sync
+    :to_server(:sync(_, _, _, _)) => :sync
     :to_phone(:ack(_, _, _)) => :ack
     :to_phone(:page(_)) => :page
-    :to_phone(:news(_, _)) => :news
-    :to_phone(:push(_)) => :push
+    :to_phone(:news(_, _, _)) => :news
+    :to_phone(:push(_) | :marker(_, _)) => :push
   }
 }
 

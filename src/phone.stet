@@ -38,8 +38,8 @@ pub type Phone { pub readonly account: Account, session: Session = Session {} }
   claim every method except [receive] { identical(@account.history, old @account.history) }
   claim every method except [act] { @account.acts == old @account.acts }
 
-  // Nothing counts as read until the user says so.
-  claim every method except [mark_read] { @account.last_read == old @account.last_read }
+  // Nothing counts as read until the user says so, here or on another device.
+  claim every method except [mark_read, receive] { @account.last_read == old @account.last_read }
 
   // A phone waits for a page until it has it, unless it crashes or its user goes elsewhere. It
   // never wants one of its own accord.
@@ -66,7 +66,16 @@ pub fn Phone.act(edit self, act: Act) {
 pub fn Phone.mark_read(edit self) {
   claim @account.last_read == @account.history.latest.newest
 
+  // The server is told at the next poll, by a new sync that no earlier answer can pass for.
+  claim if @account.last_read > old @account.last_read {
+    @session.last_sync is none and @session.open_sync is none
+  }
+
+  before = @account.last_read
   @account.mark_read()
+  if @account.last_read == before { return }
+  @session.last_sync = none
+  @session.open_sync = none
 }
 
 // Scrolls up to the first gap, and asks for the page at its newer end.
@@ -111,6 +120,7 @@ fn Phone.want(edit self, page: Span) {
 // Takes any reply, even to a request that the phone has repeated or forgotten.
 pub fn Phone.receive(edit self, reply: Reply) {
   claim @account.history.has_heard(reply.update())
+  claim @account.last_read == max(old @account.last_read, reply.last_read() else 0)
   claim every past: Past {
     if past.is_possible()
         and past.confirms(reply.update())
@@ -123,10 +133,11 @@ pub fn Phone.receive(edit self, reply: Reply) {
 
   // allow(slow-guard): the check reads each of the update's messages once, as applying it does.
   @account.receive(reply.update())
+  if reply.last_read() is some(last_read) { @account.share_marker(last_read) }
   match reply {
     :ack(last_applied, turned_down, _) => @account.acknowledge(last_applied, turned_down)
-    :news(asked_at, _) => if @session.open_sync == asked_at { @session.open_sync = none }
-    :page(_) | :push(_) => {}
+    :news(asked_at, _, _) => if @session.open_sync == asked_at { @session.open_sync = none }
+    :page(_) | :push(_) | :marker(_, _) => {}
   }
 
   // There's room in the next batch for more of the outbox.
@@ -154,15 +165,22 @@ pub fn Phone.poll(edit self, now: Tick, page_size: PageSize) -> List<Request> {
     }
   }
 
-  // A sync starts where the phone has caught up to, so its answer can't skip a change.
+  // A sync starts where the phone has caught up to, so its answer can't skip a change. It tells
+  // the server how far the user has read.
   claim every request in result {
-    if request is :sync(_, since, _) { since == @account.history.synced }
+    if request is :sync(_, since, _, last_read) {
+      since == @account.history.synced and last_read == @account.last_read
+    }
+  }
+
+  claim if old @session.last_sync is none {
+    any request in result { request is :sync(_, _, _, _) }
   }
 
   var requests = List<Request>()
   if @is_sync_due(now) {
     asked_at = @session.open_sync else now
-    requests.push(:sync(asked_at, @account.history.synced, page_size))
+    requests.push(:sync(asked_at, @account.history.synced, page_size, @account.last_read))
     @session.last_sync = now
     @session.open_sync = asked_at
   }

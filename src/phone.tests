@@ -6,13 +6,15 @@ import ./server { Server }
 fn synced_phone() -> Phone {
   var phone = Phone.new("bob")
   _ = phone.poll(1, 2)
-  phone.receive(:news(1, Update { ..page([post(8), post(9)], newest: 9), since: 0 }))
+  phone.receive(:news(1, 0, Update { ..page([post(8), post(9)], newest: 9), since: 0 }))
   phone
 }
 
 fn fetching(first: Id, last: Id) -> List<Request> { [:fetch(Span { first, last })] }
 
-fn sync_request(asked_at: Tick) -> Request { :sync(asked_at, Head { version: 9, newest: 9 }, 2) }
+fn sync_request(asked_at: Tick, last_read: Size = 0) -> Request {
+  :sync(asked_at, Head { version: 9, newest: 9 }, 2, last_read)
+}
 
 test "a phone syncs rarely, unless it knows that it has missed something" {
   var phone = synced_phone()
@@ -27,9 +29,26 @@ test "a phone syncs rarely, unless it knows that it has missed something" {
 test "a slow answer still counts once its sync has been retried" {
   var phone = synced_phone()
   for now in [21, 26] { expect phone.poll(now, 2) == [sync_request(21)] }
-  phone.receive(:news(21, page([], newest: 9)))
+  phone.receive(:news(21, 0, page([], newest: 9)))
   expect phone.poll(45, 2).is_empty()
   expect phone.poll(46, 2) == [sync_request(46)]
+}
+
+test "reading starts a sync only if it moves the marker" {
+  var phone = synced_phone()
+  phone.mark_read()
+  expect phone.poll(2, 2) == [sync_request(2, last_read: 9)]
+  phone.mark_read()
+  expect phone.poll(3, 2).is_empty()
+}
+
+test "the answer to a sync from before I read neither unreads anything nor stops the retry" {
+  var phone = synced_phone()
+  expect phone.poll(21, 2) == [sync_request(21)]
+  phone.mark_read()
+  expect phone.poll(22, 2) == [sync_request(22, last_read: 9)]
+  phone.receive(:news(21, 4, page([], newest: 9)))
+  expect phone.poll(27, 2) == [sync_request(22, last_read: 9)]
 }
 
 test "a scroll asks again until its page arrives" {
@@ -81,7 +100,7 @@ test "a new action, or room in the batch, doesn't wait for the retry" {
 }
 
 // Each of these gives a phone something to ask for.
-type Occasion = heartbeat | reconnect | crash | post | scroll
+type Occasion = heartbeat | reconnect | crash | post | scroll | mark_read
 
 fn Phone.meet(edit self, occasion: Occasion) {
   match occasion {
@@ -90,6 +109,7 @@ fn Phone.meet(edit self, occasion: Occasion) {
     :crash => @crash()
     :post => @act(:post("hi"))
     :scroll => @scroll(1)
+    :mark_read => @mark_read()
   }
 }
 

@@ -58,17 +58,30 @@ pub type Request =
   | send(List<Action>)
   | fetch(Span)
   // Asks for every missed change, but only the newest messages. A retry has the same `asked_at`.
-  | sync(asked_at: Tick, since: Head, PageSize)
+  | sync(asked_at: Tick, since: Head, PageSize, last_read: Size)
 
 pub type Reply =
   // It lists the edits that were turned down, from the start of the send up to `last_applied`.
   | ack(last_applied: Size, turned_down: List<Serial>, Update)
   | page(Update)
-  | news(asked_at: Tick, Update)  // Answers the sync that was first asked at that tick.
-  | push(Update)                  // Announces what another device has just done.
+  // Answers the sync that was first asked at that tick.
+  | news(asked_at: Tick, last_read: Size, Update)
+  // Announces what another device has just done to the conversation.
+  | push(Update)
+  // Announces that the user has read further on another device. It travels as a push.
+  | marker(last_read: Size, Update)
 
 pub fn Reply.update(self) -> read Update {
   match self {
-    :ack(_, _, update) | :page(update) | :news(_, update) | :push(update) => update
+    :ack(_, _, update) | :page(update) | :news(_, _, update) => update
+    :push(update) | :marker(_, update) => update
+  }
+}
+
+// The user's read marker on the server, if the reply has it.
+pub fn Reply.last_read(self) -> Size? {
+  match self {
+    :news(_, last_read, _) | :marker(last_read, _) => last_read
+    :ack(_, _, _) | :page(_) | :push(_) => none
   }
 }

@@ -8,6 +8,8 @@ pub type Server {
   pub readonly conversation: Conversation = Conversation.new(),
   // Those who get pushes: every device that has been heard from since the last crash.
   connected: Set<Text> = Set(),
+  // How far each user has read, on any of her devices. A crash keeps it.
+  markers: Map<Text, Size> = Map(),
 }
   // Nothing, even a crash, takes back what has happened.
   claim every method { (old @conversation.past).leads_to(@conversation.past) }
@@ -16,8 +18,10 @@ pub data Outgoing { to: Text, reply: Reply }
 
 pub fn Server.new() -> Server { Server {} }
 
+pub fn Server.last_read(self, user: Str) -> Size { @markers.get(user) else 0 }
+
 pub fn Server.crash(edit self) {
-  claim identical(@conversation, old @conversation)
+  claim identical(@conversation, old @conversation) and identical(@markers, old @markers)
 
   @connected.clear()
 }
@@ -44,7 +48,7 @@ pub spec fn answers(
     :fetch(span) => reply is :page(update) and every message in conversation.messages {
       update.messages.has(message) == (span.first <= message.id <= span.last)
     }
-    :sync(asked_at, since, page_size) => reply is :news(answered, update)
+    :sync(asked_at, since, page_size, _) => reply is :news(answered, _, update)
       and answered == asked_at
       and update.since == since.version
       and every message in conversation.messages {
@@ -112,21 +116,46 @@ pub fn Server.handle(edit self, device: Str, request: Request) -> List<Outgoing>
   }
 
   claim every outgoing in result[1..] {
-    announces(outgoing.reply, (old @conversation).head(), @conversation)
+    if request is :sync(_, _, _, _) {
+      outgoing.reply is :marker(_, _)
+    } else {
+      announces(outgoing.reply, (old @conversation).head(), @conversation)
+    }
   }
 
   _ = @connected.add(device)
   head = @conversation.head()
-  reply: Reply = match request {
-    :send(actions) => return @carry_out(device, actions)
-    :fetch(span) => :page(@update(head.version, @messages_after(span.first - 1, span.last)))
-    :sync(asked_at, since, page_size) => {
+  match request {
+    :send(actions) => @carry_out(device, actions)
+    :fetch(span) => {
+      page = @update(head.version, @messages_after(span.first - 1, span.last))
+      [Outgoing { to: device, reply: :page(page) }]
+    }
+    :sync(asked_at, since, page_size, last_read) => {
+      pushes = @move_marker(device, last_read)
       skipped = max(since.newest, head.newest - page_size)
-      :news(asked_at, @update(since.version, @messages_after(skipped, head.newest)))
+      news = @update(since.version, @messages_after(skipped, head.newest))
+      reply = Reply.news(asked_at, @last_read(user_of(device)), news)
+      var outgoing: List<Outgoing> = [Outgoing { to: device, reply }]
+      outgoing.append(pushes)
+      outgoing
     }
   }
+}
 
-  [Outgoing { to: device, reply }]
+// Takes a device's marker if it's the furthest, and returns the pushes for her other devices.
+fn Server.move_marker(edit self, device: Str, last_read: Size) -> List<Outgoing> {
+  user = user_of(device)
+  var pushes = List<Outgoing>()
+  if last_read <= @last_read(user) { return pushes }
+
+  @markers[user] = last_read
+  push = Reply.marker(last_read, @update(@conversation.head().version, []))
+  for name in @connected {
+    if name != device and user_of(name) == user { pushes.push(Outgoing { to: name, reply: push }) }
+  }
+
+  pushes
 }
 
 fn Server.carry_out(edit self, device: Str, actions: [Action]) -> List<Outgoing> {

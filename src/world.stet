@@ -204,5 +204,6 @@ fn World.is_settled(self) -> Bool {
   @network.is_empty() and @devices.all((_, device) => {
     not device.phone.is_busy()
       and device.phone.account.history.synced == @server.conversation.head()
+      and device.phone.account.last_read == @server.last_read(device.phone.account.user())
   })
 }
