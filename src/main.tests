@@ -98,7 +98,7 @@ test "a message can't send commands to the terminal" with scenarios {
 }
 
 test "a mix's script replays to the same output" with scenarios {
-  arguments = "mix --seed {each(1, 2)} --phones {each(1, 9)} --heal"
+  arguments = "mix --seed {each(1, 2)} --phones {each(1, 9)} --devices {each(1, 2)} --heal"
   with_tool(() => {
     mixed = run_command(arguments)
     expect mixed.exit_code == 0 and mixed.stdout.contains("unread (exact)")
@@ -114,6 +114,6 @@ test "a mix ends even if every packet is lost" with scenarios {
 }
 
 test "an option that's out of range exits with 2" with scenarios {
-  option = each("--lose 101", "--phones 0", "--page-size 0", "--steps -1")
+  option = each("--lose 101", "--phones 0", "--devices 0", "--page-size 0", "--steps -1")
   with_tool(() => { expect run_command("mix {option}").exit_code == 2 })
 }

@@ -7,11 +7,13 @@ import ./protocol { PageSize }
 import ./world { World, default_page_size }
 
 pub type Phones = Int where it >= 1, "must be at least 1"
+pub type Devices = Int where it >= 1, "must be at least 1"
 pub type Steps = Int where it >= 0, "can't be negative"
 
 pub data Options {
   seed: Int = 1,                            // the same seed gives the same run
   phones: Phones = 3,                       // how many people chat
+  devices: Devices = 1,                     // how many devices each of them has
   steps: Steps = 80,                        // how many things happen
   page_size: PageSize = default_page_size,  // messages in a page
   lose: Percent = 20,                       // percent of packets that are lost
@@ -58,18 +60,21 @@ pub fn mix<E>(options: Options, edit world: World, play: fn(edit World, Str) fai
     if index < names.size { names[index] } else { "user{index + 1}" }
   })
 
+  devices = users.flat_map(user => devices_of(user, options.devices))
+
   play(edit world, "seed {options.seed}")
   play(edit world, "page-size {options.page_size}")
   play(edit world, "chance lose {options.lose}")
   play(edit world, "chance repeat {options.repeat}")
   play(edit world, "chance delay {options.delay}")
-  for user in users { play(edit world, "join {user}") }
+  for name in devices { play(edit world, "join {name}") }
 
   // This isn't the network's stream of numbers, so that a replay gives the network the same ones.
   var rng = random.stream(options.seed, 1)
   for step in 0..options.steps {
-    user = users[rng.below(users.size)]
-    line = recovery(edit rng, world, user) else next_move(edit rng, world, user, step + 1)
+    name = devices[rng.below(devices.size)]
+    line = recovery(edit rng, world, name)
+      else next_move(edit rng, world, options.devices, name, step + 1)
     play(edit world, line)
   }
 
@@ -77,8 +82,8 @@ pub fn mix<E>(options: Options, edit world: World, play: fn(edit World, Str) fai
   if options.heal {
     play(edit world, "note The network heals, and everyone scrolls to the top")
     play(edit world, "heal")
-    for user in users {
-      while has_gap(world, user) { play(edit world, "{user} scroll") }
+    for name in devices {
+      while has_gap(world, name) { play(edit world, "{name} scroll") }
     }
 
     play(edit world, "show")
@@ -87,48 +92,62 @@ pub fn mix<E>(options: Options, edit world: World, play: fn(edit World, Str) fai
   play(edit world, "show network")
 }
 
+fn devices_of(user: Str, count: Devices) -> List<Text> {
+  List.filled_by(count, index => if index == 0 { Text(user) } else { "{user}/{index + 1}" })
+}
+
 // Sometimes brings back whatever is down. Until then, a crashed phone can't do anything.
-fn recovery(edit rng: random.Rng, world: World, user: Str) -> Text? {
-  device = world.devices[user]
+fn recovery(edit rng: random.Rng, world: World, name: Str) -> Text? {
+  device = world.devices[name]
   if not world.is_server_running and rng.chance(0.3) { return "server restart" }
   if not device.is_running {
-    return if rng.chance(0.6) { "{user} restart" } else { "wait 1" }
+    return if rng.chance(0.6) { "{name} restart" } else { "wait 1" }
   }
 
-  if not device.is_online and rng.chance(0.2) { return "{user} online" }
+  if not device.is_online and rng.chance(0.2) { return "{name} online" }
   none
 }
 
 // Texts end with the step's number, so that a reader can tell them apart.
-fn next_move(edit rng: random.Rng, world: World, user: Str, step: Int) -> Text {
+fn next_move(edit rng: random.Rng, world: World, devices: Devices, name: Str, step: Int) -> Text {
   text = "{phrases[rng.below(phrases.size)]} ({step})"
-  newest = world.devices[user].phone.account.history.latest.newest
+  newest = world.devices[name].phone.account.history.latest.newest
   move =
     Move.all[rng.weighted(Move.all.map(each_move => each_move.weight)) else panic("no weights")]
   match move {
-    :revise if changeable(edit rng, world) is some((author, id)) => "{author} edit #{id} {text}"
-    :delete if changeable(edit rng, world) is some((author, id)) => "{author} delete #{id}"
-    :jump if newest > 0 => "{user} jump #{rng.between(1, newest)}"
+    :revise if changeable(edit rng, world, devices) is some((editor, id)) =>
+      "{editor} edit #{id} {text}"
+    :delete if changeable(edit rng, world, devices) is some((editor, id)) => "{editor} delete #{id}"
+    :jump if newest > 0 => "{name} jump #{rng.between(1, newest)}"
     :crash_server if world.is_server_running => "server crash"
-    :post | :revise | :delete => "{user} post {text}"
-    :scroll | :jump => "{user} scroll"
-    :mark_read => "{user} read"
-    :go_offline => "{user} offline"
-    :crash => "{user} crash"
+    :post | :revise | :delete => "{name} post {text}"
+    :scroll | :jump => "{name} scroll"
+    :mark_read => "{name} read"
+    :go_offline => "{name} offline"
+    :crash => "{name} crash"
     :wait | :crash_server => "wait {rng.between(1, 8)}"
   }
 }
 
-// Picks a message, and returns its author and its number if the author could change it now.
-fn changeable(edit rng: random.Rng, world: World) -> (Text, Int)? {
+// Picks a message, and returns one of its author's devices that could change it now, and its
+// number.
+fn changeable(edit rng: random.Rng, world: World, devices: Devices) -> (Text, Int)? {
   message = try rng.choice(world.server.conversation.messages)
   author = message.origin.author()
-  device = world.devices[author]
-  held = try device.phone.account.history.messages.get(message.id)
-  if device.is_running and held.may_be_changed_by(author) { (author, message.id) } else { none }
+  editors = devices_of(author, devices).filter(name => {
+    device = world.devices[name]
+    device.is_running
+      and device.phone.account.history.messages.get(message.id) is some(held)
+      and held.may_be_changed_by(author)
+  })
+
+  // With no choice to make, it draws no number, so one device each gives the runs that it always
+  // has.
+  if editors.size == 1 { return (editors[0], message.id) }
+  (try rng.choice(editors), message.id)
 }
 
-fn has_gap(world: World, user: Str) -> Bool {
-  history = world.devices[user].phone.account.history
+fn has_gap(world: World, name: Str) -> Bool {
+  history = world.devices[name].phone.account.history
   history.messages.stretches.newest_gap(history.latest.newest) is not none
 }

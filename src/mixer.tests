@@ -19,6 +19,18 @@ test "a run has every kind of move" {
   expect lines.any(line => line.starts_with("ann {word}")) and lines.has("server crash")
 }
 
+test "each person's devices join in order, and all of them act and fail" {
+  lines = script_for(Options { phones: 2, devices: 3, steps: 1500 })
+  expect lines.filter_map(line => line.strip_prefix("join "))
+    == ["ann", "ann/2", "ann/3", "bob", "bob/2", "bob/3"]
+
+  for word in ["post", "edit", "delete", "scroll", "jump", "read", "offline", "crash"] {
+    expect ["ann", "ann/2", "bob/3"].all(
+      name => lines.any(line => line.starts_with("{name} {word}"))
+    )
+  }
+}
+
 // The mixer numbers its texts, so by itself it never says anything twice.
 fn saying_ok(step: Step) -> Step {
   match step {
@@ -26,6 +38,20 @@ fn saying_ok(step: Step) -> Step {
     :gesture(user, :act(:revise(id, _))) => :gesture(user, :act(:revise(id, "ok")))
     else => step
   }
+}
+
+fn audit_mix(options: Options, repeats_itself: Bool) {
+  var audit = Audit.new()
+  for line in script_for(options) {
+    match script.parse(line) {
+      some(:step(:wait(ticks))) => for _ in 0..ticks { expect audit.take_step(:wait(1)) }
+      some(:step(step)) =>
+        expect audit.take_step(if repeats_itself { saying_ok(step) } else { step })
+      else => {}
+    }
+  }
+
+  audit.finish()
 }
 
 // Generated moves are few, so these runs are the ones that reach many gaps and long outages.
@@ -44,15 +70,24 @@ test "the rules hold throughout long runs" {
     delay,
   }
 
-  var audit = Audit.new()
-  for line in script_for(options) {
-    match script.parse(line) {
-      some(:step(:wait(ticks))) => for _ in 0..ticks { expect audit.take_step(:wait(1)) }
-      some(:step(step)) =>
-        expect audit.take_step(if repeats_itself { saying_ok(step) } else { step })
-      else => {}
-    }
+  audit_mix(options, repeats_itself)
+}
+
+test "the rules hold throughout long runs with several devices each" {
+  set_time_limit(120s)
+  (lose, repeat, delay) = each((0, 0, 0), (20, 10, 15), (60, 50, 50), (0, 100, 0), (0, 0, 100))
+  seed = each(0..8)
+  (phones, devices) = if seed % 2 == 0 { (1, 3) } else { (2, 2) }
+  options = Options {
+    seed,
+    phones,
+    devices,
+    steps: 150,
+    page_size: 1 + seed / 2,
+    lose,
+    repeat,
+    delay,
   }
 
-  audit.finish()
+  audit_mix(options, repeats_itself: seed % 3 == 0)
 }
