@@ -1,3 +1,4 @@
+import random
 import ./account { Account }
 import ./audit { Audit }
 import ./protocol { Body }
@@ -259,4 +260,39 @@ test "the rules hold when one person has several devices" (
 ) {
   set_time_limit(120s)
   audit_moves(["ann", if is_alone { "ann/tablet" } else { "anna" }, "ann/laptop"], moves, page_size)
+}
+
+// Generated moves and mixes seldom make edits meet. Here three devices fight over two messages.
+test "the rules hold while edits keep clashing on a bad network" {
+  set_time_limit(120s)
+  seed = each(0..20)
+  names: List<Text> = ["ann", "ann/laptop", "ann/tablet"]
+  var audit = Audit.new(), rng = random.new(seed), times_shown = 0
+  for name in names { expect audit.take_step(:join(name)) }
+  for _ in 0..2 { expect audit.take_step(by_ann(:post("ok"))) }
+  expect audit.take_step(:set_seed(seed))
+  for fault in Fault.all {
+    expect audit.take_step(:set_chance(fault, 15 * (1 + seed % 3)))
+  }
+
+  for index in 0..200 {
+    seat = Seat.all[rng.below(3)]
+    id = rng.between(1, 2)
+    move: Move = match rng.below(20) {
+      0..=7 => :revise(seat, id, :fresh)
+      8 if index > 150 => :delete(seat, id)
+      9 => :post(seat, :yes)
+      10 => :mark_read(seat)
+      11 => :toggle_online(seat)
+      12 => :toggle_running(seat)
+      13 if not audit.world.is_server_running or rng.chance(0.2) => :toggle_server
+      else => :pause(1)
+    }
+
+    _ = audit.take_step(move.step(audit.world, names, index))
+    times_shown += names.count(name => not audit.world.account(name).turned_down_edits().is_empty())
+  }
+
+  expect times_shown > 0
+  audit.finish()
 }

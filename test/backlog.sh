@@ -40,4 +40,23 @@ ann online
 bob chatter 200000
 END
 
+drains "edits that are all turned down, and then a read for each" 600000 <<END
+join ann/laptop
+ann chatter 300000
+ann/laptop offline
+$(seq 300000 | sed 's/.*/ann\/laptop edit #& mine/')
+$(seq 300000 | sed 's/.*/ann edit #& no, mine/')
+heal
+$(seq 300000 | sed 's/.*/ann\/laptop read/')
+END
+
+drains "a backlog that's stuck while her other device posts and reads" 400000 <<END
+join ann/laptop
+ann offline
+ann chatter 200000
+$(seq 100000 | sed 's/.*/lose ann send/')
+ann online
+$(seq 200000 | sed 's/.*/ann\/laptop post hi\nann\/laptop read/')
+END
+
 exit $status

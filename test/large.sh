@@ -26,6 +26,14 @@ bob: 6 unread (minimum), as of change 1000001
 
 END
 
+# With several devices each, they end with the server's messages, above any turned-down edits.
+"$PROGRAM" mix --steps 50000 --devices 3 --heal --script | grep -v -e '^show' -e '^note' > script
+for name in server ann/3 bob cy/2; do
+  { cat script; echo "show $name"; } | "$PROGRAM" run | tail -n +2 | grep -v '^  !' | cksum
+done > sums
+test "$(sort -u sums | wc -l)" -eq 1
+test "$(head -n 1 sums | cut -d ' ' -f 2)" -gt 100000
+
 # After a long mix has healed, every phone shows what the server has.
 "$PROGRAM" mix --steps 100000 --heal --script | grep -v -e '^show' -e '^note' > script
 for name in server ann bob cy; do
