@@ -29,7 +29,8 @@ pub type Percent = Int where 0 <= it <= 100, "must be from 0 to 100"
 // A planned fault makes a packet this late, and a chance one makes it up to this late.
 pub const late_ticks = 30
 
-type InFlight { due: Tick, order: Int, packet: Packet }
+// The packet is boxed because the heap moves these around, which is slow if they're large.
+type InFlight { due: Tick, order: Int, packet: Box<Packet> }
 
 fn arrives_first(a: InFlight, b: InFlight) -> Bool { (a.due, a.order) < (b.due, b.order) }
 
@@ -50,7 +51,7 @@ pub type Network {
 
 pub spec fn Network.carries(self, packet: Packet) -> Bool {
   opaque
-  any item in @in_flight.items() { item.packet == packet }
+  any item in @in_flight.items() { item.packet.value == packet }
 }
 
 pub fn Network.new() -> Network {
@@ -116,7 +117,7 @@ fn Network.choose_fault(edit self, packet: Packet) -> (Fault, Tick)? {
 }
 
 fn Network.schedule(edit self, due: Tick, take packet: Packet) {
-  @in_flight.push(InFlight { due, order: @sent, packet }, arrives_first)
+  @in_flight.push(InFlight { due, order: @sent, packet: Box.of(packet) }, arrives_first)
 }
 
 // Takes the next packet that has arrived by `now`.
@@ -124,5 +125,5 @@ pub fn Network.next_arrival(edit self, now: Tick) -> Packet? {
   claim if result is some(packet) { (old self).carries(packet) }
 
   if (try @in_flight.peek()).due > now { return none }
-  (try @in_flight.pop(arrives_first)).packet
+  (try @in_flight.pop(arrives_first)).packet.value
 }
