@@ -142,7 +142,7 @@ pub fn Conversation.apply(edit self, device: Str, action: Action) {
 
 // A change that isn't allowed is dropped, so that it can't hold up its device's later actions.
 fn Conversation.revise(edit self, device: Str, action: Action, id: Id, body: Body) {
-  proved require body is not :posted(_)
+  proved require body is not :posted(_) and @applied.get(device) == action.serial
 
   if id > @messages.size or not @messages[id - 1].may_be_changed_by(user_of(device)) { return }
   if body is :edited(_) and @has_unheard_edit(device, id, action.seen) {

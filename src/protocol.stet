@@ -5,7 +5,12 @@ import ./stretches { Id, Span }
 pub type Version = Int where it >= 0
 
 // Whose device this is. A user's first device has her name, and her others are like "ann/laptop".
-pub fn user_of(device: Str) -> Str { device.cut('/').0 }
+pub fn user_of(device: Str) -> Str {
+  claim result.bytes.is_prefix_of(device.bytes) and not result.bytes.has('/')
+  claim result.size == device.size or device.bytes[result.size] == '/'
+
+  device.cut('/').0
+}
 
 // Each phone counts what its user does, from 1. A post is recognized by its device and this number,
 // and never by its text, since people often say the same thing twice.

@@ -145,6 +145,13 @@ pub fn Server.handle(edit self, device: Str, request: Request) -> List<Outgoing>
 
 // Takes a device's marker if it's the furthest, and returns the pushes for her other devices.
 fn Server.move_marker(edit self, device: Str, last_read: Size) -> List<Outgoing> {
+  claim identical(@conversation, old @conversation) and identical(@connected, old @connected)
+  claim every outgoing in result {
+    outgoing.reply is :marker(_, update)
+      and @conversation.past.confirms(update)
+      and update.head == @conversation.head()
+  }
+
   user = user_of(device)
   var pushes = List<Outgoing>()
   if last_read <= @last_read(user) { return pushes }
