@@ -56,6 +56,23 @@ pub type Account {
 
   claim every method { only_advances(old @history.messages, @history.messages) }
 
+  // Words are kept for a message only if they're those of this phone's latest change to it.
+  claim every index, act in @acts {
+    if act is :revise(id, _) | :delete(id) { (@last_changes.get(id) else 0) >= index + 1 }
+  }
+
+  claim every id, serial in @last_changes {
+    @acts.get(serial - 1) is some(:revise(changed, _) | :delete(changed)) and changed == id
+  }
+
+  claim every id, text in @kept_words {
+    @last_changes.get(id) is some(serial) and @acts.get(serial - 1) == :revise(id, text)
+  }
+
+  claim every method except [queue, acknowledge, mark_read] {
+    identical(@kept_words, old @kept_words)
+  }
+
   // Only reading, here or on another device, moves the read marker, and never back, or past what
   // the phone has heard of.
   claim @last_read <= @history.latest.newest
@@ -115,6 +132,16 @@ pub fn Account.queue(edit self, act: Act) {
     @outbox.last()?.seen == @history.messages.revisions.get(id)?.version
   }
 
+  // Changing a message drops the words that were kept for it, and no others.
+  claim every other: Id {
+    @kept_words.get(other)
+      == if succeeds and act is :revise(id, _) | :delete(id) and id == other {
+        none
+      } else {
+        (old @kept_words).get(other)
+      }
+  }
+
   var seen: Version = 0
   if act is :revise(id, _) | :delete(id) {
     if @refusal_to_change(id) is some(refusal) { fail refusal }
@@ -166,6 +193,26 @@ pub fn Account.acknowledge(edit self, last_applied: Size, turned_down: [Serial])
     @outbox.has(action) == (action.serial > last_applied or action.act is :post(_))
   }
 
+  // The words of a turned-down edit are kept as it stops being pending, unless the phone has
+  // changed that message since. No others are added, and none are lost.
+  claim every action in old @outbox {
+    if action.serial <= last_applied
+        and turned_down.has(action.serial)
+        and action.act is :revise(id, text)
+        and @last_changes.get(id) == action.serial {
+      @kept_words.get(id) == text
+    }
+  }
+
+  claim every id, text in old @kept_words { @kept_words.get(id) == text }
+  claim every id, _ in @kept_words {
+    (old @kept_words).has(id) or any action in old @outbox {
+      action.serial <= last_applied
+        and turned_down.has(action.serial)
+        and @last_changes.get(id) == action.serial
+    }
+  }
+
   for action in @outbox {
     if action.serial > last_applied { break }
     if action.act is :revise(id, text)
@@ -181,6 +228,16 @@ pub fn Account.acknowledge(edit self, last_applied: Size, turned_down: [Serial])
 // Returns the turned-down edits to show, in message order. A deletion hides one for good, whether
 // the phone hears of it before or after the edit is turned down.
 pub fn Account.turned_down_edits(self) -> List<(Id, Text)> {
+  claim every (id, text) in result {
+    @kept_words.get(id) == text and @history.messages.revisions.get(id)?.body != :deleted
+  }
+
+  claim every id, text in @kept_words {
+    @history.messages.revisions.get(id)?.body == :deleted or result.has((id, text))
+  }
+
+  claim every i in 1..result.size { result[i - 1].0 < result[i].0 }
+
   ids = @kept_words.keys().filter(id => @history.messages.revisions[id].body is not :deleted)
   ids.sorted().map(id => (id, @kept_words[id]))
 }
@@ -208,7 +265,7 @@ fn drop_up_to(edit outbox: Deque<Action>, last: Int, is_confirmed: fn(Action) ->
 
 // Marks everything that the phone knows of as read, including what's in its gaps.
 pub fn Account.mark_read(edit self) {
-  claim @last_read == @history.latest.newest
+  claim @last_read == @history.latest.newest and @kept_words.is_empty()
 
   // Nothing that was on the screen can turn up as unread later.
   claim every id, _ in @history.messages.origins { id <= @last_read }

@@ -38,6 +38,10 @@ pub type Conversation {
     every j in i + 1..@messages.size { @messages[i].origin != @messages[j].origin }
   }
 
+  claim every message in @messages {
+    message.revision.body is :posted(_) or @editors.has(message.id)
+  }
+
   // The past starts empty, ends with the present, and is never rewritten.
   claim @past.had(Head {})
   claim @past.at.size == @log.size + 1 and @past.at[@log.size] == @messages
@@ -119,6 +123,27 @@ pub fn Conversation.apply(edit self, device: Str, action: Action) {
     } else {
       @messages[index] == was and @editors.get(was.id) == (old @editors).get(was.id)
     }
+  }
+
+  // An edit never overwrites another device's edit that its own device hadn't heard of.
+  claim every index, was in old @messages {
+    if was.revision.body is :edited(_)
+        and @messages[index] != was
+        and action.act is not :delete(_) {
+      (old @editors).get(was.id) == device or was.revision.version <= action.seen
+    }
+  }
+
+  // Just the edits that clash are recorded as turned down, and no record is lost.
+  spec is_turned_down = is_next
+    and action.act is :revise(id, _)
+    and (old @messages).get(id - 1) is some(was)
+    and was.origin.author() == user_of(device)
+    and (old self).clashes(was, device, action.seen)
+  claim every other: Text, serial: Serial {
+    @has_turned_down(other, serial)
+      == ((old self).has_turned_down(other, serial)
+        or (is_turned_down and other == device and serial == action.serial))
   }
 
   claim @log.size == (old @log).size + Int(@messages != old @messages)

@@ -50,6 +50,20 @@ pub proof fn a_post_appears_once(world: World, name: Text, serial: Serial) {
   holds_real_messages(world, name)
 }
 
+// Rule 3, on every other phone: no message has two rows, whichever device sent it.
+pub proof fn no_post_appears_twice(world: World, name: Text) {
+  require world.devices.has(name)
+
+  spec rows = timeline.rows(world.devices[name].phone.account.history)
+  claim every i in 0..rows.size {
+    every j in i + 1..rows.size {
+      if rows[i] is :message(above) and rows[j] is :message(below) { above.origin != below.origin }
+    }
+  }
+
+  holds_real_messages(world, name)
+}
+
 pub spec fn is_copy(row: timeline.Row, name: Str, serial: Int) -> Bool {
   row is :message(message) and message.origin.device == name and message.origin.serial == serial
 }
