@@ -39,6 +39,7 @@ pub type Phone { pub readonly account: Account, session: Session = Session {} }
   claim every method except [act] { @account.acts == old @account.acts }
 
   // Nothing counts as read until the user says so, here or on another device.
+  claim every method { @account.last_read >= old @account.last_read }
   claim every method except [mark_read, receive] { @account.last_read == old @account.last_read }
 
   // A phone waits for a page until it has it, unless it crashes or its user goes elsewhere. It

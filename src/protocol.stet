@@ -65,6 +65,11 @@ pub type Request =
   // Asks for every missed change, but only the newest messages. A retry has the same `asked_at`.
   | sync(asked_at: Tick, since: Head, PageSize, last_read: Size)
 
+// The device's read marker, if the request has it.
+pub spec fn Request.last_read(self) -> Size? {
+  if self is :sync(_, _, _, last_read) { last_read } else { none }
+}
+
 pub type Reply =
   // It lists the edits that were turned down, from the start of the send up to `last_applied`.
   | ack(last_applied: Size, turned_down: List<Serial>, Update)

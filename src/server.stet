@@ -9,7 +9,7 @@ pub type Server {
   // Those who get pushes: every device that has been heard from since the last crash.
   connected: Set<Text> = Set(),
   // How far each user has read, on any of her devices. A crash keeps it.
-  markers: Map<Text, Size> = Map(),
+  pub readonly markers: Map<Text, Size> = Map(),
 }
   // Nothing, even a crash, takes back what has happened.
   claim every method { (old @conversation.past).leads_to(@conversation.past) }
@@ -87,6 +87,8 @@ pub spec fn skips_none(actions: [Action], done: Int) -> Bool {
 }
 
 pub fn Server.handle(edit self, device: Str, request: Request) -> List<Outgoing> {
+  spec user = user_of(device)
+
   // All that the server says is true, and hides no edit or deletion.
   claim every outgoing in result {
     @conversation.past.confirms(outgoing.reply.update())
@@ -117,10 +119,31 @@ pub fn Server.handle(edit self, device: Str, request: Request) -> List<Outgoing>
 
   claim every outgoing in result[1..] {
     if request is :sync(_, _, _, _) {
-      outgoing.reply is :marker(_, _)
+      outgoing.reply is :marker(_, _) and outgoing.to != device and user_of(outgoing.to) == user
     } else {
       announces(outgoing.reply, (old @conversation).head(), @conversation)
     }
+  }
+
+  // The furthest marker wins, and nobody moves or is told anyone else's.
+  claim @last_read(user) == max((old self).last_read(user), request.last_read() else 0)
+  claim every other: Text {
+    other == user or @markers.get(other) == (old @markers).get(other)
+  }
+
+  claim every outgoing in result {
+    if outgoing.reply.last_read() is some(last_read) {
+      user_of(outgoing.to) == user and last_read == @last_read(user)
+    }
+  }
+
+  // Her other devices get a push when it moves, and only then.
+  claim if @last_read(user) > (old self).last_read(user) {
+    every other in old @connected {
+      other == device or user_of(other) != user or any outgoing in result { outgoing.to == other }
+    }
+  } else {
+    request is :send(_) or result.size == 1
   }
 
   _ = @connected.add(device)
@@ -147,9 +170,22 @@ pub fn Server.handle(edit self, device: Str, request: Request) -> List<Outgoing>
 fn Server.move_marker(edit self, device: Str, last_read: Size) -> List<Outgoing> {
   claim identical(@conversation, old @conversation) and identical(@connected, old @connected)
   claim every outgoing in result {
-    outgoing.reply is :marker(_, update)
+    outgoing.to != device
+      and user_of(outgoing.to) == user_of(device)
+      and outgoing.reply is :marker(pushed, update)
+      and pushed == @last_read(user_of(device))
       and @conversation.past.confirms(update)
       and update.head == @conversation.head()
+  }
+
+  claim if last_read > (old self).last_read(user_of(device)) {
+    every other in @connected {
+      other == device
+        or user_of(other) != user_of(device)
+        or any outgoing in result { outgoing.to == other }
+    }
+  } else {
+    result.is_empty()
   }
 
   user = user_of(device)
@@ -159,6 +195,13 @@ fn Server.move_marker(edit self, device: Str, last_read: Size) -> List<Outgoing>
   @markers[user] = last_read
   push = Reply.marker(last_read, @update(@conversation.head().version, []))
   for name in @connected {
+    invariant every other in @connected {
+      _rest.has(other)
+        or other == device
+        or user_of(other) != user
+        or any sent in pushes { sent.to == other }
+    }
+
     if name != device and user_of(name) == user { pushes.push(Outgoing { to: name, reply: push }) }
   }
 

@@ -46,6 +46,8 @@ pub type World {
   pub readonly crashes: Int = 0,
   arrivals: List<Packet>? = none,  // Only kept during a traced step.
   page_size: PageSize = default_page_size,
+  // The furthest that each user has read, on any device.
+  furthest_read: ProofOnly<SpecMap<Text, Size>> = proof_only(SpecMap<Text, Size>()),
 }
   // Every reply that's on its way is true, so every phone stays right about the server's past.
   claim every packet: Packet {
@@ -56,6 +58,33 @@ pub type World {
   claim every _, device in @devices {
     device.phone.account.history.follows(@server.conversation.past)
   }
+
+  // Rule 7: no marker is past the furthest that its user has read, and none moves back.
+  claim every name, device in @devices {
+    device.phone.account.last_read <= (@furthest_read.get(user_of(name)) else 0)
+  }
+
+  claim every user, last_read in @server.markers { last_read <= (@furthest_read.get(user) else 0) }
+  claim every packet: Packet {
+    if @network.carries(packet) { was_read(packet, @furthest_read) }
+  }
+
+  claim every method except [device] {
+    every name, was in old @devices {
+      @devices.get(name) is some(device)
+        and device.phone.account.last_read >= was.phone.account.last_read
+    }
+  }
+
+// Whether the marker in a packet, if it has one, is no further than its user has read.
+spec fn was_read(packet: Packet, furthest_read: SpecMap<Text, Size>) -> Bool {
+  last_read = match packet.payload {
+    :to_server(request) => request.last_read()
+    :to_phone(reply) => reply.last_read()
+  }
+
+  (last_read else 0) <= (furthest_read.get(user_of(packet.device)) else 0)
+}
 
 spec fn is_true(packet: Packet, past: Past) -> Bool {
   if packet.payload is :to_phone(reply) { past.confirms(reply.update()) } else { true }
@@ -69,6 +98,12 @@ pub fn World.device(self, name: Str) -> edit Device fails Refused {
 
 // Whatever happens to a phone or to the server takes one tick. Settings take no time.
 pub fn World.take_step(edit self, step: Step) {
+  // Only her own reading moves how far a user has read.
+  claim every user: Text {
+    @furthest_read.get(user) == (old @furthest_read).get(user)
+      or (step is :gesture(name, :mark_read) and user_of(name) == user)
+  }
+
   match step {
     :join(name) => {
       if @devices.has(name) { fail Refused { reason: "{name} has already joined" } }
@@ -147,7 +182,12 @@ fn World.make_gesture(edit self, name: Str, gesture: Gesture) {
     :jump(id) => device.phone.jump(id, page_size) catch _ {
       fail Refused { reason: "{name}'s phone hasn't heard of message {id}" }
     }
-    :mark_read => device.phone.mark_read()
+    :mark_read => {
+      device.phone.mark_read()
+      spec newest = device.phone.account.history.latest.newest
+      spec furthest = max(newest, @furthest_read.get(user_of(name)) else 0)
+      @furthest_read = proof_only(@furthest_read.with_entry(user_of(name), furthest))
+    }
   }
 }
 
@@ -166,7 +206,7 @@ fn World.tick(edit self) {
 
 // A packet is dropped if whoever it's for is down or offline.
 fn World.deliver(edit self, packet: Packet) {
-  proved require is_true(packet, @server.conversation.past)
+  proved require is_true(packet, @server.conversation.past) and was_read(packet, @furthest_read)
 
   match packet.payload {
     :to_server(request) => if @is_server_running {
@@ -190,6 +230,10 @@ fn World.note_arrival(edit self, packet: Packet) {
 
 // Ends all faults, brings everything back up, and waits until every phone has caught up.
 fn World.heal(edit self) {
+  claim every name, device in @devices {
+    device.phone.account.last_read == @server.last_read(user_of(name))
+  }
+
   @network.heal()
   @is_server_running = true
   for _, edit device in @devices {
