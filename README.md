@@ -3,10 +3,12 @@
 Simulated phones hold scattered stretches of one long conversation, over a network that loses,
 repeats and delays packets. They fill their gaps as their users scroll, keep edits and deletions to
 messages that they haven't fetched yet, and match their pending messages with the server's copies.
+One person can chat from several devices, and "phone" below means any of them.
 
     stet build -o chat
-    ./chat run stories/week-offline.chat    # or late-page.chat, or lost-ack.chat
+    ./chat run stories/week-offline.chat    # or another story, such as turned-down.chat
     ./chat mix --seed 7 --heal              # a random run; `./chat mix --help` has its options
+    ./chat mix --devices 2                  # gives each person two devices: ann and ann/2
     ./chat mix --seed 7 --script | ./chat run
 
 A timeline looks like this:
@@ -22,6 +24,12 @@ The server counts every post, edit and deletion as a *change*. An unread count i
 change that the phone has caught up to. It's a minimum if there's a gap after the last message that
 was read, or if the phone knows that it has missed a change.
 
+A person's devices share her messages and her read marker. If one edits a message without having heard
+of another's edit, the server turns it down. That device's timeline then ends with her words, until
+she does `read` there, changes that message there, or it hears that the message is deleted:
+
+      ! edit of #3 turned down: Dinner at seven
+
 ## Scripts
 A script has one command on each line, and a line that starts with `#` is a comment. Whatever happens
 to a phone or the server takes one tick, in which a healthy network delivers everything.
@@ -33,19 +41,21 @@ to a phone or the server takes one tick, in which a healthy network delivers eve
 | `ann post TEXT`, `ann chatter 50` | sends one message, or many |
 | `ann edit #3 TEXT`, `ann delete #3` | changes one of her messages that's on her phone |
 | `ann scroll`, `ann jump #3` | fetches a page: the end of the newest gap, or the one from #3 on |
-| `ann read` | marks everything that her phone knows of as read |
+| `ann read` | marks everything that her phone knows of as read, and tells her other devices |
 | `ann offline`, `ann online` | disconnects or reconnects her phone |
 | `ann crash`, `ann restart`, `server crash`, `server restart` | stops or starts a node |
 | `lose ann ack`, `repeat ann send`, `delay ann page` | strikes her next packet of that kind. A delayed packet, or a second copy, comes 30 ticks late |
 | `chance lose 20`, `seed 7` | loses 20% of packets. A chance of `repeat` applies to the rest, and one of `delay` to what's left after that |
 | `page-size 5` | sets how many messages are in a page, which is 3 at first |
 | `wait 30` | lets ticks pass |
-| `heal` | ends all faults and outages, and waits until every phone has caught up. Gaps stay |
-| `show`, `show ann server network`, `note TEXT` | prints every phone, those named, or a caption |
+| `heal` | ends all faults and outages, and waits until every phone has caught up and has its user's read marker. Gaps stay |
+| `show`, `show ann server network`, `note TEXT` | prints every phone in the order they joined, those named, or a caption |
 
 A phone's packets are `send`, `fetch` and `sync`, which the server answers with `ack`, `page` and
-`news`. It also sends a `push` when someone else does something. The exit code is 2 for a bad option
-or a script that can't be read, and 1 for an impossible step, such as editing someone else's message.
+`news`. It also sends a `push` when another device makes a change, or one of hers moves her read
+marker. The exit code is 2 for a bad option or a script that can't be read, such as one with
+`join ann/work/laptop`. It's 1 for an impossible step, such as editing someone else's message, or
+`join ann/laptop` before `join ann`.
 
 ## What's proved
 These hold whichever packets are lost, repeated or delayed, and whatever crashes. They're about steps
@@ -58,38 +68,54 @@ that finish, so they don't rule out a panic or a wait that never ends.
   messages are side by side only if they are on the server. No gap hides a message that it holds.
 - **Late pages.** Whatever a phone receives, in any order, a deleted message stays deleted, and a
   message only changes to a later version. A change is kept even if its message hasn't been fetched.
-- **Sending once.** Each message that a phone has ever sent is either pending once or has one row,
-  and never both. The server never posts the same send twice. This relies on the check below.
-- **Edits and deletions.** The server carries out each user's actions in order. A valid edit or
+- **Sending once.** Each message that a phone has ever sent is either pending once or has one row
+  on that phone, and never both. No message has two rows on any phone. The server never posts the same
+  send twice. This relies on the first check below.
+- **Edits and deletions.** The server carries out each phone's actions in order. A valid edit or
   deletion changes the message that it names and no other. Nobody changes someone else's message, or
   a deleted one.
+- **Clashing edits.** An edit records the version of the message that its phone held when it was made.
+  The server turns it down exactly when it would overwrite another device's edit that's newer than
+  that. A deletion is never turned down, and a turned-down edit isn't a change.
+- **Turned-down words.** An acknowledgment lists all of a phone's turned-down edits from the start of
+  the send that it answers. The words that a phone shows are those of its latest change to that
+  message, in message order, and never for a message that it knows is deleted. Reading clears them,
+  and changing a message clears that one's.
 - **Answers.** A fetch that reaches the server is answered with the messages that it names, a sync
   with every missed change and only the newest page, and a send with the copies of its posts. A push
-  goes out to everyone else whom the server has heard from since it last crashed.
+  of each change goes out to every other phone that the server has heard from since it last crashed.
 - **Unread counts.** An exact count is right and a minimum isn't too high, for the server's messages
-  at the phone's "as of". A minimum counts every unread one of those that's on the screen. Only
-  reading moves the read marker, to the newest message the phone knows of.
+  at the phone's "as of". A minimum counts every unread one of those that's on the screen.
+- **Read markers.** Reading moves a phone's marker to the newest message that it knows of. A marker
+  never moves back, or past the furthest that its user has read on any device. Each sync carries it,
+  the server keeps the furthest through a crash, and the answer brings that back. When it moves, a push
+  goes out to her other phones that the server has heard from, and to nobody else. When `heal` ends,
+  the server and all her phones agree on it.
 - **Scrolling.** A scroll asks for a page with the newest missing message. The phone goes on wanting
   a page until it has it, unless it crashes or its user scrolls or jumps again.
-- **Printing.** A timeline has one line for each row and each pending action, in order, and no others
-  but its heading and the divider. The function that prints lines leaves none out.
+- **Printing.** A timeline has one line for each row, pending action and turned-down edit, in order,
+  and no others but its heading and the divider. The function that prints lines leaves none out.
 
 ## What's checked at run time
-A phone checks each reply for a message of its user's that it never sent, and panics if there is one.
-The server would panic if a phone asked for a message that doesn't exist.
+A phone checks each reply for a message in its own name that it never sent, and for a read marker past
+the newest message that it has heard of, and panics if there is one. The server would panic if a phone
+asked for a message that doesn't exist.
 
 ## What's only tested
 - That retries get everything through, when they're sent, and that all phones end up the same.
 - That the simulator hands each gesture and packet to the right node, and keeps a phone's saved state
-  through a crash. So it's only tested that a confirmed message has the words that its author typed.
-- That a pending edit or deletion stays until the server has carried it out.
+  through a crash. So it's only tested that a confirmed message has the words that its author typed,
+  and that an edit reaches the server with the version that its phone recorded.
+- That a pending edit or deletion stays until the server has dealt with it, and that a turned-down
+  edit's line then appears, whichever acknowledgment gets through.
 - Which page a jump gets, and that a scroll asks for a full page.
 - What each line says, including a message's text and a count's label of exact or minimum.
 - The passing of lines from `show` to the printer, the parser and the mixer.
 
-Generated and seeded runs, in which people also repeat themselves, check the rules in NOTES.md after
-each step. They compare every phone's lines with those of a plain model, which sees only what the users
-did and which packets arrived, and end by checking that everyone catches up within a limit.
+Generated and seeded runs, in which people also repeat themselves and use several devices, check the
+rules in NOTES.md after each step. They compare every phone's lines with those of a plain model, which
+sees only what the users did and which packets arrived, and end by checking that everyone catches up
+within a limit.
 
 A run of a million messages takes a second or two, even if they were all written offline. Every
 phone is simulated on every tick, so time grows with the square of their number: 10,000 take about

@@ -16,7 +16,7 @@ const max_batch = 50
 // What a phone has only in memory. A time of 0 means at once.
 type Session {
   send_at: Tick = 0,
-  wanted: Span? = none,  // The page that the name is waiting for.
+  wanted: Span? = none,  // The page that the user is waiting for.
   fetch_at: Tick = 0,
   last_sync: Tick? = none,
   open_sync: Tick? = none,  // When the sync that has no answer yet was first asked.
