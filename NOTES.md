@@ -1,14 +1,16 @@
 # Notes
 
 ## Open questions about the spec
-None.
+- Should `unsend` work on a pending message that has already left the phone? It's refused for now.
+  The phone can't tell a lost send from a late one or a lost acknowledgment, so others may have seen
+  the message, or may yet, which rule 9 forbids. Taking it back would mean waiting for the server.
 
 ## Rules that must always hold
 1. Two messages are side by side only when nothing lies unfetched between them.
 2. Text that I've seen deleted never comes back, and an edit is never undone by an older one, even
    if my phone heard of the change before it had the message.
-3. A message that I sent appears exactly once on the device that sent it, and never twice on any,
-   even if its acknowledgment was lost or two devices sent the same words.
+3. A message that I sent, and haven't taken back, appears exactly once on the device that sent it, and
+   never twice on any, even if its acknowledgment was lost or two devices sent the same words.
 4. An exact unread count is right, and a minimum is never too high.
 5. Nobody else can edit or delete my messages.
 6. Once the network works and I've scrolled through, I see the messages that everyone else sees, with
@@ -16,6 +18,8 @@ None.
 7. What I've read stays read. A device's marker never moves back, or past the furthest I've read on
    any device.
 8. An edit never overwrites another device's edit that its own device hadn't heard of.
+9. Once I've taken a message back, nobody ever sees it, on any device.
+10. Taking a message back never drops or reorders a pending edit or deletion.
 
 ## Other rules
 "Phone" means any device.
@@ -55,6 +59,16 @@ None.
   The line survives faults and crashes. It goes for good when that device next does `read`, edits or
   deletes the message, or hears that it's deleted. A `read` while the edit is pending doesn't count.
 - Control characters in a message are replaced when it's printed.
+
+### Taking a message back
+- `unsend` takes back the device's newest pending message, and only if no send has ever carried it.
+  The phone remembers that through outages and crashes, even if the send was lost or the server was
+  down. Older messages left first, so there's then nothing that it can take back.
+- A connected phone sends its oldest 50 pending actions at once. So a message can be taken back if
+  the phone has been offline since it was written, or if it's still waiting behind those.
+- A message that's taken back gets no number, isn't a change, is never unread and leaves no row. It
+  takes no room in a send, and `unsend` neither starts a send nor puts off a retry.
+- `unsend` leaves her read marker, her turned-down lines and her other devices alone.
 
 ### Reading
 - An unread count is about the last change that the phone has caught up to, which is printed beside
