@@ -1,17 +1,16 @@
 // What a phone keeps on its disk: the history, what it has yet to send, and how far its user has
 // read. Each method stands for one transaction, so a crash falls between two calls.
 import ./history { History, only_advances }
+import ./outbox { Outbox }
 import ./past { Past }
-import ./protocol { Act, Action, Serial, Update, Version, user_of }
+import ./protocol { Act, Serial, Update, Version, user_of }
 import ./stretches { Id }
 import ./unread { Unread }
 
 pub type Account {
   pub readonly name: Text,  // The device's, such as "ann" or "ann/laptop".
   pub readonly history: History = History.new(),
-  // What the user has done that the server hasn't confirmed, oldest first.
-  pub readonly outbox: Deque<Action> = Deque(),
-  pub readonly last_serial: Size = 0,
+  pub readonly outbox: Outbox = Outbox.new(),
   pub readonly last_read: Size = 0,
   // The serial of this phone's latest edit or deletion of each message.
   last_changes: Map<Id, Serial> = Map(),
@@ -20,37 +19,31 @@ pub type Account {
   // All that the user has ever done on this phone, in the order of its serials.
   pub readonly acts: ProofOnly<List<Act>> = proof_only([]),
 }
-  claim @acts.size == @last_serial
-  claim every action in @outbox { @acts.get(action.serial - 1) == action.act }
+  claim @acts.size == @outbox.last_serial
+  claim every post in @outbox.posts { @acts.get(post.serial - 1) == post.act }
+  claim every change in @outbox.changes { @acts.get(change.serial - 1) == change.act }
   claim every method except [queue] { @acts == old @acts }
 
   // No message that this phone ever sent has gone missing.
   claim every index, act in @acts {
     if act is :post(_) {
-      (any action in @outbox { action.serial == index + 1 })
+      (any post in @outbox.posts { post.serial == index + 1 })
         or holds_copy(@history, @name, index + 1)
     }
   }
 
-  // A message is never both in the outbox and in the history, or twice in the outbox.
-  claim every action in @outbox {
-    if action.act is :post(_) { not holds_copy(@history, @name, action.serial) }
-  }
-
-  claim is_oldest_first(@outbox.items())
+  // A message is never both in the outbox and in the history.
+  claim every post in @outbox.posts { not holds_copy(@history, @name, post.serial) }
 
   // No serial is used again.
-  claim every action in @outbox { action.serial <= @last_serial }
   claim every _, origin in @history.messages.origins {
-    origin.device != @name or origin.serial <= @last_serial
+    origin.device != @name or origin.serial <= @outbox.last_serial
   }
 
   // A message only leaves the outbox once the history has the server's copy.
   claim every method {
-    every action in old @outbox {
-      if action.act is :post(_) {
-        @outbox.has(action) or holds_copy(@history, @name, action.serial)
-      }
+    every post in old @outbox.posts {
+      @outbox.posts.has(post) or holds_copy(@history, @name, post.serial)
     }
   }
 
@@ -81,12 +74,6 @@ pub type Account {
 
 pub spec fn holds_copy(history: History, name: Str, serial: Int) -> Bool {
   any _, origin in history.messages.origins { origin.device == name and origin.serial == serial }
-}
-
-pub spec fn is_oldest_first(actions: [Action]) -> Bool {
-  every i in 0..actions.size {
-    every j in i + 1..actions.size { actions[i].serial < actions[j].serial }
-  }
 }
 
 pub table Refusal | reason: Str {
@@ -121,15 +108,27 @@ pub fn Account.queue(edit self, act: Act) {
 
   claim @acts == if succeeds { old @acts + [act] } else { old @acts }
   claim if succeeds {
-    @outbox.last() is some(action)
-      and action.serial == @last_serial
+    (before, after) = if act is :post(_) {
+      (old @outbox.posts, @outbox.posts)
+    } else {
+      (old @outbox.changes, @outbox.changes)
+    }
+
+    after.last() is some(action)
+      and action.serial == @outbox.last_serial
       and action.act == act
-      and @outbox.items() == old @outbox.items() + [action]
+      and after.items() == before.items() + [action]
+  }
+
+  claim if act is :post(_) {
+    @outbox.changes == old @outbox.changes
+  } else {
+    @outbox.posts == old @outbox.posts
   }
 
   // An edit says just what the phone had heard of its message when it was made.
   claim if succeeds and act is :revise(id, _) {
-    @outbox.last()?.seen == @history.messages.revisions.get(id)?.version
+    @outbox.changes.last()?.seen == @history.messages.revisions.get(id)?.version
   }
 
   // Changing a message drops the words that were kept for it, and no others.
@@ -146,13 +145,12 @@ pub fn Account.queue(edit self, act: Act) {
   if act is :revise(id, _) | :delete(id) {
     if @refusal_to_change(id) is some(refusal) { fail refusal }
     seen = @history.messages.revisions[id].version
-    @last_changes[id] = @last_serial + 1
+    @last_changes[id] = @outbox.last_serial + 1
     _ = @kept_words.swap_remove(id)
   }
 
-  @last_serial += 1
   @acts = proof_only(@acts + [act])
-  @outbox.push_back(Action { serial: @last_serial, act, seen })
+  @outbox.add(act, seen)
 }
 
 // Applies an update, and matches this phone's pending messages with the server's copies in it. A
@@ -160,7 +158,7 @@ pub fn Account.queue(edit self, act: Act) {
 pub fn Account.receive(edit self, update: Update) {
   // The server can't have a message from this phone that it never sent.
   require every message in update.messages {
-    message.origin.device != @name or message.origin.serial <= @last_serial
+    message.origin.device != @name or message.origin.serial <= @outbox.last_serial
   }
 
   claim @history.has_heard(update)
@@ -182,20 +180,20 @@ pub fn Account.receive(edit self, update: Update) {
     origins.has(origin) or (old @history).messages.origins.get(id) == origin
   }
 
-  last = serials.max() else return
-  drop_up_to(edit @outbox, last, action => serials.has(action.serial))
+  @outbox.drop_posts(serials)
 }
 
 // Drops the edits and deletions that the server has dealt with, and keeps the words of those that
 // it turned down. Posts wait for their copies.
 pub fn Account.acknowledge(edit self, last_applied: Size, turned_down: [Serial]) {
-  claim every action in old @outbox {
-    @outbox.has(action) == (action.serial > last_applied or action.act is :post(_))
+  claim @outbox.posts == old @outbox.posts
+  claim every action in old @outbox.changes {
+    @outbox.changes.has(action) == (action.serial > last_applied)
   }
 
   // The words of a turned-down edit are kept as it stops being pending, unless the phone has
   // changed that message since. No others are added, and none are lost.
-  claim every action in old @outbox {
+  claim every action in old @outbox.changes {
     if action.serial <= last_applied
         and turned_down.has(action.serial)
         and action.act is :revise(id, text)
@@ -206,14 +204,14 @@ pub fn Account.acknowledge(edit self, last_applied: Size, turned_down: [Serial])
 
   claim every id, text in old @kept_words { @kept_words.get(id) == text }
   claim every id, _ in @kept_words {
-    (old @kept_words).has(id) or any action in old @outbox {
+    (old @kept_words).has(id) or any action in old @outbox.changes {
       action.serial <= last_applied
         and turned_down.has(action.serial)
         and @last_changes.get(id) == action.serial
     }
   }
 
-  for action in @outbox {
+  for action in @outbox.changes {
     if action.serial > last_applied { break }
     if action.act is :revise(id, text)
         and turned_down.has(action.serial)
@@ -222,7 +220,7 @@ pub fn Account.acknowledge(edit self, last_applied: Size, turned_down: [Serial])
     }
   }
 
-  drop_up_to(edit @outbox, last_applied, action => action.act is not :post(_))
+  @outbox.drop_changes(last_applied)
 }
 
 // Returns the turned-down edits to show, in message order. A deletion hides one for good, whether
@@ -240,27 +238,6 @@ pub fn Account.turned_down_edits(self) -> List<(Id, Text)> {
 
   ids = @kept_words.keys().filter(id => @history.messages.revisions[id].body is not :deleted)
   ids.sorted().map(id => (id, @kept_words[id]))
-}
-
-// Drops the confirmed actions among those up to serial `last`. It never visits the later ones,
-// since a reply is about one batch at most, and the backlog behind that may be huge.
-fn drop_up_to(edit outbox: Deque<Action>, last: Int, is_confirmed: fn(Action) -> Bool) {
-  proved require is_oldest_first(outbox.items())
-  claim is_oldest_first(outbox.items())
-  claim every action in outbox { (old outbox).has(action) }
-  claim every action in old outbox {
-    outbox.has(action) == (action.serial > last or not is_confirmed(action))
-  }
-
-  var at: Size = 0
-  while at < outbox.size and outbox[at].serial <= last {
-    invariant every i in 0..at { not is_confirmed(outbox[i]) }
-    invariant every action in old outbox {
-      outbox.has(action) or (action.serial <= last and is_confirmed(action))
-    }
-
-    if is_confirmed(outbox[at]) { outbox.remove(at) } else { at += 1 }
-  }
 }
 
 // Marks everything that the phone knows of as read, including what's in its gaps.

@@ -4,7 +4,7 @@ test "a pending message is matched by its serial, and not by its text" {
   var account = Account.new("ann")
   for _ in 0..2 { account.queue(:post("text 2")) }
   account.receive(page([post(1, "bob"), post(2, "ann")], newest: 2))
-  expect account.outbox.map(action => action.serial) == [1]
+  expect account.outbox.actions().map(action => action.serial) == [1]
 }
 
 test "an acknowledgment clears an edit, but a post waits for its copy" {
@@ -15,7 +15,7 @@ test "an acknowledgment clears an edit, but a post waits for its copy" {
   account.queue(:post("more"))
   account.queue(:delete(1))
   account.acknowledge(3, turned_down: [])
-  expect account.outbox.map(action => action.act) == [:post("more"), :delete(1)]
+  expect account.outbox.actions().map(action => action.act) == [:post("more"), :delete(1)]
 }
 
 test "I can only change my own messages that I can see" {
@@ -49,6 +49,6 @@ test "another device's message is mine, but doesn't confirm the one that's pendi
   var account = Account.new("ann/laptop")
   account.queue(:post("text 1"))
   account.receive(Update { ..page([post(1, "ann"), post(2, "ann/tablet")], newest: 2), since: 0 })
-  expect account.outbox.size == 1 and account.unread() == :exact(0)
+  expect account.outbox.size() == 1 and account.unread() == :exact(0)
   expect account.queue(:delete(each(1, 2))) succeeds
 }

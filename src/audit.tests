@@ -108,7 +108,7 @@ fn Audit.check_own_posts(self, account: Account) {
     expect confirmed <= 1
     if post.device != account.name { continue }
 
-    pending = account.outbox.count(action => {
+    pending = account.outbox.actions().count(action => {
       action.serial == post.serial and action.act == :post(post.text)
     })
 

@@ -12,14 +12,15 @@ pub fn phone_lines(device: Device) -> List<Text> {
   spec shown = device.phone.account
   spec rows = timeline.rows(shown.history)
   spec edits = shown.turned_down_edits()
-  spec above_edits = 1 + rows.size + Int(shown.outbox.size > 0) + shown.outbox.size
+  spec pending = shown.outbox.actions()
+  spec above_edits = 1 + rows.size + Int(pending.size > 0) + pending.size
 
   // Each row, pending action and turned-down edit has one line, in order, and there are no others.
   claim result.size == above_edits + edits.size
   claim result[0] == heading(device)
   claim every index, row in rows { result[1 + index] == row_line(row, shown) }
-  claim if shown.outbox.size > 0 { result[1 + rows.size] == divider }
-  claim every index, action in shown.outbox {
+  claim if pending.size > 0 { result[1 + rows.size] == divider }
+  claim every index, action in pending {
     result[2 + rows.size + index] == pending_line(shown.user(), action.act)
   }
 
@@ -31,7 +32,7 @@ pub fn phone_lines(device: Device) -> List<Text> {
   var lines: List<Text> = [heading(device)]
   for row in timeline.rows(account.history) { lines.push(row_line(row, account)) }
   if not account.outbox.is_empty() { lines.push(divider) }
-  for action in account.outbox { lines.push(pending_line(account.user(), action.act)) }
+  for action in account.outbox.actions() { lines.push(pending_line(account.user(), action.act)) }
   for (id, text) in account.turned_down_edits() { lines.push(turned_down_line(id, text)) }
   lines
 }

@@ -28,10 +28,8 @@ pub type Phone { pub readonly account: Account, session: Session = Session {} }
     only_advances(old @account.history.messages, @account.history.messages)
   }
   claim every method {
-    every action in old @account.outbox {
-      if action.act is :post(_) {
-        @account.outbox.has(action) or holds_copy(@account.history, @account.name, action.serial)
-      }
+    every post in old @account.outbox.posts {
+      @account.outbox.posts.has(post) or holds_copy(@account.history, @account.name, post.serial)
     }
   }
 
@@ -130,7 +128,7 @@ pub fn Phone.receive(edit self, reply: Reply) {
     }
   }
 
-  waiting = @account.outbox.size
+  waiting = @account.outbox.size()
 
   // allow(slow-guard): the check reads each of the update's messages once, as applying it does.
   @account.receive(reply.update())
@@ -142,7 +140,7 @@ pub fn Phone.receive(edit self, reply: Reply) {
   }
 
   // There's room in the next batch for more of the outbox.
-  if @account.outbox.size < waiting { @session.send_at = 0 }
+  if @account.outbox.size() < waiting { @session.send_at = 0 }
   if @session.wanted is some(page) and @holds_all(page) { @session.wanted = none }
 }
 
@@ -160,9 +158,7 @@ pub fn Phone.poll(edit self, now: Tick, page_size: PageSize) -> List<Request> {
   // While anything is unconfirmed, it keeps sending the oldest of it.
   claim if not @account.outbox.is_empty() and now >= old @session.send_at {
     @session.send_at == now + 5 and any request in result {
-      request is :send(actions)
-        and actions.size > 0
-        and actions.is_prefix_of(@account.outbox.items())
+      request is :send(actions) and actions.size > 0 and @account.outbox.starts_with(actions)
     }
   }
 
@@ -187,8 +183,7 @@ pub fn Phone.poll(edit self, now: Tick, page_size: PageSize) -> List<Request> {
   }
 
   if not @account.outbox.is_empty() and now >= @session.send_at {
-    batch = List.filled_by(min(@account.outbox.size, max_batch), index => @account.outbox[index])
-    requests.push(:send(batch))
+    requests.push(:send(@account.outbox.oldest(max_batch)))
     @session.send_at = now + retry_ticks
   }
 

@@ -39,7 +39,7 @@ pub proof fn a_post_appears_once(world: World, name: Text, serial: Serial) {
   require account.acts.get(serial - 1) is some(:post(_))
 
   spec rows = timeline.rows(account.history)
-  claim (any action in account.outbox { action.serial == serial })
+  claim (any action in account.outbox.actions() { action.serial == serial })
     != any row in rows { is_copy(row, name, serial) }
   claim every i in 0..rows.size {
     every j in i + 1..rows.size {

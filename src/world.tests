@@ -64,7 +64,7 @@ test "a late page shows the changes that overtook it" {
 test "a lost acknowledgment and a crash leave one copy" {
   var world = World.new()
   world.take_steps([:join("ann"), :plan_fault(:lose, "ann", :ack), by_ann(:post("hi"))])
-  expect world.account("ann").outbox.size == 1 and world.bodies("ann").is_empty()
+  expect world.account("ann").outbox.size() == 1 and world.bodies("ann").is_empty()
 
   if each(true, false) {
     world.take_steps([:crash_phone("ann"), :restart_phone("ann")])
@@ -159,7 +159,7 @@ test "an edit's words are kept when it's confirmed by the answer to an earlier s
   // Every retry is lost, so the only answer is to the late send, which has just the post.
   for _ in 0..10 { world.take_step(:plan_fault(:lose, "ann/laptop", :send)) }
   world.take_step(:wait(28))
-  expect world.account("ann/laptop").outbox.size == 1
+  expect world.account("ann/laptop").outbox.size() == 1
   world.take_step(:wait(1))
   expect world.account("ann/laptop").outbox.is_empty()
   expect world.account("ann/laptop").turned_down_edits() == [(1, "eight")]

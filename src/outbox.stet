@@ -1,0 +1,103 @@
+// What a phone's user has done that the server hasn't confirmed.
+import ./protocol { Act, Action, Serial, Version }
+
+// Posts and changes wait apart, so that the newest post can be reached however many edits and
+// deletions came after it. Their serials say how the two interleave.
+pub type Outbox {
+  pub readonly posts: Deque<Action> = Deque(),
+  pub readonly changes: Deque<Action> = Deque(),
+  pub readonly last_serial: Size = 0,
+}
+  claim every post in @posts { post.act is :post(_) and post.serial <= @last_serial }
+  claim every change in @changes { change.act is not :post(_) and change.serial <= @last_serial }
+
+  // No serial is here twice.
+  claim is_oldest_first(@posts.items()) and is_oldest_first(@changes.items())
+  claim every post in @posts {
+    every change in @changes { post.serial != change.serial }
+  }
+
+pub spec fn is_oldest_first(actions: [Action]) -> Bool {
+  every i in 0..actions.size {
+    every j in i + 1..actions.size { actions[i].serial < actions[j].serial }
+  }
+}
+
+// Whether these are the oldest actions, in order, with none left out.
+pub spec fn Outbox.starts_with(self, actions: [Action]) -> Bool {
+  is_oldest_first(actions)
+    and (every action in actions { @posts.has(action) or @changes.has(action) })
+    and (every post in @posts { actions.has(post) or are_older(actions, post) })
+    and every change in @changes { actions.has(change) or are_older(actions, change) }
+}
+
+spec fn are_older(actions: [Action], later: Action) -> Bool {
+  every action in actions { action.serial < later.serial }
+}
+
+pub fn Outbox.new() -> Outbox { Outbox {} }
+
+pub fn Outbox.size(self) -> Int { @posts.size + @changes.size }
+
+pub fn Outbox.is_empty(self) -> Bool { @size() == 0 }
+
+// Adds an action, with the next serial.
+pub fn Outbox.add(edit self, act: Act, seen: Version) {
+  @last_serial += 1
+  action = Action { serial: @last_serial, act, seen }
+  if act is :post(_) { @posts.push_back(action) } else { @changes.push_back(action) }
+}
+
+// Returns every action, oldest first.
+pub fn Outbox.actions(self) -> List<Action> {
+  claim result.size == @size() and @starts_with(result)
+  claim every post in @posts { result.has(post) }
+  claim every change in @changes { result.has(change) }
+
+  @oldest(@size())
+}
+
+// Returns at most `limit` actions, oldest first.
+pub fn Outbox.oldest(self, limit: Size) -> List<Action> {
+  claim result.size == min(limit, @size()) and @starts_with(result)
+
+  count = min(limit, @size())
+  var actions = List<Action>(), post_at: Size = 0, change_at: Size = 0
+  actions.reserve(count)
+  while actions.size < count {
+    if change_at == @changes.size
+        or (post_at < @posts.size and @posts[post_at].serial < @changes[change_at].serial) {
+      actions.push(@posts[post_at])
+      post_at += 1
+    } else {
+      actions.push(@changes[change_at])
+      change_at += 1
+    }
+  }
+
+  actions
+}
+
+// Drops the posts that have these serials. It never visits any after the last of them, since a
+// reply is about one batch at most, and the backlog behind that may be huge.
+pub fn Outbox.drop_posts(edit self, serials: [Serial]) {
+  claim every post in @posts { (old @posts).has(post) }
+  claim every post in old @posts { @posts.has(post) == not serials.has(post.serial) }
+
+  last = serials.max() else return
+  var at: Size = 0
+  while at < @posts.size and @posts[at].serial <= last {
+    invariant every i in 0..at { not serials.has(@posts[i].serial) }
+    invariant every post in old @posts { @posts.has(post) or serials.has(post.serial) }
+
+    if serials.has(@posts[at].serial) { @posts.remove(at) } else { at += 1 }
+  }
+}
+
+// Drops the edits and deletions up to serial `last`.
+pub fn Outbox.drop_changes(edit self, last: Size) {
+  claim every change in @changes { (old @changes).has(change) }
+  claim every change in old @changes { @changes.has(change) == (change.serial > last) }
+
+  while @changes.first() is some(change) and change.serial <= last { @changes.pop_front() }
+}
