@@ -90,7 +90,7 @@ pub spec fn Conversation.new_body(self, message: Message, device: Str, action: A
 // Carries out an action if it's its device's next. So a repeat does nothing, and an old edit that
 // arrives late can't replace a newer one.
 pub fn Conversation.apply(edit self, device: Str, action: Action) {
-  spec is_next = action.serial == (old self).last_applied(device) + 1
+  spec is_next = action.serial == (old self).last_applied(device) + action.taken_back + 1
   claim if not is_next { identical(self, old self) }
   claim if is_next { @last_applied(device) == action.serial }
   claim every other: Text {
@@ -148,7 +148,7 @@ pub fn Conversation.apply(edit self, device: Str, action: Action) {
 
   claim @log.size == (old @log).size + Int(@messages != old @messages)
 
-  if action.serial != @last_applied(device) + 1 { return }
+  if action.previous() != @last_applied(device) { return }
   @applied[device] = action.serial
   match action.act {
     :post(text) => {

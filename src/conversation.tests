@@ -26,6 +26,19 @@ test "an action can't overtake an earlier one, or be undone by it" {
   expect conversation.bodies() == [:edited("third")]
 }
 
+test "the server passes over serials that were taken back, and no others" {
+  var conversation = Conversation.new()
+  conversation.act("ann", 1, :post("first"))
+  last = Action { serial: 5, act: :post("last"), taken_back: 2 }
+  conversation.apply("ann", last)
+  expect conversation.bodies() == [:posted("first")]
+
+  conversation.act("ann", 2, :revise(1, "second"))
+  for _ in 0..2 { conversation.apply("ann", last) }
+  expect conversation.bodies() == [:edited("second"), :posted("last")]
+  expect conversation.head().version == 3
+}
+
 test "a change that isn't allowed does nothing, and doesn't hold up the next" {
   var conversation = Conversation.new()
   conversation.act("ann", 1, :post("mine"))

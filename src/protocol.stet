@@ -51,8 +51,17 @@ pub data Update {
 // Something that a user does to the conversation.
 pub type Act = post(Text) | revise(Id, Text) | delete(Id)
 
-// For an edit or a deletion, `seen` is the version of the message that its phone held at the time.
-pub data Action { serial: Serial, act: Act, seen: Version = 0 }
+pub data Action {
+  serial: Serial,
+  act: Act,
+  // For an edit or a deletion, the version of the message that its phone held at the time.
+  seen: Version = 0,
+  // How many serials just before this one were taken back, so that the server won't wait for them.
+  taken_back: Size = 0,
+}
+
+// The serial of the action that has to be carried out first, or 0 if there's none.
+pub fn Action.previous(self) -> Int { @serial - 1 - @taken_back }
 
 // Simulated time.
 pub type Tick = Int where it >= 0

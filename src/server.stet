@@ -79,10 +79,13 @@ pub spec fn announces(reply: Reply, before: Head, conversation: Conversation) ->
     and update.messages == conversation.messages[before.newest..]
 }
 
-// Whether each action is a repeat, or the next after `done`, or follows the one before it.
+// Whether each action is a repeat, or the next after `done`, or follows the one before it. What
+// it says was taken back can't have been done, or be in the batch.
 pub spec fn skips_none(actions: [Action], done: Int) -> Bool {
   every index, action in actions {
-    action.serial <= done + 1 or (index > 0 and action.serial == actions[index - 1].serial + 1)
+    (action.previous() <= done or (index > 0 and action.previous() == actions[index - 1].serial))
+      and not (action.previous() < done < action.serial)
+      and every other in actions { not (action.previous() < other.serial < action.serial) }
   }
 }
 
