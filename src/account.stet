@@ -3,7 +3,7 @@
 import ./history { History, only_advances }
 import ./outbox { Outbox }
 import ./past { Past }
-import ./protocol { Act, Serial, Update, Version, user_of }
+import ./protocol { Act, Action, Serial, Update, Version, user_of }
 import ./stretches { Id }
 import ./unread { Unread }
 
@@ -152,6 +152,11 @@ pub fn Account.queue(edit self, act: Act) {
   @acts = proof_only(@acts + [act])
   @outbox.add(act, seen)
 }
+
+pub fn Account.unsend(edit self) { @outbox.unsend() }
+
+// Saves that a batch is leaving before it does, so that a crash can't make it seem unsent.
+pub fn Account.send(edit self, limit: Size) -> List<Action> { @outbox.send(limit) }
 
 // Applies an update, and matches this phone's pending messages with the server's copies in it. A
 // copy counts however it came, so a lost acknowledgment can't leave a message showing twice.

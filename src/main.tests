@@ -25,6 +25,11 @@ test "a script that can't be read prints nothing, and exits with 2" with scenari
       == stopped(2, "line 3: expected a whole number, not soon")
     expect run_command("run", input: "join ann\nshow\njoin ann/work/laptop\n")
       == stopped(2, "line 3: expected NAME or NAME/DEVICE, not ann/work/laptop")
+    expect run_command("run", input: "join ann\nann post Hello\nshow\nann unsend #1\n") == stopped(
+      2,
+      "line 4: after ann, expected post TEXT, chatter COUNT, edit #N TEXT, delete #N, unsend, "
+        + "scroll, jump #N, read, offline, online, crash or restart",
+    )
   })
 }
 
@@ -43,12 +48,30 @@ test "a step that's impossible exits with 1" with scenarios {
     ("bob jump #2", "line 4: bob's phone hasn't heard of message 2"),
     ("bob restart", "line 4: bob's phone hasn't crashed"),
     ("bob crash\nbob read", "line 5: bob's phone has crashed"),
+    ("ann unsend", "line 4: no message is pending on this phone"),
+    ("ann offline\nann post Oops\nann crash\nann unsend", "line 7: ann's phone has crashed"),
+    (
+      "lose ann ack\nann post Oops\nann unsend",
+      "line 6: that message has already left this phone, so others may see it",
+    ),
     ("server crash\nserver crash", "line 5: the server has already crashed"),
   )
 
   with_tool(() => {
     expect run_command("run", input: "join ann\njoin bob\nann post hi\n{script}")
       == stopped(1, message)
+  })
+}
+
+test "neither an edit nor another device's message can be taken back" with scenarios {
+  script = "join ann\njoin ann/laptop\nann post Hello\nann offline\nann/laptop offline\n"
+    + "ann/laptop post From the laptop\nann edit #1 Hello again\nshow ann\nann unsend\nshow\n"
+  with_tool(() => {
+    expect run_command("run", input: script) == CommandResult {
+      ..stopped(1, "line 9: no message is pending on this phone"),
+      stdout: "ann (offline): 0 unread (exact), as of change 1\n  #1 ann: Hello\n"
+        + "  --- not yet confirmed ---\n  editing #1\n\n",
+    }
   })
 }
 

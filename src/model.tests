@@ -11,6 +11,7 @@ data Event { id: Int, device: Text, serial: Int, body: Body }
 data Device {
   acts: List<Act> = [],
   heard_before: List<Map<Int, Int>> = [],  // What `heard` was at each of the acts.
+  taken_back: Set<Int> = Set(),
   carried_out: Int = 0,
   acknowledged: Int = 0,
   turned_down: Set<Int> = Set(),    // By the server, whether or not the device knows.
@@ -86,6 +87,7 @@ pub fn Model.take_step(edit self, step: Step) {
 
 fn Model.make_gesture(edit self, name: Str, gesture: Gesture) {
   newest = @newest_at(@devices[name].latest)
+  newest_post = @pending_posts(name).last()
   edit device = @devices[name]
   missing = List.filled_by(newest, index => index + 1).filter(id => not device.fetched.has(id))
   match gesture {
@@ -94,6 +96,7 @@ fn Model.make_gesture(edit self, name: Str, gesture: Gesture) {
       device.heard_before.push(device.heard)
       if act is :revise(id, _) | :delete(id) { _ = device.notices.swap_remove(id) }
     }
+    :unsend => _ = device.taken_back.add(newest_post else panic("no message was pending"))
     :mark_read => {
       device.last_read = newest
       device.notices.clear()
@@ -138,7 +141,11 @@ pub fn Model.deliver(edit self, packet: Packet) {
 }
 
 fn Model.carry_out(edit self, name: Str, serial: Int) {
-  if serial != @devices[name].carried_out + 1 { return }
+  // Nothing that was taken back ever reaches the server, which doesn't wait for it.
+  expect not @devices[name].taken_back.has(serial)
+  var next = @devices[name].carried_out + 1
+  while @devices[name].taken_back.has(next) { next += 1 }
+  if serial != next { return }
   @devices[name].carried_out = serial
   (id, body) = match @devices[name].acts[serial - 1] {
     :post(text) => (@newest_at(@events.size) + 1, Body.posted(text))
@@ -250,16 +257,28 @@ fn Event.line(self) -> Text {
   }
 }
 
-fn Model.pending(self, name: Str) -> List<Text> {
+// Returns the serials of a device's messages that are neither confirmed nor taken back.
+pub fn Model.pending_posts(self, name: Str) -> List<Int> {
   device = @devices[name]
-  var confirmed = Set<Int>(), lines = List<Text>()
+  var confirmed = Set<Int>()
   for event in @events {
     if event.device == name and device.fetched.has(event.id) { _ = confirmed.add(event.serial) }
   }
 
+  List.filled_by(device.acts.size, index => index + 1).filter(serial => {
+    device.acts[serial - 1] is :post(_)
+      and not confirmed.has(serial)
+      and not device.taken_back.has(serial)
+  })
+}
+
+fn Model.pending(self, name: Str) -> List<Text> {
+  device = @devices[name]
+  posts = @pending_posts(name)
+  var lines = List<Text>()
   for index, act in device.acts {
     match act {
-      :post(text) => if not confirmed.has(index + 1) { lines.push("  {owner(name)}: {text}") }
+      :post(text) => if posts.has(index + 1) { lines.push("  {owner(name)}: {text}") }
       :revise(id, _) => if index >= device.acknowledged { lines.push("  editing #{id}") }
       :delete(id) => if index >= device.acknowledged { lines.push("  deleting #{id}") }
     }

@@ -7,6 +7,10 @@ pub type Outbox {
   pub readonly posts: Deque<Action> = Deque(),
   pub readonly changes: Deque<Action> = Deque(),
   pub readonly last_serial: Size = 0,
+  // The highest serial that has ever left the phone. Whatever is up to there may reach the server.
+  pub readonly last_sent: Size = 0,
+  // How many of the latest serials were taken back. The next action tells the server.
+  just_taken_back: Size = 0,
 }
   claim every post in @posts { post.act is :post(_) and post.serial <= @last_serial }
   claim every change in @changes { change.act is not :post(_) and change.serial <= @last_serial }
@@ -35,6 +39,11 @@ spec fn are_older(actions: [Action], later: Action) -> Bool {
   every action in actions { action.serial < later.serial }
 }
 
+pub table CantUnsend | reason: Str {
+  no_message         | "no message is pending on this phone"
+  already_sent       | "that message has already left this phone, so others may see it"
+}
+
 pub fn Outbox.new() -> Outbox { Outbox {} }
 
 pub fn Outbox.size(self) -> Int { @posts.size + @changes.size }
@@ -44,8 +53,35 @@ pub fn Outbox.is_empty(self) -> Bool { @size() == 0 }
 // Adds an action, with the next serial.
 pub fn Outbox.add(edit self, act: Act, seen: Version) {
   @last_serial += 1
-  action = Action { serial: @last_serial, act, seen }
+  action = Action { serial: @last_serial, act, seen, taken_back: @just_taken_back }
+  @just_taken_back = 0
   if act is :post(_) { @posts.push_back(action) } else { @changes.push_back(action) }
+}
+
+// Takes back the newest post, unless it has ever been sent.
+pub fn Outbox.unsend(edit self) {
+  post = @posts.last() else fail CantUnsend.no_message
+  if post.serial <= @last_sent { fail CantUnsend.already_sent }
+
+  // Whatever comes next stands in for the post, and for those that the post stood in for.
+  passed_over = post.taken_back + 1
+  next = @changes.size.partition_point(at => @changes[at].serial < post.serial)
+  if next < @changes.size {
+    @changes[next].taken_back += passed_over
+  } else {
+    @just_taken_back += passed_over
+  }
+
+  @posts.pop_back()
+}
+
+// Returns the oldest actions for a send. From now on, none of them can be taken back.
+pub fn Outbox.send(edit self, limit: Size) -> List<Action> {
+  claim result.size == min(limit, @size()) and @starts_with(result)
+
+  batch = @oldest(limit)
+  if batch.last() is some(action) { @last_sent = max(@last_sent, action.serial) }
+  batch
 }
 
 // Returns every action, oldest first.
@@ -58,7 +94,7 @@ pub fn Outbox.actions(self) -> List<Action> {
 }
 
 // Returns at most `limit` actions, oldest first.
-pub fn Outbox.oldest(self, limit: Size) -> List<Action> {
+fn Outbox.oldest(self, limit: Size) -> List<Action> {
   claim result.size == min(limit, @size()) and @starts_with(result)
 
   count = min(limit, @size())

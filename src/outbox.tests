@@ -17,3 +17,22 @@ test "posts and changes are dropped apart" {
   outbox.drop_changes(4)
   expect outbox.actions().map(action => action.serial) == [1, 4, 5]
 }
+
+test "the server is told of each run of posts that was taken back" {
+  var outbox = holding([:post("a"), :post("b"), :post("c"), :delete(1), :post("d")])
+  for _ in 0..3 { outbox.unsend() }
+  outbox.add(:post("e"), seen: 0)
+  outbox.unsend()
+  for id in [2, 3] { outbox.add(:delete(id), seen: 0) }
+  expect outbox.actions().map(action => (action.previous(), action.serial))
+    == [(0, 1), (1, 4), (4, 7), (7, 8)]
+}
+
+test "only the posts that no send has carried can be taken back" {
+  var outbox = holding([:post("a"), :post("b"), :post("c")])
+  for limit in [2, 1] { _ = outbox.send(limit) }
+  outbox.unsend()
+  expect outbox.unsend() fails :already_sent
+  outbox.drop_posts([1, 2])
+  expect outbox.unsend() fails :no_message
+}

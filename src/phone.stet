@@ -62,6 +62,9 @@ pub fn Phone.act(edit self, act: Act) {
   @session.send_at = 0
 }
 
+// The server needn't hear of this, so any retry keeps its time.
+pub fn Phone.unsend(edit self) { @account.unsend() }
+
 pub fn Phone.mark_read(edit self) {
   claim @account.last_read == @account.history.latest.newest
 
@@ -183,7 +186,7 @@ pub fn Phone.poll(edit self, now: Tick, page_size: PageSize) -> List<Request> {
   }
 
   if not @account.outbox.is_empty() and now >= @session.send_at {
-    requests.push(:send(@account.outbox.oldest(max_batch)))
+    requests.push(:send(@account.send(max_batch)))
     @session.send_at = now + retry_ticks
   }
 

@@ -76,6 +76,7 @@ fn parse_device_step(name: Str, words: [Str], line: Str) -> Step {
     ["post", _, ..] => :gesture(name, :act(:post(text_after(line, 2))))
     ["edit", id, _, ..] => :gesture(name, :act(:revise(parse_id(id), text_after(line, 3))))
     ["delete", id] => :gesture(name, :act(:delete(parse_id(id))))
+    ["unsend"] => :gesture(name, :unsend)
     ["scroll"] => :gesture(name, :scroll)
     ["jump", id] => :gesture(name, :jump(parse_id(id)))
     ["read"] => :gesture(name, :mark_read)
@@ -84,8 +85,8 @@ fn parse_device_step(name: Str, words: [Str], line: Str) -> Step {
     ["crash"] => :crash_phone(name)
     ["restart"] => :restart_phone(name)
     else => bad(
-      "after {name}, expected post TEXT, chatter COUNT, edit #N TEXT, delete #N, scroll, jump #N, "
-        + "read, offline, online, crash or restart"
+      "after {name}, expected post TEXT, chatter COUNT, edit #N TEXT, delete #N, unsend, scroll, "
+        + "jump #N, read, offline, online, crash or restart"
     )
   }
 }

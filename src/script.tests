@@ -21,6 +21,7 @@ test "mistakes are refused" {
     "ann delete 0",
     "ann jump x",
     "ann scroll 2",
+    "ann unsend 1",
     "ann chatter -1",
     "join",
     "join server",

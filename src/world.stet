@@ -11,7 +11,7 @@ import ./timeline
 import ./unread { agrees_with_past, true_count }
 
 // What a user does with a phone.
-pub type Gesture = act(Act) | scroll | jump(Id) | mark_read
+pub type Gesture = act(Act) | unsend | scroll | jump(Id) | mark_read
 
 pub type Step =
   | join(name: Text)
@@ -178,6 +178,7 @@ fn World.make_gesture(edit self, name: Str, gesture: Gesture) {
   if not device.is_running { fail Refused { reason: "{name}'s phone has crashed" } }
   match gesture {
     :act(act) => device.phone.act(act) catch refusal { fail Refused { reason: refusal.reason } }
+    :unsend => device.phone.unsend() catch refusal { fail Refused { reason: refusal.reason } }
     :scroll => device.phone.scroll(page_size)
     :jump(id) => device.phone.jump(id, page_size) catch _ {
       fail Refused { reason: "{name}'s phone hasn't heard of message {id}" }
