@@ -13,7 +13,7 @@ data Post { device: Text, serial: Int, text: Text }
 pub type Audit {
   pub readonly world: World = World.new(),
   model: Model = Model.new(),
-  posts: List<Post> = [],
+  posts: List<Post> = [],  // Those that haven't been taken back.
   actions: Map<Text, Int> = Map(),
   planned_faults: Int = 0,
   // For each device and message, the index in the model's `bodies` of what was last on the screen.
@@ -26,7 +26,13 @@ pub fn Audit.new() -> Audit { Audit {} }
 
 // Returns false if the step was refused.
 pub fn Audit.take_step(edit self, step: Step) -> Bool {
-  arrived = @world.take_traced_step(step) catch Refused(_) { return false }
+  must_work = if step is :gesture(name, :unsend) { @model.can_unsend(name) } else { none }
+  arrived = @world.take_traced_step(step) catch Refused(_) {
+    expect must_work != true
+    return false
+  }
+
+  expect must_work != false
   @model.take_step(step)
   if step is :gesture(name, :mark_read) {
     @furthest_read[owner(name)] = max(@furthest(name), @model.last_read(name))
@@ -34,6 +40,10 @@ pub fn Audit.take_step(edit self, step: Step) -> Bool {
 
   for packet in arrived { @model.deliver(packet) }
   if step is :gesture(name, :act(act)) { @record(name, act) }
+  if step is :gesture(name, :unsend) {
+    _ = @posts.remove(@posts.find_last_where(post => post.device == name) else panic("no post"))
+  }
+
   if step is :plan_fault(_, _, _) { @planned_faults += 1 }
   for _, device in copy @world.devices {
     account = device.phone.account
@@ -59,10 +69,11 @@ fn Audit.record(edit self, name: Str, act: Act) {
 
 fn Audit.truth(self) -> [Message] { @world.server.conversation.messages }
 
+// Rule 9.
 fn Audit.find_post(self, message: Message) -> Int {
   @posts.find_where(post => {
     post.device == message.origin.device and post.serial == message.origin.serial
-  }) else panic("a message appeared that nobody sent")
+  }) else panic("a message appeared that nobody sent, or that was taken back")
 }
 
 // Counts a message's post, edits and deletion, up to a version.

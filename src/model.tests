@@ -12,6 +12,7 @@ data Device {
   acts: List<Act> = [],
   heard_before: List<Map<Int, Int>> = [],  // What `heard` was at each of the acts.
   taken_back: Set<Int> = Set(),
+  acts_when_connected: Int = 0,  // How many acts it had when it was last connected.
   carried_out: Int = 0,
   acknowledged: Int = 0,
   turned_down: Set<Int> = Set(),    // By the server, whether or not the device knows.
@@ -83,6 +84,19 @@ pub fn Model.take_step(edit self, step: Step) {
     :heal => for _, edit device in @devices { (device.is_online, device.is_running) = (true, true) }
     else => {}
   }
+
+  for _, edit device in @devices {
+    if device.is_online and device.is_running { device.acts_when_connected = device.acts.size }
+  }
+}
+
+// Whether an unsend has to work now. It's none if the message may be waiting behind a full batch.
+pub fn Model.can_unsend(self, name: Str) -> Bool? {
+  device = @devices[name]
+  serial = @pending_posts(name).last() else return false
+  if not device.is_running { return false }
+  if serial > device.acts_when_connected { return true }
+  if serial <= 50 { false } else { none }
 }
 
 fn Model.make_gesture(edit self, name: Str, gesture: Gesture) {
@@ -258,7 +272,7 @@ fn Event.line(self) -> Text {
 }
 
 // Returns the serials of a device's messages that are neither confirmed nor taken back.
-pub fn Model.pending_posts(self, name: Str) -> List<Int> {
+fn Model.pending_posts(self, name: Str) -> List<Int> {
   device = @devices[name]
   var confirmed = Set<Int>()
   for event in @events {

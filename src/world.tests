@@ -1,7 +1,9 @@
 import random
 import ./account { Account }
 import ./audit { Audit }
+import ./player
 import ./protocol { Body }
+import ./script { Command }
 import ./timeline
 
 fn World.take_steps(edit self, steps: [Step]) {
@@ -180,6 +182,53 @@ test "a late acknowledgment shows no words of a message that I've seen deleted" 
   expect world.account("ann/laptop").turned_down_edits().is_empty()
 }
 
+const unsend_by_ann: Step = :gesture("ann", :unsend)
+
+test "a message that has left the phone can't be taken back, whatever became of it" {
+  var world = World.new()
+  trouble: Step = each(
+    :plan_fault(:lose, "ann", :ack),
+    :plan_fault(:lose, "ann", :send),
+    :plan_fault(:delay, "ann", :send),
+    :crash_server,
+  )
+
+  world.take_steps([:join("ann"), trouble, by_ann(:post("hi"))])
+  if each(true, false) { world.take_step(:set_online("ann", false)) }
+  if each(true, false) {
+    world.take_steps([:set_online("ann", false), :crash_phone("ann"), :restart_phone("ann")])
+  }
+
+  expect world.account("ann").outbox.size() == 1
+  expect world.take_step(unsend_by_ann) fails Refused { .. }
+  world.take_step(:heal)
+  expect world.bodies("ann") == [:posted("hi")]
+}
+
+test "a connected phone can take back the messages that wait behind a full batch" {
+  var audit = Audit.new()
+  for step in [Step.join("ann"), :join("bob"), :crash_server] { expect audit.take_step(step) }
+  for n in 1..=53 { expect audit.take_step(by_ann(:post("{n}"))) }
+  for _ in 0..3 { expect audit.take_step(unsend_by_ann) }
+  expect not audit.take_step(unsend_by_ann)
+  expect audit.take_step(by_ann(:post("last")))
+  audit.finish()
+  expect audit.world.bodies("bob")[49..] == [:posted("50"), :posted("last")]
+}
+
+test "messages that were taken back use no room in a batch, and an unsend takes one tick" {
+  var world = World.new()
+  world.take_steps([:join("ann"), by_ann(:post("hi")), :set_online("ann", false)])
+  for _ in 0..120 { world.take_step(by_ann(:post("oops"))) }
+  world.take_step(by_ann(:delete(1)))
+  start = world.now
+  for _ in 0..120 { world.take_step(unsend_by_ann) }
+  expect world.now == start + 120
+
+  world.take_step(:set_online("ann", true))
+  expect world.bodies("ann") == [:deleted] and world.account("ann").outbox.is_empty()
+}
+
 // With so few devices, messages and words, generated moves often meet, and often say the same
 // thing.
 type Seat = first | second | third
@@ -192,6 +241,7 @@ type Move =
   | post(Seat, Word)
   | revise(Seat, SmallId, Word)
   | delete(Seat, SmallId)
+  | unsend(Seat)
   | scroll(Seat)
   | jump(Seat, SmallId)
   | mark_read(Seat)
@@ -211,6 +261,7 @@ fn Move.step(self, world: World, names: [Text], index: Int) -> Step {
     :post(seat, word) => :gesture(names[Int(seat)], :act(:post(word.text(index))))
     :revise(seat, id, word) => :gesture(names[Int(seat)], :act(:revise(id, word.text(index))))
     :delete(seat, id) => :gesture(names[Int(seat)], :act(:delete(id)))
+    :unsend(seat) => :gesture(names[Int(seat)], :unsend)
     :scroll(seat) => :gesture(names[Int(seat)], :scroll)
     :jump(seat, id) => :gesture(names[Int(seat)], :jump(id))
     :mark_read(seat) => :gesture(names[Int(seat)], :mark_read)
@@ -294,5 +345,56 @@ test "the rules hold while edits keep clashing on a bad network" {
   }
 
   expect times_shown > 0
+  audit.finish()
+}
+
+// Generated moves seldom have anything to take back. Here three devices are often offline.
+test "the rules hold while messages are taken back, and it ends as if they'd never been written" {
+  set_time_limit(120s)
+  seed = each(0..20)
+  names: List<Text> = ["ann", "ann/laptop", "bob"]
+  var steps = names.map(name => Step.join(name)) + [by_ann(:post("ok")), :set_seed(seed)]
+  for fault in Fault.all { steps.push(:set_chance(fault, 15 * (seed % 4))) }
+  var audit = Audit.new(), rng = random.new(seed), times_taken_back = 0
+  for step in steps { expect audit.take_step(step) }
+
+  // `steps` becomes the same run, with a wait for each unsend and for the post that it took back.
+  for index in 0..200 {
+    seat = Seat.all[rng.below(3)]
+    name = names[Int(seat)]
+    device = audit.world.devices[name]
+    move: Move = match rng.below(20) {
+      _ if not device.is_running => :toggle_running(seat)
+      0..=4 => :post(seat, Word.all[rng.below(3)])
+      5..=9 => :unsend(seat)
+      10..=12 => :revise(seat, rng.between(1, 3), :fresh)
+      13 => :delete(seat, rng.between(2, 6))
+      14..=16 if device.is_online or rng.chance(0.6) => :toggle_online(seat)
+      17 => :mark_read(seat)
+      18 if not audit.world.is_server_running or rng.chance(0.2) => :toggle_server
+      else => :toggle_running(seat)
+    }
+
+    step = move.step(audit.world, names, index)
+    if not audit.take_step(step) { continue }
+    if move is :unsend(_) {
+      at = steps.find_last_where(done => done is :gesture(by, :act(:post(_))) and by == name)
+      steps[at else panic("no post")] = :wait(1)
+      times_taken_back += 1
+    }
+
+    steps.push(if move is :unsend(_) { :wait(1) } else { step })
+  }
+
+  expect times_taken_back > 0
+  var plain = World.new(), real = copy audit.world
+  plain.take_steps(steps)
+  everything = Command.show(names + ["server", "network"])
+  for step in [Step.wait(0), :heal] {
+    plain.take_step(step)
+    real.take_step(step)
+    expect player.play(edit real, everything) == player.play(edit plain, everything)
+  }
+
   audit.finish()
 }

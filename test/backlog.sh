@@ -59,4 +59,24 @@ ann online
 $(seq 200000 | sed 's/.*/ann\/laptop post hi\nann\/laptop read/')
 END
 
+drains "a backlog that's taken back message by message" 1 <<END
+ann offline
+ann chatter 1000001
+$(seq 1000000 | sed 's/.*/ann unsend/')
+END
+
+drains "a backlog that's taken back from behind as many edits, as she goes on writing" 400001 <<END
+ann post hi
+ann offline
+ann chatter 400000
+$(seq 400000 | sed 's/.*/ann edit #1 again/')
+$(seq 400000 | sed 's/.*/ann post oops\nann unsend\nann unsend/')
+END
+
+drains "a backlog that's taken back while its first batch is retried" 200050 <<END
+server crash
+ann chatter 50
+$(seq 200000 | sed 's/.*/ann post oops\nann unsend\nann post fine/')
+END
+
 exit $status
