@@ -79,13 +79,13 @@ pub fn Outbox.unsend(edit self) {
 pub fn Outbox.send(edit self, limit: Size) -> List<Action> {
   claim result.size == min(limit, @size()) and @starts_with(result)
 
-  batch = @oldest(limit)
+  batch: List<Action> = @oldest(limit).map(action => copy action)
   if batch.last() is some(action) { @last_sent = max(@last_sent, action.serial) }
   batch
 }
 
 // Returns every action, oldest first.
-pub fn Outbox.actions(self) -> List<Action> {
+pub fn Outbox.actions(self) -> List<read Action> {
   claim result.size == @size() and @starts_with(result)
   claim every post in @posts { result.has(post) }
   claim every change in @changes { result.has(change) }
@@ -94,11 +94,11 @@ pub fn Outbox.actions(self) -> List<Action> {
 }
 
 // Returns at most `limit` actions, oldest first.
-fn Outbox.oldest(self, limit: Size) -> List<Action> {
+fn Outbox.oldest(self, limit: Size) -> List<read Action> {
   claim result.size == min(limit, @size()) and @starts_with(result)
 
   count = min(limit, @size())
-  var actions = List<Action>(), post_at: Size = 0, change_at: Size = 0
+  var actions = List<read Action>(), post_at: Size = 0, change_at: Size = 0
   actions.reserve(count)
   while actions.size < count {
     if change_at == @changes.size
