@@ -24,11 +24,12 @@ pub type Account {
   claim every change in @outbox.changes { @acts.get(change.serial - 1) == change.act }
   claim every method except [queue] { @acts == old @acts }
 
-  // No message that this phone ever sent has gone missing.
+  // No message that this phone ever sent has gone missing, unless it was taken back.
   claim every index, act in @acts {
     if act is :post(_) {
       (any post in @outbox.posts { post.serial == index + 1 })
         or holds_copy(@history, @name, index + 1)
+        or @outbox.taken_back.has(index + 1)
     }
   }
 
@@ -40,8 +41,8 @@ pub type Account {
     origin.device != @name or origin.serial <= @outbox.last_serial
   }
 
-  // A message only leaves the outbox once the history has the server's copy.
-  claim every method {
+  // A message only leaves the outbox once the history has the server's copy, or by an unsend.
+  claim every method except [unsend] {
     every post in old @outbox.posts {
       @outbox.posts.has(post) or holds_copy(@history, @name, post.serial)
     }

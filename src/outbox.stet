@@ -11,6 +11,8 @@ pub type Outbox {
   pub readonly last_sent: Size = 0,
   // How many of the latest serials were taken back. The next action tells the server.
   just_taken_back: Size = 0,
+  // The serials of all the posts that were ever taken back.
+  pub readonly taken_back: ProofOnly<SpecSet<Int>> = proof_only(SpecSet<Int>()),
 }
   claim every post in @posts { post.act is :post(_) and post.serial <= @last_serial }
   claim every change in @changes { change.act is not :post(_) and change.serial <= @last_serial }
@@ -19,6 +21,13 @@ pub type Outbox {
   claim is_oldest_first(@posts.items()) and is_oldest_first(@changes.items())
   claim every post in @posts {
     every change in @changes { post.serial != change.serial }
+  }
+
+  // What was taken back is gone for good, and its serial is never used again.
+  claim every post in @posts { not @taken_back.has(post.serial) }
+  claim every change in @changes { not @taken_back.has(change.serial) }
+  claim every serial: Int {
+    if @taken_back.has(serial) { serial <= @last_serial }
   }
 
 pub spec fn is_oldest_first(actions: [Action]) -> Bool {
@@ -72,6 +81,7 @@ pub fn Outbox.unsend(edit self) {
     @just_taken_back += passed_over
   }
 
+  @taken_back = proof_only(@taken_back.with_key(post.serial))
   @posts.pop_back()
 }
 
@@ -101,6 +111,15 @@ fn Outbox.oldest(self, limit: Size) -> List<read Action> {
   var actions = List<read Action>(), post_at: Size = 0, change_at: Size = 0
   actions.reserve(count)
   while actions.size < count {
+    invariant actions.size == post_at + change_at
+    invariant post_at <= @posts.size and change_at <= @changes.size
+    invariant is_oldest_first(actions)
+    invariant every action in actions { @posts.has(action) or @changes.has(action) }
+    invariant every i in 0..post_at { actions.has(@posts[i]) }
+    invariant every i in 0..change_at { actions.has(@changes[i]) }
+    invariant every i in post_at..@posts.size { are_older(actions, @posts[i]) }
+    invariant every i in change_at..@changes.size { are_older(actions, @changes[i]) }
+
     if change_at == @changes.size
         or (post_at < @posts.size and @posts[post_at].serial < @changes[change_at].serial) {
       actions.push(@posts[post_at])

@@ -27,7 +27,7 @@ pub type Phone { pub readonly account: Account, session: Session = Session {} }
   claim every method {
     only_advances(old @account.history.messages, @account.history.messages)
   }
-  claim every method {
+  claim every method except [unsend] {
     every post in old @account.outbox.posts {
       @account.outbox.posts.has(post) or holds_copy(@account.history, @account.name, post.serial)
     }

@@ -37,6 +37,7 @@ pub proof fn a_post_appears_once(world: World, name: Text, serial: Serial) {
   spec account = world.devices[name].phone.account
 
   require account.acts.get(serial - 1) is some(:post(_))
+  require not account.outbox.taken_back.has(serial)
 
   spec rows = timeline.rows(account.history)
   claim (any action in account.outbox.actions() { action.serial == serial })
