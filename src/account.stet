@@ -1,7 +1,7 @@
 // What a phone keeps on its disk: the history, what it has yet to send, and how far its user has
 // read. Each method stands for one transaction, so a crash falls between two calls.
 import ./history { History, only_advances }
-import ./outbox { Outbox }
+import ./outbox { Outbox, lost_only_newest_post }
 import ./past { Past }
 import ./protocol { Act, Action, Serial, Update, Version, user_of }
 import ./stretches { Id }
@@ -48,6 +48,7 @@ pub type Account {
     }
   }
 
+  claim every method except [unsend] { identical(@outbox.taken_back, old @outbox.taken_back) }
   claim every method { only_advances(old @history.messages, @history.messages) }
 
   // Words are kept for a message only if they're those of this phone's latest change to it.
@@ -154,7 +155,14 @@ pub fn Account.queue(edit self, act: Act) {
   @outbox.add(act, seen)
 }
 
-pub fn Account.unsend(edit self) { @outbox.unsend() }
+pub fn Account.unsend(edit self) {
+  claim succeeds == (old @outbox).can_unsend()
+  claim if succeeds { lost_only_newest_post(old @outbox, @outbox) }
+  claim if fails { identical(self, old self) }
+  claim identical(self, Account { ..old self, outbox: @outbox })
+
+  @outbox.unsend()
+}
 
 // Saves that a batch is leaving before it does, so that a crash can't make it seem unsent.
 pub fn Account.send(edit self, limit: Size) -> List<Action> { @outbox.send(limit) }

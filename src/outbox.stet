@@ -30,6 +30,12 @@ pub type Outbox {
     if @taken_back.has(serial) { serial <= @last_serial }
   }
 
+  claim every method except [unsend] { identical(@taken_back, old @taken_back) }
+
+  // Only a send stops a post from being taken back.
+  claim @last_sent <= @last_serial
+  claim every method except [send] { @last_sent == old @last_sent }
+
 pub spec fn is_oldest_first(actions: [Action]) -> Bool {
   every i in 0..actions.size {
     every j in i + 1..actions.size { actions[i].serial < actions[j].serial }
@@ -46,6 +52,22 @@ pub spec fn Outbox.starts_with(self, actions: [Action]) -> Bool {
 
 spec fn are_older(actions: [Action], later: Action) -> Bool {
   every action in actions { action.serial < later.serial }
+}
+
+pub spec fn Outbox.can_unsend(self) -> Bool {
+  @posts.last() is some(post) and post.serial > @last_sent
+}
+
+// Whether the newest post is gone and recorded as taken back, and everything else is still pending.
+pub spec fn lost_only_newest_post(before: Outbox, after: Outbox) -> Bool {
+  before.posts.last() is some(post)
+    and before.posts.items() == after.posts.items() + [post]
+    and after.taken_back == before.taken_back.with_key(post.serial)
+    and after.last_sent == before.last_sent
+    and after.changes.size == before.changes.size
+    and every at in 0..before.changes.size {
+      after.changes[at] == Action { ..before.changes[at], taken_back: after.changes[at].taken_back }
+    }
 }
 
 pub table CantUnsend | reason: Str {
@@ -69,6 +91,9 @@ pub fn Outbox.add(edit self, act: Act, seen: Version) {
 
 // Takes back the newest post, unless it has ever been sent.
 pub fn Outbox.unsend(edit self) {
+  claim succeeds == (old self).can_unsend()
+  claim if succeeds { lost_only_newest_post(old self, self) } else { identical(self, old self) }
+
   post = @posts.last() else fail CantUnsend.no_message
   if post.serial <= @last_sent { fail CantUnsend.already_sent }
 
@@ -88,6 +113,7 @@ pub fn Outbox.unsend(edit self) {
 // Returns the oldest actions for a send. From now on, none of them can be taken back.
 pub fn Outbox.send(edit self, limit: Size) -> List<Action> {
   claim result.size == min(limit, @size()) and @starts_with(result)
+  claim @last_sent == max(old @last_sent, result.last()?.serial else 0)
 
   batch: List<Action> = @oldest(limit).map(action => copy action)
   if batch.last() is some(action) { @last_sent = max(@last_sent, action.serial) }

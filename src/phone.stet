@@ -1,6 +1,7 @@
 // The rules that a phone follows: what it asks the server for, and when it asks again.
 import ./account { Account, holds_copy }
 import ./history { only_advances }
+import ./outbox { lost_only_newest_post }
 import ./past { Past }
 import ./protocol { Act, PageSize, Reply, Request, Tick }
 import ./stretches { Id, Span }
@@ -33,6 +34,11 @@ pub type Phone { pub readonly account: Account, session: Session = Session {} }
     }
   }
 
+  claim every method except [unsend] {
+    identical(@account.outbox.taken_back, old @account.outbox.taken_back)
+  }
+
+  claim every method except [poll] { @account.outbox.last_sent == old @account.outbox.last_sent }
   claim every method except [receive] { identical(@account.history, old @account.history) }
   claim every method except [act] { @account.acts == old @account.acts }
 
@@ -63,7 +69,16 @@ pub fn Phone.act(edit self, act: Act) {
 }
 
 // The server needn't hear of this, so any retry keeps its time.
-pub fn Phone.unsend(edit self) { @account.unsend() }
+pub fn Phone.unsend(edit self) {
+  claim succeeds == (old @account).outbox.can_unsend()
+  claim if fails { identical(self, old self) }
+
+  // Rule 10: every edit and deletion stays, in its order.
+  claim if succeeds { lost_only_newest_post(old @account.outbox, @account.outbox) }
+  claim @session == old @session
+
+  @account.unsend()
+}
 
 pub fn Phone.mark_read(edit self) {
   claim @account.last_read == @account.history.latest.newest
