@@ -54,6 +54,11 @@ spec fn are_older(actions: [Action], later: Action) -> Bool {
   every action in actions { action.serial < later.serial }
 }
 
+// Whether the action with this serial has left the phone.
+pub spec fn Outbox.has_sent(self, serial: Int) -> Bool {
+  serial <= @last_sent and not @taken_back.has(serial)
+}
+
 pub spec fn Outbox.can_unsend(self) -> Bool {
   @posts.last() is some(post) and post.serial > @last_sent
 }
@@ -113,6 +118,7 @@ pub fn Outbox.unsend(edit self) {
 // Returns the oldest actions for a send. From now on, none of them can be taken back.
 pub fn Outbox.send(edit self, limit: Size) -> List<Action> {
   claim result.size == min(limit, @size()) and @starts_with(result)
+  claim every action in result { @has_sent(action.serial) }
   claim @last_sent == max(old @last_sent, result.last()?.serial else 0)
 
   batch: List<Action> = @oldest(limit).map(action => copy action)

@@ -38,6 +38,13 @@ pub type Phone { pub readonly account: Account, session: Session = Session {} }
     identical(@account.outbox.taken_back, old @account.outbox.taken_back)
   }
 
+  // What has been sent is never taken back, even after a crash.
+  claim every method {
+    every serial: Int {
+      if (old @account).outbox.has_sent(serial) { @account.outbox.has_sent(serial) }
+    }
+  }
+
   claim every method except [poll] { @account.outbox.last_sent == old @account.outbox.last_sent }
   claim every method except [receive] { identical(@account.history, old @account.history) }
   claim every method except [act] { @account.acts == old @account.acts }
@@ -177,6 +184,13 @@ pub fn Phone.poll(edit self, now: Tick, page_size: PageSize) -> List<Request> {
   claim if not @account.outbox.is_empty() and now >= old @session.send_at {
     @session.send_at == now + 5 and any request in result {
       request is :send(actions) and actions.size > 0 and @account.outbox.starts_with(actions)
+    }
+  }
+
+  // All that it sends is saved as sent.
+  claim every request in result {
+    if request is :send(actions) {
+      every action in actions { @account.outbox.has_sent(action.serial) }
     }
   }
 

@@ -30,7 +30,7 @@ pub proof fn nothing_is_stale(world: World, name: Text, id: Id) {
   }
 }
 
-// Rule 3: a message that a phone sent is either pending or has a row, and never has two.
+// Rule 3: unless it's taken back, a phone's message is either pending or has a row, and never two.
 pub proof fn a_post_appears_once(world: World, name: Text, serial: Serial) {
   require world.devices.has(name)
 
@@ -81,6 +81,31 @@ pub proof fn unread_counts_are_right(world: World, name: Text) {
   }
 
   agrees_with_past(account.history, world.server.conversation.past)
+}
+
+// Rule 9: a message that was taken back isn't pending, on the server, or in a row on any phone.
+pub proof fn nobody_sees_what_was_taken_back(
+  world: World,
+  name: Text,
+  serial: Serial,
+  viewer: Text,
+) {
+  require world.devices.has(name), world.devices.has(viewer)
+
+  spec outbox = world.devices[name].phone.account.outbox
+
+  require outbox.taken_back.has(serial)
+
+  claim every action in outbox.actions() { action.serial != serial }
+  claim every message in world.server.conversation.messages {
+    message.origin.device != name or message.origin.serial != serial
+  }
+
+  claim every row in timeline.rows(world.devices[viewer].phone.account.history) {
+    not is_copy(row, name, serial)
+  }
+
+  holds_real_messages(world, viewer)
 }
 
 proof fn holds_real_messages(world: World, name: Text) {

@@ -38,6 +38,20 @@ pub spec fn leaves_others_alone(before: Conversation, after: Conversation, devic
     }
 }
 
+// Whether each new message comes from one of these actions.
+pub spec fn posts_only(
+  before: Conversation,
+  after: Conversation,
+  device: Str,
+  actions: [Action],
+) -> Bool {
+  every index, message in after.messages {
+    index < before.messages.size
+      or (message.origin.device == device
+        and any action in actions { action.serial == message.origin.serial })
+  }
+}
+
 pub spec fn answers(
   reply: Reply,
   device: Str,
@@ -101,6 +115,9 @@ pub fn Server.handle(edit self, device: Str, request: Request) -> List<Outgoing>
   // Only a send changes the conversation, and nobody else's part of it.
   claim request is :send(_) or identical(@conversation, old @conversation)
   claim leaves_others_alone(old @conversation, @conversation, device)
+  claim if request is :send(actions) {
+    posts_only(old @conversation, @conversation, device, actions)
+  }
 
   // Every request is answered, with what it asked for.
   claim result.size > 0 and result[0].to == device
@@ -212,6 +229,8 @@ fn Server.move_marker(edit self, device: Str, last_read: Size) -> List<Outgoing>
 }
 
 fn Server.carry_out(edit self, device: Str, actions: [Action]) -> List<Outgoing> {
+  claim posts_only(old @conversation, @conversation, device, actions)
+
   // Every other device that's connected is told of each change, with all the new messages.
   claim if @conversation.head() != (old @conversation).head() {
     every other in old @connected {

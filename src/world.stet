@@ -76,6 +76,34 @@ pub type World {
     }
   }
 
+  // Rule 9: neither the network nor the server ever has a message that was taken back.
+  claim every packet: Packet {
+    if @network.carries(packet) { holds_only_sent(packet, @devices) }
+  }
+
+  claim every message in @server.conversation.messages {
+    was_sent(message.origin.device, message.origin.serial, @devices)
+  }
+
+  claim every method except [device] {
+    every name, was in old @devices {
+      every serial: Int {
+        if was.phone.account.outbox.taken_back.has(serial) {
+          @devices.get(name) is some(device) and device.phone.account.outbox.taken_back.has(serial)
+        }
+      }
+    }
+  }
+
+spec fn was_sent(name: Str, serial: Int, devices: Map<Text, Device>) -> Bool {
+  devices.get(name) is some(device) and device.phone.account.outbox.has_sent(serial)
+}
+
+spec fn holds_only_sent(packet: Packet, devices: Map<Text, Device>) -> Bool {
+  :to_server(:send(actions)) = packet.payload else return true
+  every action in actions { was_sent(packet.device, action.serial, devices) }
+}
+
 // Whether the marker in a packet, if it has one, is no further than its user has read.
 spec fn was_read(packet: Packet, furthest_read: SpecMap<Text, Size>) -> Bool {
   last_read = match packet.payload {
@@ -102,6 +130,20 @@ pub fn World.take_step(edit self, step: Step) {
   claim every user: Text {
     @furthest_read.get(user) == (old @furthest_read).get(user)
       or (step is :gesture(name, :mark_read) and user_of(name) == user)
+  }
+
+  // An unsend works just when its device is running and has a newest post that was never sent.
+  claim if step is :gesture(name, :unsend) {
+    succeeds
+      == ((old @devices).get(name) is some(was)
+        and was.is_running
+        and was.phone.account.outbox.can_unsend())
+  }
+
+  claim if succeeds and step is :gesture(name, :unsend) {
+    (old @devices).get(name)?.phone.account.outbox.posts.last() is some(post)
+      and @devices.get(name) is some(device)
+      and device.phone.account.outbox.taken_back.has(post.serial)
   }
 
   match step {
@@ -208,6 +250,7 @@ fn World.tick(edit self) {
 // A packet is dropped if whoever it's for is down or offline.
 fn World.deliver(edit self, packet: Packet) {
   proved require is_true(packet, @server.conversation.past) and was_read(packet, @furthest_read)
+  proved require holds_only_sent(packet, @devices)
 
   match packet.payload {
     :to_server(request) => if @is_server_running {
