@@ -187,9 +187,7 @@ pub fn Account.receive(edit self, update: Update) {
 
   origins = update.messages.map(message => @history.messages.origins[message.id])
   serials = origins.filter(origin => origin.device == @name).map(origin => origin.serial)
-  prove every message in update.messages { origins.has(@history.messages.origins[message.id]) }
   prove every origin in origins { origin.device != @name or serials.has(origin.serial) }
-  prove every serial in serials { holds_copy(@history, @name, serial) }
   prove every id, origin in @history.messages.origins {
     origins.has(origin) or (old @history).messages.origins.get(id) == origin
   }

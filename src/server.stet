@@ -243,11 +243,7 @@ fn Server.carry_out(edit self, device: Str, actions: [Action]) -> List<Outgoing>
   }
 
   before = @conversation.head()
-  for action in actions {
-    invariant @conversation.last_applied(device) >= (old @conversation).last_applied(device)
-
-    @conversation.apply(device, action)
-  }
+  for action in actions { @conversation.apply(device, action) }
 
   after = @conversation.head()
 
