@@ -30,6 +30,10 @@ she does `read` there, changes that message there, or it hears that the message 
 
       ! edit of #3 turned down: Dinner at seven
 
+A pending message can be taken back with `unsend`, so long as it has never left the device, as when
+it was written offline. It leaves no row anywhere, and pending edits and deletions stay. Once it has
+been sent, even if no answer came, others may see it, so she has to wait and delete it.
+
 ## Scripts
 A script has one command on each line, and a line that starts with `#` is a comment. Whatever happens
 to a phone or the server takes one tick, in which a healthy network delivers everything.
@@ -40,6 +44,7 @@ to a phone or the server takes one tick, in which a healthy network delivers eve
 | `join ann/laptop` | gives her another device, whose name works wherever a phone's does |
 | `ann post TEXT`, `ann chatter 50` | sends one message, or many |
 | `ann edit #3 TEXT`, `ann delete #3` | changes one of her messages that's on her phone |
+| `ann unsend` | takes back the newest pending message on her phone, if it has never been sent |
 | `ann scroll`, `ann jump #3` | fetches a page: the end of the newest gap, or the one from #3 on |
 | `ann read` | marks everything that her phone knows of as read, and tells her other devices |
 | `ann offline`, `ann online` | disconnects or reconnects her phone |
@@ -54,8 +59,8 @@ to a phone or the server takes one tick, in which a healthy network delivers eve
 A phone's packets are `send`, `fetch` and `sync`, which the server answers with `ack`, `page` and
 `news`. It also sends a `push` when another device makes a change, or one of hers moves her read
 marker. The exit code is 2 for a bad option or a script that can't be read, such as one with
-`join ann/work/laptop`. It's 1 for an impossible step, such as editing someone else's message, or
-`join ann/laptop` before `join ann`.
+`join ann/work/laptop`. It's 1 for an impossible step, such as editing someone else's message,
+`join ann/laptop` before `join ann`, or an `unsend` with nothing that it can take back.
 
 ## What's proved
 These hold whichever packets are lost, repeated or delayed, and whatever crashes. They're about steps
@@ -68,9 +73,14 @@ that finish, so they don't rule out a panic or a wait that never ends.
   messages are side by side only if they are on the server. No gap hides a message that it holds.
 - **Late pages.** Whatever a phone receives, in any order, a deleted message stays deleted, and a
   message only changes to a later version. A change is kept even if its message hasn't been fetched.
-- **Sending once.** Each message that a phone has ever sent is either pending once or has one row
-  on that phone, and never both. No message has two rows on any phone. The server never posts the same
-  send twice. This relies on the first check below.
+- **Sending once.** Each message that was written on a phone, and not taken back, is either pending
+  once or has one row on that phone, and never both. No message has two rows on any phone. The server
+  never posts the same send twice. This relies on the first check below.
+- **Taking back.** An `unsend` works exactly when its phone is running and its newest pending message
+  is later than all that the phone has put in a send. It removes that one message, and leaves every
+  other pending message, edit and deletion in its order, and the read marker and turned-down words as
+  they were. From then on the message is never pending, in a send, on the server or in a row on any
+  phone.
 - **Edits and deletions.** The server carries out each phone's actions in order. A valid edit or
   deletion changes the message that it names and no other. Nobody changes someone else's message, or
   a deleted one.
@@ -108,6 +118,9 @@ asked for a message that doesn't exist.
   and that an edit reaches the server with the version that its phone recorded.
 - That a pending edit or deletion stays until the server has dealt with it, and that a turned-down
   edit's line then appears, whichever acknowledgment gets through.
+- That the server doesn't wait for a message that was taken back, so that what came after it gets
+  through, and comes out as it would have. That an `unsend` takes one tick, and that a phone sends
+  nothing while it's offline.
 - Which page a jump gets, and that a scroll asks for a full page.
 - What each line says, including a message's text and a count's label of exact or minimum.
 - The passing of lines from `show` to the printer, the parser and the mixer.
@@ -115,14 +128,14 @@ asked for a message that doesn't exist.
 Generated and seeded runs, in which people also repeat themselves and use several devices, check the
 rules in NOTES.md after each step. They compare every phone's lines with those of a plain model, which
 sees only what the users did and which packets arrived, and end by checking that everyone catches up
-within a limit.
+within a limit. Runs that take messages back are also compared with the same runs without them.
 
-A run of a million messages takes a second or two, even if they were all written offline. Every
-phone is simulated on every tick, so time grows with the square of their number: 10,000 take about
-5 seconds. Each `show` walks the whole conversation, gaps included.
+A run of a million messages takes a second or two, even if they were all written offline, or are
+taken back one by one. Every phone is simulated on every tick, so time grows with the square of their
+number: 10,000 take about 5 seconds. Each `show` walks the whole conversation, gaps included.
 
 ## The code
 In src/, `protocol` is what's said. `conversation` and `server` are the server's rules. `stretches`,
-`history`, `account`, `phone`, `timeline` and `unread` are a phone's. `network` and `world` simulate
-them. `past` is the record of every version that the proofs compare with, and `rules` states what holds
-of a whole world. The rest is the command.
+`history`, `outbox`, `account`, `phone`, `timeline` and `unread` are a phone's. `network` and `world`
+simulate them. `past` is the record of every version that the proofs compare with, and `rules` states
+what holds of a whole world. The rest is the command.
