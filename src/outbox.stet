@@ -9,8 +9,6 @@ pub type Outbox {
   pub readonly last_serial: Size = 0,
   // The highest serial that has ever left the phone. Whatever is up to there may reach the server.
   pub readonly last_sent: Size = 0,
-  // How many of the latest serials were taken back. The next action tells the server.
-  just_taken_back: Size = 0,
   // The serials of all the posts that were ever taken back.
   pub readonly taken_back: ProofOnly<SpecSet<Int>> = proof_only(SpecSet<Int>()),
 }
@@ -88,9 +86,11 @@ pub fn Outbox.is_empty(self) -> Bool { @size() == 0 }
 
 // Adds an action, with the next serial.
 pub fn Outbox.add(edit self, act: Act, seen: Version) {
+  // The last action that wasn't taken back has either been sent, or is still here.
+  newest_pending = max(@posts.last()?.serial else 0, @changes.last()?.serial else 0)
+  taken_back = @last_serial - max(@last_sent, newest_pending)
   @last_serial += 1
-  action = Action { serial: @last_serial, act, seen, taken_back: @just_taken_back }
-  @just_taken_back = 0
+  action = Action { serial: @last_serial, act, seen, taken_back }
   if act is :post(_) { @posts.push_back(action) } else { @changes.push_back(action) }
 }
 
@@ -102,14 +102,9 @@ pub fn Outbox.unsend(edit self) {
   post = @posts.last() else fail CantUnsend.no_message
   if post.serial <= @last_sent { fail CantUnsend.already_sent }
 
-  // Whatever comes next stands in for the post, and for those that the post stood in for.
-  passed_over = post.taken_back + 1
+  // The change that comes next has to tell the server, of this post and of any just before it.
   next = @changes.size.partition_point(at => @changes[at].serial < post.serial)
-  if next < @changes.size {
-    @changes[next].taken_back += passed_over
-  } else {
-    @just_taken_back += passed_over
-  }
+  if next < @changes.size { @changes[next].taken_back += post.taken_back + 1 }
 
   @taken_back = proof_only(@taken_back.with_key(post.serial))
   @posts.pop_back()
