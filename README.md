@@ -64,36 +64,39 @@ marker. The exit code is 2 for a bad option or a script that can't be read, such
 
 ## What's proved
 These hold whichever packets are lost, repeated or delayed, and whatever crashes. They're about steps
-that finish, so they don't rule out a panic or a wait that never ends.
+that finish, so they don't rule out a panic or a wait that never ends. Some are proved of just one
+part of a phone or the server, and "What's only tested" says what that leaves out.
 - **Agreement.** Every update from the server is true of the moment that it names. Every message on
   a phone is one that the server really had, with no edit or deletion missing up to the phone's "as
-  of". A phone that can't catch up to an update without skipping a change knows that it's behind.
+  of". If an update would make a phone skip an edit or a deletion, the phone knows that it's behind.
 - **Gaps.** A phone's stretches are exactly the messages that it has fetched, and those that touch
   are joined. Its rows cover every message number that it knows of, once and in order, and two
   messages are side by side only if they are on the server. No gap hides a message that it holds.
 - **Late pages.** Whatever a phone receives, in any order, a deleted message stays deleted, and a
-  message only changes to a later version. A change is kept even if its message hasn't been fetched.
+  message only changes to a later version. An edit or a deletion is kept even if its message hasn't
+  been fetched.
 - **Sending once.** Each message that was written on a phone, and not taken back, is either pending
   once or has one row on that phone, and never both. No message has two rows on any phone. The server
-  never posts the same send twice. This relies on the first check below.
-- **Taking back.** An `unsend` works exactly when its phone is running and its newest pending message
-  is later than all that the phone has put in a send. It removes that one message, and leaves every
-  other pending message, edit and deletion in its order, and the read marker and turned-down words as
-  they were. From then on the message is never pending, in a send, on the server or in a row on any
-  phone.
-- **Edits and deletions.** The server carries out each phone's actions in order. A valid edit or
-  deletion changes the message that it names and no other. Nobody changes someone else's message, or
-  a deleted one.
+  never posts the same send twice. This relies on a phone's run-time check of each reply, below.
+- **Taking back.** An `unsend` works exactly when its phone is running and has a newest pending
+  message that isn't marked as sent. Whatever leaves a phone is marked. The `unsend` removes that one
+  message. Other pending messages, edits and deletions keep their order, and the read marker and
+  turned-down words stay. From then on the message is never pending, in a send, on the server or in
+  a row on any phone.
+- **Edits and deletions.** The server never carries out a phone's action twice, or after a later one.
+  When it carries out a valid edit or deletion, that changes the message that it names and no other.
+  Nobody changes someone else's message, or a deleted one.
 - **Clashing edits.** An edit records the version of the message that its phone held when it was made.
   The server turns it down exactly when it would overwrite another device's edit that's newer than
   that. A deletion is never turned down, and a turned-down edit isn't a change.
-- **Turned-down words.** An acknowledgment lists all of a phone's turned-down edits from the start of
-  the send that it answers. The words that a phone shows are those of its latest change to that
-  message, in message order, and never for a message that it knows is deleted. Reading clears them,
-  and changing a message clears that one's.
+- **Turned-down words.** An acknowledgment lists every turned-down edit in the send that it answers,
+  and any that the phone made later. A turned-down line has the words of that phone's latest edit of
+  the message. The lines are in message order, and there's none for a message that the phone knows is
+  deleted. Reading clears them all, and editing or deleting a message clears its line.
 - **Answers.** A fetch that reaches the server is answered with the messages that it names, a sync
-  with every missed change and only the newest page, and a send with the copies of its posts. A push
-  of each change goes out to every other phone that the server has heard from since it last crashed.
+  with every missed edit and deletion but only the newest page of messages, and a send with the copies
+  of its posts. A push of each change goes out to every other phone that the server has heard from
+  since it last crashed.
 - **Unread counts.** An exact count is right and a minimum isn't too high, for the server's messages
   at the phone's "as of". A minimum counts every unread one of those that's on the screen.
 - **Read markers.** Reading moves a phone's marker to the newest message that it knows of. A marker
@@ -104,23 +107,26 @@ that finish, so they don't rule out a panic or a wait that never ends.
 - **Scrolling.** A scroll asks for a page with the newest missing message. The phone goes on wanting
   a page until it has it, unless it crashes or its user scrolls or jumps again.
 - **Printing.** A timeline has one line for each row, pending action and turned-down edit, in order,
-  and no others but its heading and the divider. The function that prints lines leaves none out.
+  and no others but its heading and the divider. Every line that reaches the printer is printed.
 
 ## What's checked at run time
-A phone checks each reply for a message in its own name that it never sent, and for a read marker past
+A phone checks each reply for a message in its own name that it never wrote, and for a read marker past
 the newest message that it has heard of, and panics if there is one. The server would panic if a phone
 asked for a message that doesn't exist.
 
 ## What's only tested
 - That retries get everything through, when they're sent, and that all phones end up the same.
 - That the simulator hands each gesture and packet to the right node, and keeps a phone's saved state
-  through a crash. So it's only tested that a confirmed message has the words that its author typed,
-  and that an edit reaches the server with the version that its phone recorded.
+  through a crash.
+- That the server carries out each action just as its user made it. So it's only tested that a message
+  or an edit ends up with the words that its author typed, that an edit or a deletion lands on the
+  message that she chose, and that an edit is judged by the version that its phone recorded.
 - That a pending edit or deletion stays until the server has dealt with it, and that a turned-down
   edit's line then appears, whichever acknowledgment gets through.
+- That a message that has never left its phone can be taken back. That needs the phone to send nothing
+  while it's offline, and to mark as sent only what it really sends.
 - That the server doesn't wait for a message that was taken back, so that what came after it gets
-  through, and comes out as it would have. That an `unsend` takes one tick, and that a phone sends
-  nothing while it's offline.
+  through, and comes out as it would have. That an `unsend` takes one tick.
 - Which page a jump gets, and that a scroll asks for a full page.
 - What each line says, including a message's text and a count's label of exact or minimum.
 - The passing of lines from `show` to the printer, the parser and the mixer.
