@@ -75,6 +75,23 @@ test "neither an edit nor another device's message can be taken back" with scena
   })
 }
 
+test "a message can't be changed behind its pending deletion, sent or not" with scenarios {
+  (deletion, line_number) = each(
+    ("ann offline\nann delete #1", 6),
+    ("lose ann ack\nann delete #1\nann offline\nann crash\nann restart", 9),
+  )
+
+  change = each("edit #1 no, keep it", "delete #1")
+  script = "join ann\nann post typo\n{deletion}\nshow ann\nann {change}\nheal\nshow ann\n"
+  with_tool(() => {
+    expect run_command("run", input: script) == CommandResult {
+      ..stopped(1, "line {line_number}: that message is already being deleted"),
+      stdout: "ann (offline): 0 unread (exact), as of change 1\n  #1 ann: typo\n"
+        + "  --- not yet confirmed ---\n  deleting #1\n\n",
+    }
+  })
+}
+
 test "a gap that ends a timeline is printed" with scenarios {
   script = "join ann\njoin bob\nann post a\nlose bob push\nann post b\nann edit #1 c\nshow bob"
   with_tool(() => {
