@@ -36,6 +36,13 @@ pub type Account {
   // A message is never both in the outbox and in the history.
   claim every post in @outbox.posts { not holds_copy(@history, @name, post.serial) }
 
+  // Once a message has been deleted on this phone, the phone never takes another change to it.
+  claim every index, act in @acts {
+    if act is :revise(id, _) | :delete(id) {
+      every earlier in 0..index { @acts[earlier] != :delete(id) }
+    }
+  }
+
   // No serial is used again.
   claim every _, origin in @history.messages.origins {
     origin.device != @name or origin.serial <= @outbox.last_serial

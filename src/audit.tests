@@ -26,7 +26,12 @@ pub fn Audit.new() -> Audit { Audit {} }
 
 // Returns false if the step was refused.
 pub fn Audit.take_step(edit self, step: Step) -> Bool {
-  must_work = if step is :gesture(name, :unsend) { @model.can_unsend(name) } else { none }
+  must_work: Bool? = match step {
+    :gesture(name, :unsend) => @model.can_unsend(name)
+    :gesture(name, :act(:revise(id, _) | :delete(id))) => @model.can_change(name, id)
+    else => none
+  }
+
   arrived = @world.take_traced_step(step) catch Refused(_) {
     expect must_work != true
     return false

@@ -99,6 +99,16 @@ pub fn Model.can_unsend(self, name: Str) -> Bool? {
   if serial <= 50 { false } else { none }
 }
 
+// Whether an edit or a deletion of this message has to work now.
+pub fn Model.can_change(self, name: Str, id: Int) -> Bool {
+  device = @devices[name]
+  if not device.is_running or not device.fetched.has(id) { return false }
+  shown = @events[device.heard[id] - 1]
+  owner(shown.device) == owner(name)
+    and shown.body is not :deleted
+    and not device.acts.has(:delete(id))
+}
+
 fn Model.make_gesture(edit self, name: Str, gesture: Gesture) {
   newest = @newest_at(@devices[name].latest)
   newest_post = @pending_posts(name).last()
