@@ -20,6 +20,7 @@
 8. An edit never overwrites another device's edit that its own device hadn't heard of.
 9. Once I've taken a message back, nobody ever sees it, on any device.
 10. Taking a message back never drops or reorders a pending edit or deletion.
+11. Once I've deleted a message on a device, that device never accepts another edit or deletion of it.
 
 ## Other rules
 "Phone" means any device.
@@ -50,6 +51,8 @@
 - A message can't be edited or deleted until it's confirmed. Then any of its author's devices that
   holds it may change it. The change only shows once the server has carried it out, so she still sees
   the text above "deleting #N".
+- A pending deletion, sent or not, only stops changes to that message on that device. She may delete
+  behind a pending edit, and her other devices may change the message until they hear that it's deleted.
 - A deleted message keeps its row and its author, and loses its text.
 - The server turns an edit down if another device has edited the message, and this one hadn't heard
   of that edit, or a later one, when she made hers. That isn't a change, and holds nothing up. A

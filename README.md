@@ -43,7 +43,7 @@ to a phone or the server takes one tick, in which a healthy network delivers eve
 | `join ann` | adds a user with an empty phone |
 | `join ann/laptop` | gives her another device, whose name works wherever a phone's does |
 | `ann post TEXT`, `ann chatter 50` | sends one message, or many |
-| `ann edit #3 TEXT`, `ann delete #3` | changes one of her messages that's on her phone |
+| `ann edit #3 TEXT`, `ann delete #3` | changes one of her messages that's on her phone, unless she has already deleted it there |
 | `ann unsend` | takes back the newest pending message on her phone, if it has never been sent |
 | `ann scroll`, `ann jump #3` | fetches a page: the end of the newest gap, or the one from #3 on |
 | `ann read` | marks everything that her phone knows of as read, and tells her other devices |

@@ -14,7 +14,9 @@ pub type Account {
   pub readonly last_read: Size = 0,
   // The serial of this phone's latest edit or deletion of each message.
   last_changes: Map<Id, Serial> = Map(),
-  // The words of those edits that were turned down, until the user reads or tries again.
+  // The messages that the user has deleted on this phone, whether or not the server knows yet.
+  deleted: Set<Id> = Set(),
+  // The words of the edits that were turned down, until the user reads or tries again.
   kept_words: Map<Id, Text> = Map(),
   // All that the user has ever done on this phone, in the order of its serials.
   pub readonly acts: ProofOnly<List<Act>> = proof_only([]),
@@ -37,6 +39,7 @@ pub type Account {
   claim every post in @outbox.posts { not holds_copy(@history, @name, post.serial) }
 
   // Once a message has been deleted on this phone, the phone never takes another change to it.
+  claim every id: Id { @deleted.has(id) == @acts.has(:delete(id)) }
   claim every index, act in @acts {
     if act is :revise(id, _) | :delete(id) {
       every earlier in 0..index { @acts[earlier] != :delete(id) }
@@ -89,6 +92,7 @@ pub table Refusal | reason: Str {
   not_held        | "that message isn't on this phone"
   not_yours       | "that message is someone else's"
   already_deleted | "that message has been deleted"
+  being_deleted   | "that message is already being deleted"
 }
 
 pub fn Account.new(name: Str) -> Account {
@@ -99,10 +103,12 @@ pub fn Account.new(name: Str) -> Account {
 
 pub fn Account.user(self) -> Str { user_of(@name) }
 
-fn Account.refusal_to_change(self, id: Id) -> Refusal? {
+// Why this phone can't edit or delete a message now, or none if it can.
+pub fn Account.refusal_to_change(self, id: Id) -> Refusal? {
   message = @history.messages.get(id) else return :not_held
   if message.origin.author() != @user() { return :not_yours }
-  if message.revision.body is :deleted { :already_deleted } else { none }
+  if message.revision.body is :deleted { return :already_deleted }
+  if @deleted.has(id) { :being_deleted } else { none }
 }
 
 // Puts what the user did in the outbox.
@@ -112,7 +118,8 @@ pub fn Account.queue(edit self, act: Act) {
     succeeds
       == (@history.messages.get(id) is some(message)
         and message.origin.author() == @user()
-        and message.revision.body is not :deleted)
+        and message.revision.body is not :deleted
+        and not (old @acts).has(:delete(id)))
   }
 
   claim @acts == if succeeds { old @acts + [act] } else { old @acts }
@@ -156,6 +163,7 @@ pub fn Account.queue(edit self, act: Act) {
     seen = @history.messages.revisions[id].version
     @last_changes[id] = @outbox.last_serial + 1
     _ = @kept_words.swap_remove(id)
+    if act is :delete(_) { _ = @deleted.add(id) }
   }
 
   @acts = proof_only(@acts + [act])

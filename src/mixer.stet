@@ -133,16 +133,12 @@ fn next_move(edit rng: random.Rng, world: World, devices: Devices, name: Str, st
 // number.
 fn changeable(edit rng: random.Rng, world: World, devices: Devices) -> (Text, Int)? {
   message = try rng.choice(world.server.conversation.messages)
-  author = message.origin.author()
-  editors = devices_of(author, devices).filter(name => {
+  editors = devices_of(message.origin.author(), devices).filter(name => {
     device = world.devices[name]
-    device.is_running
-      and device.phone.account.history.messages.get(message.id) is some(held)
-      and held.may_be_changed_by(author)
+    device.is_running and device.phone.account.refusal_to_change(message.id) is none
   })
 
-  // With no choice to make, it draws no number, so one device each gives the runs that it always
-  // has.
+  // With no choice to make, it draws no number.
   if editors.size == 1 { return (editors[0], message.id) }
   (try rng.choice(editors), message.id)
 }
