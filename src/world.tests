@@ -139,6 +139,16 @@ test "outboxes longer than a batch drain side by side, each in order" {
   }
 }
 
+test "a change stays pending when an earlier send's answer doesn't show how it came out" {
+  act: Act = each(:delete(1), :revise(1, "better"))
+  var world = World.new()
+  world.take_steps([:join("ann"), by_ann(:post("secret")), :plan_fault(:delay, "ann", :send)])
+  world.take_steps([by_ann(:post("hi")), :wait(26), :plan_fault(:lose, "ann", :ack)])
+  world.take_steps([by_ann(act), :wait(3), each(:set_online("ann", false), :crash_phone("ann"))])
+  expect world.bodies("ann")[0] == :posted("secret")
+  expect world.account("ann").outbox.actions().map(action => action.act) == [act]
+}
+
 // Ann's laptop is offline, and hasn't heard that her phone has edited message 1.
 fn before_a_clash() -> World {
   var world = World.new()

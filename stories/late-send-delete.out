@@ -1,0 +1,14 @@
+ann (offline): 0 unread (minimum), as of change 2
+  #1 ann: secret
+  #2 ann: hi
+  --- not yet confirmed ---
+  deleting #1
+
+server: 2 messages, as of change 3
+  #1 ann (deleted)
+  #2 ann: hi
+
+ann: 0 unread (exact), as of change 3
+  #1 ann (deleted)
+  #2 ann: hi
+
