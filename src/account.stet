@@ -46,6 +46,14 @@ pub type Account {
     }
   }
 
+  // A deletion stays pending until the phone shows the message as deleted.
+  claim every index, act in @acts {
+    if act is :delete(id) {
+      (any change in @outbox.changes { change.serial == index + 1 })
+        or @history.messages.revisions.get(id)?.body == :deleted
+    }
+  }
+
   // No serial is used again.
   claim every _, origin in @history.messages.origins {
     origin.device != @name or origin.serial <= @outbox.last_serial

@@ -17,6 +17,8 @@ data Device {
   acknowledged: Int = 0,
   turned_down: Set<Int> = Set(),    // By the server, whether or not the device knows.
   notices: Map<Int, Text> = Map(),  // The turned-down words on the screen, for each message.
+  // For each edit and deletion, the version that its message had once the server had dealt with it.
+  came_out: Map<Int, Int> = Map(),
   fetched: Set<Int> = Set(),
   heard: Map<Int, Int> = Map(),  // The highest version that has arrived, for each message.
   latest: Int = 0,
@@ -177,13 +179,16 @@ fn Model.carry_out(edit self, name: Str, serial: Int) {
     :delete(id) => (id, Body.deleted)
   }
 
-  if @events.any(event => event.id == id and event.body is :deleted) { return }
-  if body is :edited(_) and @clashes(name, serial, id) {
-    _ = @devices[name].turned_down.add(serial)
-    return
+  if not @events.any(event => event.id == id and event.body is :deleted) {
+    if body is :edited(_) and @clashes(name, serial, id) {
+      _ = @devices[name].turned_down.add(serial)
+    } else {
+      @events.push(Event { id, device: name, serial, body })
+    }
   }
 
-  @events.push(Event { id, device: name, serial, body })
+  last = @events.find_last_where(event => event.id == id) else panic("no such message")
+  @devices[name].came_out[serial] = last + 1
 }
 
 // Whether another device has made any edit that this one hadn't heard of when it made this act.
@@ -192,13 +197,20 @@ fn Model.clashes(self, name: Str, serial: Int, id: Int) -> Bool {
   unheard.any(event => event.id == id and event.body is :edited(_) and event.device != name)
 }
 
+// It stops at the first edit or deletion whose outcome wouldn't be on the screen.
 fn Device.acknowledge(edit self, last: Int) {
-  while @acknowledged < last {
-    @acknowledged += 1
-    :revise(id, text) = @acts[@acknowledged - 1] else continue
-    later = @acts[@acknowledged..]
-    is_latest = not later.any(act => act is :revise(other, _) | :delete(other) and other == id)
-    if is_latest and @turned_down.has(@acknowledged) { @notices[id] = text }
+  for serial in @acknowledged + 1..=last {
+    if @acts[serial - 1] is :revise(id, _) | :delete(id) {
+      later = @acts[serial..]
+      is_latest = not later.any(act => act is :revise(other, _) | :delete(other) and other == id)
+      if is_latest and @turned_down.has(serial) and @acts[serial - 1] is :revise(_, text) {
+        @notices[id] = text
+      } else if @heard[id] < @came_out[serial] {
+        return
+      }
+    }
+
+    @acknowledged = serial
   }
 }
 

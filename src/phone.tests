@@ -1,3 +1,4 @@
+import random
 import ./protocol { Action, Head, Tick, Update }
 import ./samples { page, post, push }
 import ./server { Server }
@@ -141,4 +142,71 @@ test "no old reply passes for the answer to a lost request" (
   for reply in replies { phone.receive(reply) }
   expect not lost.is_empty() and phone.poll(now + 4, 1).is_empty()
   expect phone.poll(now + 5, 1) == lost
+}
+
+// Ann's phone and the server, with every packet between them kept so that it can arrive again.
+type Exchange {
+  phone: Phone = Phone.new("ann"),
+  server: Server = Server.new(),
+  requests: List<Request> = [],
+  answers: List<(Request, Reply)> = [],
+  // For each edit and deletion, the version that its message had once the server had dealt with it.
+  came_out: Map<Int, Int> = Map(),
+}
+
+fn Exchange.serve(edit self, request: Request) {
+  if request is :send(actions) {
+    var trial = copy @server.conversation
+    for action in actions {
+      trial.apply("ann", action)
+      if action.act is :revise(id, _) | :delete(id) {
+        _ = @came_out.get_or_insert(action.serial, trial.messages[id - 1].revision.version)
+      }
+    }
+  }
+
+  @answers.push((request, @server.handle("ann", request)[0].reply))
+}
+
+// Rule 12, and that nothing is still pending once a send that carried it has been answered.
+fn Exchange.answer(edit self, request: Request, reply: Reply) {
+  before = copy @phone.account.outbox.changes
+  @phone.receive(reply)
+  account = @phone.account
+  for action in before {
+    if account.outbox.changes.has(action) {
+      expect not (request is :send(carried) and carried.has(action))
+    } else if action.act is :revise(id, _) | :delete(id) {
+      expect account.history.messages.revisions[id].version >= @came_out[action.serial]
+        or (action.act is :revise(_, text) and account.turned_down_edits().has((id, text)))
+    }
+  }
+}
+
+test "a change is pending until it's shown, and no longer than its send's answer, in any order" {
+  var rng = random.new(each(0..300))
+  var exchange = Exchange {}
+  for _ in 0..3 { exchange.phone.act(:post("hi")) }
+  for request in exchange.phone.poll(1, 3) { exchange.serve(request) }
+  for (request, reply) in copy exchange.answers { exchange.answer(request, reply) }
+
+  for now in 2..80 {
+    id = rng.between(1, 3)
+    change: Act = if rng.chance(0.15) { :delete(id) } else { :revise(id, "text {now}") }
+    match rng.below(10) {
+      0 => exchange.phone.act(:post("hi"))
+      1 | 2 => exchange.phone.act(change) catch _ {}
+      3 => {
+        serial = exchange.server.conversation.last_applied("ann/laptop") + 1
+        _ = exchange.server.handle("ann/laptop", :send([Action { serial, act: change, seen: now }]))
+      }
+      4 => exchange.phone.crash()
+      5..=7 => if rng.choice(exchange.requests) is some(request) { exchange.serve(request) }
+      else => if rng.choice(exchange.answers) is some((request, reply)) {
+        exchange.answer(request, reply)
+      }
+    }
+
+    exchange.requests.append(exchange.phone.poll(now, 3))
+  }
 }
