@@ -3,7 +3,7 @@
 import ./history { History, only_advances }
 import ./outbox { Outbox, lost_only_newest_post }
 import ./past { Past }
-import ./protocol { Act, Action, Serial, Update, Version, user_of }
+import ./protocol { Act, Action, Serial, Update, Verdict, Version, user_of }
 import ./stretches { Id }
 import ./unread { Unread }
 
@@ -218,9 +218,13 @@ pub fn Account.receive(edit self, update: Update) {
   @outbox.drop_posts(serials)
 }
 
+fn is_turned_down(action: Action, verdicts: [Verdict]) -> Bool {
+  verdicts.any(verdict => verdict.serial == action.serial and verdict.is_turned_down)
+}
+
 // Drops the edits and deletions that the server has dealt with, and keeps the words of those that
 // it turned down. Posts wait for their copies.
-pub fn Account.acknowledge(edit self, last_applied: Size, turned_down: [Serial]) {
+pub fn Account.acknowledge(edit self, last_applied: Size, verdicts: [Verdict]) {
   claim @outbox.posts == old @outbox.posts
   claim every action in old @outbox.changes {
     @outbox.changes.has(action) == (action.serial > last_applied)
@@ -230,7 +234,7 @@ pub fn Account.acknowledge(edit self, last_applied: Size, turned_down: [Serial])
   // changed that message since. No others are added, and none are lost.
   claim every action in old @outbox.changes {
     if action.serial <= last_applied
-        and turned_down.has(action.serial)
+        and is_turned_down(action, verdicts)
         and action.act is :revise(id, text)
         and @last_changes.get(id) == action.serial {
       @kept_words.get(id) == text
@@ -241,7 +245,7 @@ pub fn Account.acknowledge(edit self, last_applied: Size, turned_down: [Serial])
   claim every id, _ in @kept_words {
     (old @kept_words).has(id) or any action in old @outbox.changes {
       action.serial <= last_applied
-        and turned_down.has(action.serial)
+        and is_turned_down(action, verdicts)
         and @last_changes.get(id) == action.serial
     }
   }
@@ -249,7 +253,7 @@ pub fn Account.acknowledge(edit self, last_applied: Size, turned_down: [Serial])
   for action in @outbox.changes {
     if action.serial > last_applied { break }
     if action.act is :revise(id, text)
-        and turned_down.has(action.serial)
+        and is_turned_down(action, verdicts)
         and @last_changes.get(id) == action.serial {
       @kept_words[id] = text
     }

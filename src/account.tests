@@ -14,7 +14,7 @@ test "an acknowledgment clears an edit, but a post waits for its copy" {
   account.queue(:revise(1, "better"))
   account.queue(:post("more"))
   account.queue(:delete(1))
-  account.acknowledge(3, turned_down: [])
+  account.acknowledge(3, verdicts: [])
   expect account.outbox.actions().map(action => action.act) == [:post("more"), :delete(1)]
 }
 

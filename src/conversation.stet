@@ -1,7 +1,7 @@
 // The server's copy of the conversation, which decides the order of everything. A crash keeps it.
 import ./past { Past }
 import ./protocol {
-  Act, Action, Body, Change, Head, Message, Origin, Revision, Serial, Version, user_of,
+  Act, Action, Body, Change, Head, Message, Origin, Revision, Serial, Verdict, Version, user_of,
 }
 import ./stretches { Id }
 
@@ -14,8 +14,8 @@ pub type Conversation {
   posts: Map<Origin, Id> = Map(),
   // The device that last edited or deleted each message.
   editors: Map<Id, Text> = Map(),
-  // The serials of each device's edits that were turned down, in order.
-  turned_down: Map<Text, List<Serial>> = Map(),
+  // How each device's edits came out, in order.
+  verdicts: Map<Text, List<Verdict>> = Map(),
   pub readonly past: ProofOnly<Past> = proof_only(Past { at: [[]] }),
 }
   claim every index, message in @messages { message.id == index + 1 }
@@ -29,8 +29,11 @@ pub type Conversation {
     message.origin.serial <= (@applied.get(message.origin.device) else 0)
   }
 
-  claim every device, serials in @turned_down {
-    serials.is_sorted() and every serial in serials { serial <= (@applied.get(device) else 0) }
+  claim every device, verdicts in @verdicts {
+    every i, verdict in verdicts {
+      verdict.serial <= (@applied.get(device) else 0)
+        and every j in 0..i { verdicts[j].serial < verdict.serial }
+    }
   }
 
   // Nothing is posted twice, however often it's sent.
@@ -54,18 +57,18 @@ pub fn Conversation.head(self) -> Head { Head { version: @log.size, newest: @mes
 
 pub fn Conversation.last_applied(self, device: Str) -> Size { @applied.get(device) else 0 }
 
-pub spec fn Conversation.has_turned_down(self, device: Str, serial: Int) -> Bool {
-  @turned_down.get(device) is some(serials) and serials.has(serial)
+pub spec fn Conversation.has_given(self, device: Str, verdict: Verdict) -> Bool {
+  @verdicts.get(device) is some(verdicts) and verdicts.has(verdict)
 }
 
-// Returns the serials of a device's edits that were turned down, from `first` on.
-pub fn Conversation.turned_down_from(self, device: Str, first: Serial) -> List<Serial> {
-  claim every serial: Serial {
-    result.has(serial) == (serial >= first and @has_turned_down(device, serial))
+// Returns the verdicts on a device's edits, from serial `first` on.
+pub fn Conversation.verdicts_from(self, device: Str, first: Serial) -> List<Verdict> {
+  claim every verdict: Verdict {
+    result.has(verdict) == (verdict.serial >= first and @has_given(device, verdict))
   }
 
-  serials = @turned_down.get(device) else return []
-  serials[serials.partition_point(serial => serial < first)..]
+  verdicts = @verdicts.get(device) else return []
+  verdicts[verdicts.partition_point(verdict => verdict.serial < first)..]
 }
 
 // Whether a message's text is another device's edit, which is newer than version `seen`.
@@ -134,16 +137,20 @@ pub fn Conversation.apply(edit self, device: Str, action: Action) {
     }
   }
 
-  // Just the edits that clash are recorded as turned down, and no record is lost.
-  spec is_turned_down = is_next
-    and action.act is :revise(id, _)
-    and (old @messages).get(id - 1) is some(was)
-    and was.origin.author() == user_of(device)
-    and (old self).clashes(was, device, action.seen)
-  claim every other: Text, serial: Serial {
-    @has_turned_down(other, serial)
-      == ((old self).has_turned_down(other, serial)
-        or (is_turned_down and other == device and serial == action.serial))
+  // Each edit gets one verdict, with the version that shows how it came out. Just those that clash
+  // are turned down, and no verdict is lost.
+  claim every other: Text, verdict: Verdict {
+    @has_given(other, verdict)
+      == ((old self).has_given(other, verdict)
+        or (is_next
+          and other == device
+          and verdict.serial == action.serial
+          and action.act is :revise(id, _)
+          and (old @messages).get(id - 1) is some(was)
+          and verdict.version == @messages[id - 1].revision.version
+          and verdict.is_turned_down
+            == (was.origin.author() == user_of(device)
+              and (old self).clashes(was, device, action.seen))))
   }
 
   claim @log.size == (old @log).size + Int(@messages != old @messages)
@@ -169,16 +176,21 @@ pub fn Conversation.apply(edit self, device: Str, action: Action) {
 fn Conversation.revise(edit self, device: Str, action: Action, id: Id, body: Body) {
   proved require body is not :posted(_) and @applied.get(device) == action.serial
 
-  if id > @messages.size or not @messages[id - 1].may_be_changed_by(user_of(device)) { return }
-  if body is :edited(_) and @has_unheard_edit(device, id, action.seen) {
-    @turned_down.get_or_insert(device, []).push(action.serial)
-    return
+  if id > @messages.size { return }
+  is_allowed = @messages[id - 1].may_be_changed_by(user_of(device))
+  is_turned_down = is_allowed and body is :edited(_) and @has_unheard_edit(device, id, action.seen)
+  if is_allowed and not is_turned_down {
+    @log.push(id)
+    @messages[id - 1].revision = Revision { version: @log.size, body }
+    @editors[id] = device
+    @past = proof_only(@past.then(@messages))
   }
 
-  @log.push(id)
-  @messages[id - 1].revision = Revision { version: @log.size, body }
-  @editors[id] = device
-  @past = proof_only(@past.then(@messages))
+  if action.act is :revise(_, _) {
+    version = @messages[id - 1].revision.version
+    verdict = Verdict { serial: action.serial, version, is_turned_down }
+    @verdicts.get_or_insert(device, []).push(verdict)
+  }
 }
 
 // Only the last edit matters. If it's this device's own, the device had heard of those before it.

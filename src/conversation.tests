@@ -92,6 +92,22 @@ test "a device may edit what it has heard of, and over its own edits" {
   expect conversation.bodies() == [:edited("nine")]
 }
 
+test "an edit's verdict has its own version, or that of the change that it lost to" {
+  var conversation = edited_by_ann()
+  conversation.act("ann/laptop", 1, :revise(1, "eight"), seen: 1)
+  conversation.act("ann/laptop", 2, :revise(1, "nine"), seen: 2)
+  conversation.act("ann", 3, :delete(1))
+  conversation.act("ann/laptop", 3, :revise(1, "ten"), seen: 3)
+  verdicts: List<Verdict> = [
+    Verdict { serial: 1, version: 2, is_turned_down: true },
+    Verdict { serial: 2, version: 3, is_turned_down: false },
+    Verdict { serial: 3, version: 4, is_turned_down: false },
+  ]
+
+  first = each(1..=4)
+  expect conversation.verdicts_from("ann/laptop", first) == verdicts[first - 1..]
+}
+
 test "a deletion is never turned down" {
   var conversation = edited_by_ann()
   conversation.act("ann/laptop", 1, :delete(1), seen: 1)

@@ -159,7 +159,7 @@ pub fn Phone.receive(edit self, reply: Reply) {
   @account.receive(reply.update())
   if reply.last_read() is some(last_read) { @account.share_marker(last_read) }
   match reply {
-    :ack(last_applied, turned_down, _) => @account.acknowledge(last_applied, turned_down)
+    :ack(last_applied, verdicts, _) => @account.acknowledge(last_applied, verdicts)
     :news(asked_at, _, _) => if @session.open_sync == asked_at { @session.open_sync = none }
     :page(_) | :push(_) | :marker(_, _) => {}
   }

@@ -63,6 +63,10 @@ pub data Action {
 // The serial of the action that has to be carried out first, or 0 if there's none.
 pub fn Action.previous(self) -> Int { @serial - 1 - @taken_back }
 
+// What the server made of an edit. `version` is the one that its message had just afterward, which
+// is the edit's own, or that of the edit or the deletion that it lost to.
+pub data Verdict { serial: Serial, version: Version, is_turned_down: Bool }
+
 // Simulated time.
 pub type Tick = Int where it >= 0
 
@@ -80,8 +84,9 @@ pub spec fn Request.last_read(self) -> Size? {
 }
 
 pub type Reply =
-  // It lists the edits that were turned down, from the start of the send up to `last_applied`.
-  | ack(last_applied: Size, turned_down: List<Serial>, Update)
+  // It has a verdict on each edit from the start of the send up to `last_applied`. If the send was
+  // late, that can be past its end, and the update needn't show how those later actions came out.
+  | ack(last_applied: Size, List<Verdict>, Update)
   | page(Update)
   // Answers the sync that was first asked at that tick.
   | news(asked_at: Tick, last_read: Size, Update)

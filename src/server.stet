@@ -1,7 +1,7 @@
 // The rules that the server follows. It only speaks when a request arrives, and never retries.
 import ./conversation { Conversation }
 import ./protocol {
-  Action, Head, Message, Origin, Reply, Request, Serial, Update, Version, user_of,
+  Action, Head, Message, Origin, Reply, Request, Update, Verdict, Version, user_of,
 }
 
 pub type Server {
@@ -69,12 +69,12 @@ pub spec fn answers(
         update.messages.has(message)
           == (message.id > since.newest and conversation.messages.size - message.id < page_size)
       }
-    :send(actions) => reply is :ack(last_applied, turned_down, update)
+    :send(actions) => reply is :ack(last_applied, verdicts, update)
       and last_applied == conversation.last_applied(device)
-      and (every serial: Serial {
-        turned_down.has(serial)
-          == (serial >= (actions.first()?.serial else 1)
-            and conversation.has_turned_down(device, serial))
+      and (every verdict: Verdict {
+        verdicts.has(verdict)
+          == (verdict.serial >= (actions.first()?.serial else 1)
+            and conversation.has_given(device, verdict))
       })
       and every action in actions {
         every message in conversation.messages {
@@ -252,8 +252,8 @@ fn Server.carry_out(edit self, device: Str, actions: [Action]) -> List<Outgoing>
 
   // The answer to a late send also confirms actions after its batch, so it covers those too. The
   // phone has had its answer for any before the batch.
-  turned_down = @conversation.turned_down_from(device, actions.first()?.serial else 1)
-  ack = Reply.ack(@conversation.last_applied(device), turned_down, @update(before.version, copies))
+  verdicts = @conversation.verdicts_from(device, actions.first()?.serial else 1)
+  ack = Reply.ack(@conversation.last_applied(device), verdicts, @update(before.version, copies))
   var outgoing: List<Outgoing> = [Outgoing { to: device, reply: ack }]
   if after == before { return outgoing }
 
