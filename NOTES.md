@@ -21,6 +21,8 @@
 9. Once I've taken a message back, nobody ever sees it, on any device.
 10. Taking a message back never drops or reorders a pending edit or deletion.
 11. Once I've deleted a message on a device, that device never accepts another edit or deletion of it.
+12. My edit or deletion never stops showing as pending before my device shows how it came out: the
+    message with that edit or a later one, the message deleted, or the turned-down line if one is due.
 
 ## Other rules
 "Phone" means any device.
@@ -51,6 +53,10 @@
 - A message can't be edited or deleted until it's confirmed. Then any of its author's devices that
   holds it may change it. The change only shows once the server has carried it out, so she still sees
   the text above "deleting #N".
+- Only an acknowledgment ends a pending edit or deletion, at the latest one for a send that carried it.
+  So "deleting #N" can stay below a message that's already shown as deleted. The answer to an earlier
+  send ends them too, in order, up to the first whose outcome the phone can't show. An edit that was
+  turned down with no line due counts as shown once the phone has the edit that it lost to.
 - A pending deletion, sent or not, only stops changes to that message on that device. She may delete
   behind a pending edit, and her other devices may change the message until they hear that it's deleted.
 - A deleted message keeps its row and its author, and loses its text.

@@ -46,6 +46,13 @@ pub type Account {
     }
   }
 
+  // Only an acknowledgment ends a pending edit or deletion.
+  claim every method except [acknowledge] {
+    every change in old @outbox.changes {
+      any kept in @outbox.changes { kept.serial == change.serial }
+    }
+  }
+
   // A deletion stays pending until the phone shows the message as deleted.
   claim every index, act in @acts {
     if act is :delete(id) {
@@ -218,25 +225,66 @@ pub fn Account.receive(edit self, update: Update) {
   @outbox.drop_posts(serials)
 }
 
-fn is_turned_down(action: Action, verdicts: [Verdict]) -> Bool {
-  verdicts.any(verdict => verdict.serial == action.serial and verdict.is_turned_down)
+// Whether an edit was turned down, and is still this phone's latest change to its message.
+fn Account.is_line_due(self, action: Action, verdicts: [Verdict]) -> Bool {
+  action.act is :revise(id, _)
+    and @last_changes.get(id) == action.serial
+    and verdicts.any(verdict => verdict.serial == action.serial and verdict.is_turned_down)
 }
 
-// Drops the edits and deletions that the server has dealt with, and keeps the words of those that
-// it turned down. Posts wait for their copies.
+// Whether the message that an action names already shows how it came out.
+fn Account.shows_outcome(self, action: Action, verdicts: [Verdict]) -> Bool {
+  match action.act {
+    :revise(id, _) => @history.messages.revisions.get(id) is some(held)
+      and verdicts.any(
+        verdict => verdict.serial == action.serial and verdict.version <= held.version
+      )
+    :delete(id) => @history.messages.revisions.get(id)?.body == :deleted
+    :post(_) => false
+  }
+}
+
+// Returns the serial up to which edits and deletions can stop being pending. They go in order, so
+// it stops at the first that would leave the screen with no sign of how it came out.
+fn Account.last_settled(self, last_applied: Size, verdicts: [Verdict]) -> Size {
+  for action in @outbox.changes {
+    if action.serial > last_applied { break }
+    if not @shows_outcome(action, verdicts) and not @is_line_due(action, verdicts) {
+      return action.serial - 1
+    }
+  }
+
+  last_applied
+}
+
+// Drops the edits and deletions that the server has dealt with and that the phone can show, and
+// keeps the words of those that were turned down. Posts wait for their copies.
 pub fn Account.acknowledge(edit self, last_applied: Size, verdicts: [Verdict]) {
   claim @outbox.posts == old @outbox.posts
+
+  // Rule 12: whatever stops being pending has its outcome on the screen.
   claim every action in old @outbox.changes {
-    @outbox.changes.has(action) == (action.serial > last_applied)
+    @outbox.changes.has(action)
+      or @shows_outcome(action, verdicts)
+      or (action.act is :revise(id, text) and @kept_words.get(id) == text)
+  }
+
+  // An action stays just if it, or an earlier one, hasn't been dealt with or can't be shown.
+  claim every action in old @outbox.changes {
+    @outbox.changes.has(action)
+      == (action.serial > last_applied or any earlier in old @outbox.changes {
+        earlier.serial <= action.serial
+          and not (old self).shows_outcome(earlier, verdicts)
+          and not (old self).is_line_due(earlier, verdicts)
+      })
   }
 
   // The words of a turned-down edit are kept as it stops being pending, unless the phone has
   // changed that message since. No others are added, and none are lost.
   claim every action in old @outbox.changes {
-    if action.serial <= last_applied
-        and is_turned_down(action, verdicts)
-        and action.act is :revise(id, text)
-        and @last_changes.get(id) == action.serial {
+    if not @outbox.changes.has(action)
+        and (old self).is_line_due(action, verdicts)
+        and action.act is :revise(id, text) {
       @kept_words.get(id) == text
     }
   }
@@ -244,22 +292,19 @@ pub fn Account.acknowledge(edit self, last_applied: Size, verdicts: [Verdict]) {
   claim every id, text in old @kept_words { @kept_words.get(id) == text }
   claim every id, _ in @kept_words {
     (old @kept_words).has(id) or any action in old @outbox.changes {
-      action.serial <= last_applied
-        and is_turned_down(action, verdicts)
+      not @outbox.changes.has(action)
+        and (old self).is_line_due(action, verdicts)
         and @last_changes.get(id) == action.serial
     }
   }
 
+  last = @last_settled(last_applied, verdicts)
   for action in @outbox.changes {
-    if action.serial > last_applied { break }
-    if action.act is :revise(id, text)
-        and is_turned_down(action, verdicts)
-        and @last_changes.get(id) == action.serial {
-      @kept_words[id] = text
-    }
+    if action.serial > last { break }
+    if action.act is :revise(id, text) and @is_line_due(action, verdicts) { @kept_words[id] = text }
   }
 
-  @outbox.drop_changes(last_applied)
+  @outbox.drop_changes(last)
 }
 
 // Returns the turned-down edits to show, in message order. A deletion hides one for good, whether

@@ -14,8 +14,24 @@ test "an acknowledgment clears an edit, but a post waits for its copy" {
   account.queue(:revise(1, "better"))
   account.queue(:post("more"))
   account.queue(:delete(1))
-  account.acknowledge(3, verdicts: [])
+  account.receive(push(1, :edited("better"), version: 2, newest: 1))
+  account.acknowledge(3, [Verdict { serial: 2, version: 2, is_turned_down: false }])
   expect account.outbox.actions().map(action => action.act) == [:post("more"), :delete(1)]
+}
+
+test "an edit that lost, with no line due, is pending until the phone has what it lost to" {
+  var account = Account.new("ann")
+  account.receive(page([post(1, "ann/laptop")], newest: 1))
+  account.queue(:revise(1, "mine"))
+  account.queue(:delete(1))
+  verdicts = [Verdict { serial: 1, version: 2, is_turned_down: true }]
+  account.acknowledge(2, verdicts)
+  expect account.outbox.size() == 2
+
+  account.receive(push(1, :edited("the laptop's"), version: 2, newest: 1))
+  account.acknowledge(2, verdicts)
+  expect account.outbox.actions().map(action => action.act) == [:delete(1)]
+  expect account.turned_down_edits().is_empty()
 }
 
 test "I can only change my own messages that I can see" {
