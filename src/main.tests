@@ -137,6 +137,40 @@ test "a message can't send commands to the terminal" with scenarios {
   })
 }
 
+test "tabs and direction marks are printed as written, on every kind of line" with scenarios {
+  (hebrew, arabic) = ("שלום!\u{200f}", "شاي\u{61c} 2.75")
+  script = "join ann\njoin ann/laptop\nann post Tea\t2.50\nann post {hebrew}\nann offline\n"
+    + "ann edit #1 Tea\t3.00\nann/laptop edit #1 {arabic}\nann post C++\u{200e} at ten\n"
+    + "show ann\nann online\nnote One\ttwo\nshow ann server\n"
+  messages = "  #1 ann (edited): {arabic}\n  #2 ann: {hebrew}\n  #3 ann: C++\u{200e} at ten\n"
+  with_tool(() => {
+    expect run_command("run", input: script) == CommandResult {
+      stdout: "ann (offline): 0 unread (exact), as of change 2\n  #1 ann: Tea\t2.50\n"
+        + "  #2 ann: {hebrew}\n  --- not yet confirmed ---\n  editing #1\n"
+        + "  ann: C++\u{200e} at ten\n\n== One\ttwo\n\n"
+        + "ann: 0 unread (exact), as of change 4\n{messages}"
+        + "  ! edit of #1 turned down: Tea\t3.00\n\n"
+        + "server: 3 messages, as of change 4\n{messages}\n",
+    }
+  })
+}
+
+test "escapes, line separators, overrides and isolates are replaced beside them" with scenarios {
+  text = "a\tb \u{1b}[2J c\u{7}d \u{202e}e\u{202c} \u{2067}f\u{2069} g\u{2028}h \u{200f}i"
+  shown = "a\tb \u{fffd}[2J c\u{fffd}d \u{fffd}e\u{fffd} \u{fffd}f\u{fffd} g\u{fffd}h \u{200f}i"
+  with_tool(() => {
+    expect run_command("run", input: "join ann\nann post {text}\nshow ann\n")
+      == CommandResult { stdout: "ann: 0 unread (exact), as of change 1\n  #1 ann: {shown}\n\n" }
+  })
+}
+
+test "an error message escapes a direction mark" with scenarios {
+  with_tool(() => {
+    expect run_command("run", input: "cy\u{200f} read")
+      == stopped(1, "line 1: cy\\xe2\\x80\\x8f hasn't joined")
+  })
+}
+
 test "a mix's script replays to the same output" with scenarios {
   arguments = "mix --seed {each(1, 2)} --phones {each(1, 9)} --devices {each(1, 2)} --heal"
   with_tool(() => {
