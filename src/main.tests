@@ -164,6 +164,28 @@ test "escapes, line separators, overrides and isolates are replaced beside them"
   })
 }
 
+// Controls but for the tab, line and paragraph separators, direction embeddings, overrides and
+// isolates, and the private code points that stand for a file name's invalid bytes.
+fn must_be_replaced(code: Int) -> Bool {
+  code is 0..=8 | 0xa..=0x1f | 0x7f..=0x9f | 0x2028..=0x202e | 0x2066..=0x2069 | 0x10fe80..=0x10feff
+}
+
+test "every character is printed as written, unless it could disturb the screen" with scenarios {
+  block = each(0..17)
+  var text = "", shown = ""
+  for code in block * 0x10000..(block + 1) * 0x10000 {
+    character = Char.of(u32(code)) else continue
+    if character == '\n' { continue }  // It would end the script's line.
+    text.push_char(character)
+    shown.push_char(if must_be_replaced(code) { '\u{fffd}' } else { character })
+  }
+
+  with_tool(() => {
+    expect run_command("run", input: "join ann\nann post <{text}>\nshow").stdout
+      == "ann: 0 unread (exact), as of change 1\n  #1 ann: <{shown}>\n\n"
+  })
+}
+
 test "an error message escapes a direction mark" with scenarios {
   with_tool(() => {
     expect run_command("run", input: "cy\u{200f} read")
