@@ -23,6 +23,7 @@
 11. Once I've deleted a message on a device, that device never accepts another edit or deletion of it.
 12. My edit or deletion never stops showing as pending before my device shows how it came out: the
     message with that edit or a later one, the message deleted, or the turned-down line if one is due.
+13. Nobody's message can start a new line, or put an escape sequence on my screen.
 
 ## Other rules
 "Phone" means any device.
@@ -67,7 +68,9 @@
   order, unless the device has since edited or deleted that message, or knows that it's deleted.
   The line survives faults and crashes. It goes for good when that device next does `read`, edits or
   deletes the message, or hears that it's deleted. A `read` while the edit is pending doesn't count.
-- Control characters in a message are replaced when it's printed.
+- On standard output, control characters, line and paragraph separators, direction overrides,
+  embeddings and isolates, and U+10FE80 to U+10FEFF are replaced with U+FFFD. A tab, U+200E, U+200F and
+  U+061C are printed as written. A script's spaces and tabs around a text aren't part of it.
 
 ### Taking a message back
 - `unsend` takes back the device's newest pending message, and only if no send has ever carried it.

@@ -1,12 +1,15 @@
 // The command line. Only this file reads or prints.
 import cli
 import io
-import printf
 import system
 import ./mixer
 import ./player
+import ./printing { printable, stays_on_its_line }
 import ./script { Command }
 import ./world { World }
+
+// Rule 13, for every line that's printed.
+claim before Console.print(text) { stays_on_its_line(text) }
 
 // Simulates phones that hold scattered stretches of one conversation.
 type Chat =
@@ -53,7 +56,7 @@ fn run_mix(options: mixer.Options) {
   mixer.mix(options, edit world, (edit played, line) => {
     command = script.parse(line) else panic("the mixer wrote a blank line")
     lines = player.play(edit played, command)
-    if options.script { Console.print(line) } else { print_lines(lines) }
+    if options.script { Console.print(printable(line)) } else { print_lines(lines) }
   }) catch _ {
     panic("the mixer chose a step that can't be taken")
   }
@@ -63,10 +66,10 @@ fn print_lines(lines: [Text]) {
   // No line is left out, even if it's the same as the one above.
   claim Console.print.calls.size == lines.size
   claim before Console.print(text) {
-    lines.get(Console.print.calls.size) is some(line) and text == printf.replace_control_chars(line)
+    lines.get(Console.print.calls.size) is some(line) and text == printable(line)
   }
 
-  for line in lines { Console.print(printf.replace_control_chars(line)) }
+  for line in lines { Console.print(printable(line)) }
 }
 
 fn main() -> u8 {
