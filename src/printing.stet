@@ -1,11 +1,15 @@
 // Makes other people's text safe to print.
+import printf
 
 // Replaces whatever could disturb a terminal with U+FFFD.
 pub fn printable(line: Str) -> Text {
   claim stays_on_its_line(result)
 
+  // Most lines have nothing to replace, and the library is quicker at finding that out.
+  all_replaced = printf.replace_control_chars(line)
+  if all_replaced == line { return all_replaced }
+
   var text = ""
-  text.reserve(line.size)
   for c in line.chars {
     text.push_char(if c.is_unsafe_to_print() and not is_ordinary(c) { '\u{fffd}' } else { c })
   }
