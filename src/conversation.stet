@@ -32,7 +32,7 @@ pub type Conversation {
   claim every device, verdicts in @verdicts {
     every i, verdict in verdicts {
       verdict.serial <= (@applied.get(device) else 0)
-        and every j in 0..i { verdicts[j].serial < verdict.serial }
+        and every j in 0..i { verdicts[j].serial <= verdict.serial }
     }
   }
 
@@ -68,7 +68,10 @@ pub fn Conversation.verdicts_from(self, device: Str, first: Serial) -> List<Verd
   }
 
   verdicts = @verdicts.get(device) else return []
-  verdicts[verdicts.partition_point(verdict => verdict.serial < first)..]
+
+  // The answer is a few of the newest, so looking from the end beats a binary search.
+  before = verdicts.find_last_where(verdict => verdict.serial < first) else return verdicts
+  verdicts[before + 1..]
 }
 
 // Whether a message's text is another device's edit, which is newer than version `seen`.
