@@ -247,6 +247,17 @@ fn Account.shows_outcome(self, action: Action, verdicts: [Verdict]) -> Bool {
 // Returns the serial up to which edits and deletions can stop being pending. They go in order, so
 // it stops at the first that would leave the screen with no sign of how it came out.
 fn Account.last_settled(self, last_applied: Size, verdicts: [Verdict]) -> Size {
+  claim result <= last_applied
+  claim every action in @outbox.changes {
+    action.serial > result or @shows_outcome(action, verdicts) or @is_line_due(action, verdicts)
+  }
+
+  claim result == last_applied or any action in @outbox.changes {
+    action.serial == result + 1
+      and not @shows_outcome(action, verdicts)
+      and not @is_line_due(action, verdicts)
+  }
+
   for action in @outbox.changes {
     if action.serial > last_applied { break }
     if not @shows_outcome(action, verdicts) and not @is_line_due(action, verdicts) {
@@ -299,7 +310,22 @@ pub fn Account.acknowledge(edit self, last_applied: Size, verdicts: [Verdict]) {
   }
 
   last = @last_settled(last_applied, verdicts)
-  for action in @outbox.changes {
+  for index, action in @outbox.changes {
+    invariant every i in 0..index {
+      if (old self).is_line_due(@outbox.changes[i], verdicts)
+          and @outbox.changes[i].act is :revise(id, text) {
+        @kept_words.get(id) == text
+      }
+    }
+
+    invariant every id, _ in @kept_words {
+      (old @kept_words).has(id) or any done in @outbox.changes {
+        done.serial <= last
+          and (old self).is_line_due(done, verdicts)
+          and @last_changes.get(id) == done.serial
+      }
+    }
+
     if action.serial > last { break }
     if action.act is :revise(id, text) and @is_line_due(action, verdicts) { @kept_words[id] = text }
   }

@@ -28,6 +28,8 @@ pub proof fn nothing_is_stale(world: World, name: Text, id: Id) {
         is some(real)
       and real.get(id - 1) == held
   }
+
+  agrees_with_past(history, world.server.conversation.past)
 }
 
 // Rule 3: unless it's taken back, a phone's message is either pending or has a row, and never two.
