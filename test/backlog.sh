@@ -32,6 +32,17 @@ chance delay 30
 wait 30000
 END
 
+drains "edits and deletions whose sends and answers are often late" 1200000 <<END
+ann chatter 400000
+ann offline
+$(seq 400000 | sed 's/.*/ann edit #& again\nann delete #&/')
+chance lose 30
+chance repeat 30
+chance delay 30
+ann online
+wait 100000
+END
+
 drains "a backlog that's stuck while pushes keep coming" 400000 <<END
 ann offline
 ann chatter 200000
