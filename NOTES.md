@@ -1,12 +1,10 @@
 # Notes
 
 ## Open questions about the spec
-- Should `unsend` work on a pending message that has already left the phone? It's refused for now.
-  The phone can't tell a lost send from a late one or a lost acknowledgment, so others may have seen
-  the message, or may yet, which rule 9 forbids. Taking it back would mean waiting for the server.
+None.
 
 ## Rules that must always hold
-1. Two messages are side by side only when nothing lies unfetched between them.
+1. Two confirmed messages are side by side only when nothing lies unfetched between them.
 2. Text that I've seen deleted never comes back, and an edit is never undone by an older one, even
    if my phone heard of the change before it had the message.
 3. A message that I sent, and haven't taken back, appears exactly once on the device that sent it, and
@@ -46,11 +44,15 @@
   So a phone that stayed online can still end up with a gap.
 - A scroll or jump that's made offline is fetched on reconnecting. A new one replaces one that's still
   waiting, even if it has nothing to fetch. A deleted message takes up room in a page.
+- A gap's "changes waiting" counts one for each changed message, however often it was changed.
 
 ### Posts, edits and deletions
 - An unconfirmed message is shown below a divider, and never side by side with a confirmed one. If its
   acknowledgment was lost and its copy is in a gap, it can sit below a later message of its author's
   until a retry is answered.
+- Someone else's message may turn out to lie between two pending ones that are side by side.
+- A pending message that was deleted from another device can show its words until its own device gets
+  the server's copy.
 - A message can't be edited or deleted until it's confirmed. Then any of its author's devices that
   holds it may change it. The change only shows once the server has carried it out, so she still sees
   the text above "deleting #N".
@@ -75,7 +77,8 @@
 ### Taking a message back
 - `unsend` takes back the device's newest pending message, and only if no send has ever carried it.
   The phone remembers that through outages and crashes, even if the send was lost or the server was
-  down. Older messages left first, so there's then nothing that it can take back.
+  down, since it can't tell those from a lost acknowledgment. Older messages left first, so there's
+  then nothing that it can take back.
 - A connected phone sends its oldest 50 pending actions at once. So a message can be taken back if
   the phone has been offline since it was written, or if it's still waiting behind those.
 - A message that's taken back gets no number, isn't a change, is never unread and leaves no row. It
