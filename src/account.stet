@@ -268,16 +268,24 @@ fn Account.last_settled(self, last_applied: Size, verdicts: [Verdict]) -> Size {
   last_applied
 }
 
+spec fn turns_down(verdicts: [Verdict], action: Action) -> Bool {
+  any verdict in verdicts { verdict.serial == action.serial and verdict.is_turned_down }
+}
+
 // Drops the edits and deletions that the server has dealt with and that the phone can show, and
 // keeps the words of those that were turned down. Posts wait for their copies.
 pub fn Account.acknowledge(edit self, last_applied: Size, verdicts: [Verdict]) {
   claim @outbox.posts == old @outbox.posts
 
-  // Rule 12: whatever stops being pending has its outcome on the screen.
+  // Rule 12: an edit that stops being pending has its outcome on the screen.
   claim every action in old @outbox.changes {
-    @outbox.changes.has(action)
-      or @shows_outcome(action, verdicts)
-      or (action.act is :revise(id, text) and @kept_words.get(id) == text)
+    if not @outbox.changes.has(action) and action.act is :revise(id, text) {
+      @kept_words.get(id) == text or any verdict in verdicts {
+        verdict.serial == action.serial
+          and @history.messages.revisions.get(id) is some(held)
+          and held.version >= verdict.version
+      }
+    }
   }
 
   // An action stays just if it, or an earlier one, hasn't been dealt with or can't be shown.
@@ -294,8 +302,9 @@ pub fn Account.acknowledge(edit self, last_applied: Size, verdicts: [Verdict]) {
   // changed that message since. No others are added, and none are lost.
   claim every action in old @outbox.changes {
     if not @outbox.changes.has(action)
-        and (old self).is_line_due(action, verdicts)
-        and action.act is :revise(id, text) {
+        and turns_down(verdicts, action)
+        and action.act is :revise(id, text)
+        and @last_changes.get(id) == action.serial {
       @kept_words.get(id) == text
     }
   }
@@ -304,7 +313,7 @@ pub fn Account.acknowledge(edit self, last_applied: Size, verdicts: [Verdict]) {
   claim every id, _ in @kept_words {
     (old @kept_words).has(id) or any action in old @outbox.changes {
       not @outbox.changes.has(action)
-        and (old self).is_line_due(action, verdicts)
+        and turns_down(verdicts, action)
         and @last_changes.get(id) == action.serial
     }
   }

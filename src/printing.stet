@@ -5,12 +5,26 @@ import printf
 pub fn printable(line: Str) -> Text {
   claim stays_on_its_line(result)
 
+  // No character is added or left out, and none that's safe is changed.
+  claim result.chars.remaining().size == line.chars.remaining().size
+  claim every at, c in line.chars.remaining() {
+    result.chars.remaining()[at] == c
+      or (c.is_unsafe_to_print() and result.chars.remaining()[at] == '\u{fffd}')
+  }
+
   // Most lines have nothing to replace, and the library is quicker at finding that out.
   all_replaced = printf.replace_control_chars(line)
   if all_replaced == line { return all_replaced }
 
   var text = ""
   for c in line.chars {
+    invariant text.chars.remaining().size <= line.chars.remaining().size
+    invariant line.chars.remaining()[text.chars.remaining().size..] == _rest.chars.remaining()
+    invariant every at, shown in text.chars.remaining() {
+      shown == line.chars.remaining()[at]
+        or (line.chars.remaining()[at].is_unsafe_to_print() and shown == '\u{fffd}')
+    }
+
     text.push_char(if c.is_unsafe_to_print() and not is_ordinary(c) { '\u{fffd}' } else { c })
   }
 
