@@ -30,6 +30,9 @@ she does `read` there, changes that message there, or it hears that the message 
 
       ! edit of #3 turned down: Dinner at seven
 
+An edit or a deletion is listed as pending, as in `deleting #3`, at least until its device shows how it
+came out. Once she has deleted a message on a device, she can't edit it or delete it again there.
+
 A pending message can be taken back with `unsend`, so long as it has never left the device, as when
 it was written offline. It leaves no row anywhere, and pending edits and deletions stay. Once it has
 been sent, even if no answer came, others may see it, so she has to wait and delete it.
@@ -59,8 +62,9 @@ to a phone or the server takes one tick, in which a healthy network delivers eve
 A phone's packets are `send`, `fetch` and `sync`, which the server answers with `ack`, `page` and
 `news`. It also sends a `push` when another device makes a change, or one of hers moves her read
 marker. The exit code is 2 for a bad option or a script that can't be read, such as one with
-`join ann/work/laptop`. It's 1 for an impossible step, such as editing someone else's message,
-`join ann/laptop` before `join ann`, or an `unsend` with nothing that it can take back.
+`join ann/work/laptop`. It's 1 for an impossible step, such as editing someone else's message
+or one that her phone is deleting, `join ann/laptop` before `join ann`, or an `unsend` with nothing
+that it can take back.
 
 ## What's proved
 These hold whichever packets are lost, repeated or delayed, and whatever crashes. They're about steps
@@ -71,7 +75,8 @@ part of a phone or the server, and "What's only tested" says what that leaves ou
   of". If an update would make a phone skip an edit or a deletion, the phone knows that it's behind.
 - **Gaps.** A phone's stretches are exactly the messages that it has fetched, and those that touch
   are joined. Its rows cover every message number that it knows of, once and in order, and two
-  messages are side by side only if they are on the server. No gap hides a message that it holds.
+  confirmed messages are side by side only if they are on the server. No gap hides a message that it
+  holds.
 - **Late pages.** Whatever a phone receives, in any order, a deleted message stays deleted, and a
   message only changes to a later version. An edit or a deletion is kept even if its message hasn't
   been fetched.
@@ -86,6 +91,12 @@ part of a phone or the server, and "What's only tested" says what that leaves ou
 - **Edits and deletions.** The server never carries out a phone's action twice, or after a later one.
   When it carries out a valid edit or deletion, that changes the message that it names and no other.
   Nobody changes someone else's message, or a deleted one.
+- **Changing a message.** A phone accepts an edit or a deletion exactly when it holds the message, it's
+  its user's, it isn't shown as deleted, and she has never deleted it on that phone.
+- **Pending changes.** Only an acknowledgment ends a pending edit or deletion. A deletion is pending
+  until its phone has the message as deleted. An edit is pending until its phone keeps its words as
+  turned down, or has the version that the acknowledgment names for it, or a later one. The version that
+  the server names is the one that the message had just after it dealt with the edit.
 - **Clashing edits.** An edit records the version of the message that its phone held when it was made.
   The server turns it down exactly when it would overwrite another device's edit that's newer than
   that. A deletion is never turned down, and a turned-down edit isn't a change.
@@ -107,7 +118,9 @@ part of a phone or the server, and "What's only tested" says what that leaves ou
 - **Scrolling.** A scroll asks for a page with the newest missing message. The phone goes on wanting
   a page until it has it, unless it crashes or its user scrolls or jumps again.
 - **Printing.** A timeline has one line for each row, pending action and turned-down edit, in order,
-  and no others but its heading and the divider. Every line that reaches the printer is printed.
+  and no others but its heading and the divider. Every line that reaches the printer is printed, with
+  its safe characters unchanged, and with no line break, line separator, escape or other control
+  character but a tab.
 
 ## What's checked at run time
 A phone checks each reply for a message in its own name that it never wrote, and for a read marker past
@@ -121,14 +134,17 @@ asked for a message that doesn't exist.
 - That the server carries out each action just as its user made it. So it's only tested that a message
   or an edit ends up with the words that its author typed, that an edit or a deletion lands on the
   message that she chose, and that an edit is judged by the version that its phone recorded.
-- That a pending edit or deletion stays until the server has dealt with it, and that a turned-down
-  edit's line then appears, whichever acknowledgment gets through.
+- That a phone and the server together keep an edit pending until its outcome is on the screen, since
+  each side is proved by itself. That an edit or a deletion goes once a send that carried it is
+  answered, and that a turned-down edit's line appears whichever acknowledgment gets through.
 - That a message that has never left its phone can be taken back. That needs the phone to send nothing
   while it's offline, and to mark as sent only what it really sends.
 - That the server doesn't wait for a message that was taken back, so that what came after it gets
   through, and comes out as it would have. That an `unsend` takes one tick.
 - Which page a jump gets, and that a scroll asks for a full page.
 - What each line says, including a message's text and a count's label of exact or minimum.
+- That tabs and ordinary direction marks are printed as written, and that direction overrides,
+  embeddings and isolates are replaced. Every character is tried.
 - The passing of lines from `show` to the printer, the parser and the mixer.
 
 Generated and seeded runs, in which people also repeat themselves and use several devices, check the
