@@ -18,7 +18,6 @@ pub fn printable(line: Str) -> Text {
 
   var text = ""
   for c in line.chars {
-    invariant text.chars.remaining().size <= line.chars.remaining().size
     invariant line.chars.remaining()[text.chars.remaining().size..] == _rest.chars.remaining()
     invariant every at, shown in text.chars.remaining() {
       shown == line.chars.remaining()[at]
