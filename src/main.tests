@@ -92,6 +92,20 @@ test "a message can't be changed behind its pending deletion, sent or not" with 
   })
 }
 
+test "a script from another system runs as written, up to a refused step" with scenarios {
+  script = "\u{feff}# Saved on another system\r\njoin ann\r\njoin bob\r\n\r\n"
+    + "  ann post   two  spaces # and no comment  \r\nann edit 1 edit 2\r\n"
+    + "ann post   two  spaces # and no comment  \r\nshow bob\r\nbob delete #1\r\nshow bob\r\n"
+  with_tool(() => {
+    scenarios.write_file("day.chat", script)
+    expect run_command("run day.chat") == CommandResult {
+      ..stopped(1, "line 9: that message is someone else's"),
+      stdout: "bob: 2 unread (exact), as of change 3\n  #1 ann (edited): edit 2\n"
+        + "  #2 ann: two  spaces # and no comment\n\n",
+    }
+  })
+}
+
 test "a gap that ends a timeline is printed" with scenarios {
   script = "join ann\njoin bob\nann post a\nlose bob push\nann post b\nann edit #1 c\nshow bob"
   with_tool(() => {
@@ -210,6 +224,15 @@ test "a mix ends even if every packet is lost" with scenarios {
 }
 
 test "an option that's out of range exits with 2" with scenarios {
-  option = each("--lose 101", "--phones 0", "--devices 0", "--page-size 0", "--steps -1")
-  with_tool(() => { expect run_command("mix {option}").exit_code == 2 })
+  (option, value, rule) = each(
+    ("--lose", 101, "must be from 0 to 100"),
+    ("--phones", 0, "must be at least 1"),
+    ("--devices", 0, "must be at least 1"),
+    ("--page-size", 0, "must be at least 1"),
+    ("--steps", -1, "can't be negative"),
+  )
+
+  with_tool(() => {
+    expect run_command("mix {option} {value}") == stopped(2, "{option}: {rule} (see --help)")
+  })
 }
