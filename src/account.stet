@@ -13,7 +13,7 @@ pub type Account {
   pub readonly outbox: Outbox = Outbox.new(),
   pub readonly last_read: Size = 0,
   // The serial of this phone's latest edit or deletion of each message.
-  last_changes: Map<Id, Serial> = Map(),
+  last_amendments: Map<Id, Serial> = Map(),
   // The messages that the user has deleted on this phone, whether or not the server knows yet.
   deleted: Set<Id> = Set(),
   // The words of the edits that were turned down, until the user reads or tries again.
@@ -23,7 +23,7 @@ pub type Account {
 }
   claim @acts.size == @outbox.last_serial
   claim every post in @outbox.posts { @acts.get(post.serial - 1) == post.act }
-  claim every change in @outbox.changes { @acts.get(change.serial - 1) == change.act }
+  claim every amendment in @outbox.amendments { @acts.get(amendment.serial - 1) == amendment.act }
   claim every method except [queue] { @acts == old @acts }
 
   // No message that this phone ever sent has gone missing, unless it was taken back.
@@ -38,7 +38,7 @@ pub type Account {
   // A message is never both in the outbox and in the history.
   claim every post in @outbox.posts { not holds_copy(@history, @name, post.serial) }
 
-  // Once a message has been deleted on this phone, the phone never takes another change to it.
+  // Once a message has been deleted on this phone, the phone never takes another amendment of it.
   claim every id: Id { @deleted.has(id) == @acts.has(:delete(id)) }
   claim every index, act in @acts {
     if act is :revise(id, _) | :delete(id) {
@@ -48,15 +48,15 @@ pub type Account {
 
   // Only an acknowledgment ends a pending edit or deletion.
   claim every method except [acknowledge] {
-    every change in old @outbox.changes {
-      any kept in @outbox.changes { kept.serial == change.serial }
+    every amendment in old @outbox.amendments {
+      any kept in @outbox.amendments { kept.serial == amendment.serial }
     }
   }
 
   // A deletion stays pending until the phone shows the message as deleted.
   claim every index, act in @acts {
     if act is :delete(id) {
-      (any change in @outbox.changes { change.serial == index + 1 })
+      (any amendment in @outbox.amendments { amendment.serial == index + 1 })
         or @history.messages.revisions.get(id)?.body == :deleted
     }
   }
@@ -76,17 +76,17 @@ pub type Account {
   claim every method except [unsend] { identical(@outbox.taken_back, old @outbox.taken_back) }
   claim every method { only_advances(old @history.messages, @history.messages) }
 
-  // Words are kept for a message only if they're those of this phone's latest change to it.
+  // Words are kept for a message only if they're those of this phone's latest amendment of it.
   claim every index, act in @acts {
-    if act is :revise(id, _) | :delete(id) { (@last_changes.get(id) else 0) >= index + 1 }
+    if act is :revise(id, _) | :delete(id) { (@last_amendments.get(id) else 0) >= index + 1 }
   }
 
-  claim every id, serial in @last_changes {
-    @acts.get(serial - 1) is some(:revise(changed, _) | :delete(changed)) and changed == id
+  claim every id, serial in @last_amendments {
+    @acts.get(serial - 1) is some(:revise(amended, _) | :delete(amended)) and amended == id
   }
 
   claim every id, text in @kept_words {
-    @last_changes.get(id) is some(serial) and @acts.get(serial - 1) == :revise(id, text)
+    @last_amendments.get(id) is some(serial) and @acts.get(serial - 1) == :revise(id, text)
   }
 
   claim every method except [queue, acknowledge, mark_read] {
@@ -119,7 +119,7 @@ pub fn Account.new(name: Str) -> Account {
 pub fn Account.user(self) -> Str { user_of(@name) }
 
 // Why this phone can't edit or delete a message now, or none if it can.
-pub fn Account.refusal_to_change(self, id: Id) -> Refusal? {
+pub fn Account.refusal_to_amend(self, id: Id) -> Refusal? {
   message = @history.messages.get(id) else return :not_held
   if message.origin.author() != @user() { return :not_yours }
   if message.revision.body is :deleted { return :already_deleted }
@@ -142,7 +142,7 @@ pub fn Account.queue(edit self, act: Act) {
     (before, after) = if act is :post(_) {
       (old @outbox.posts, @outbox.posts)
     } else {
-      (old @outbox.changes, @outbox.changes)
+      (old @outbox.amendments, @outbox.amendments)
     }
 
     after.last() is some(action)
@@ -152,17 +152,17 @@ pub fn Account.queue(edit self, act: Act) {
   }
 
   claim if act is :post(_) {
-    @outbox.changes == old @outbox.changes
+    @outbox.amendments == old @outbox.amendments
   } else {
     @outbox.posts == old @outbox.posts
   }
 
   // An edit says just what the phone had heard of its message when it was made.
   claim if succeeds and act is :revise(id, _) {
-    @outbox.changes.last()?.seen == @history.messages.revisions.get(id)?.version
+    @outbox.amendments.last()?.seen == @history.messages.revisions.get(id)?.version
   }
 
-  // Changing a message drops the words that were kept for it, and no others.
+  // Amending a message drops the words that were kept for it, and no others.
   claim every other: Id {
     @kept_words.get(other)
       == if succeeds and act is :revise(id, _) | :delete(id) and id == other {
@@ -174,9 +174,9 @@ pub fn Account.queue(edit self, act: Act) {
 
   var seen: Version = 0
   if act is :revise(id, _) | :delete(id) {
-    if @refusal_to_change(id) is some(refusal) { fail refusal }
+    if @refusal_to_amend(id) is some(refusal) { fail refusal }
     seen = @history.messages.revisions[id].version
-    @last_changes[id] = @outbox.last_serial + 1
+    @last_amendments[id] = @outbox.last_serial + 1
     _ = @kept_words.swap_remove(id)
     if act is :delete(_) { _ = @deleted.add(id) }
   }
@@ -225,10 +225,10 @@ pub fn Account.receive(edit self, update: Update) {
   @outbox.drop_posts(serials)
 }
 
-// Whether an edit was turned down, and is still this phone's latest change to its message.
+// Whether an edit was turned down, and is still this phone's latest amendment of its message.
 fn Account.is_line_due(self, action: Action, verdicts: [Verdict]) -> Bool {
   action.act is :revise(id, _)
-    and @last_changes.get(id) == action.serial
+    and @last_amendments.get(id) == action.serial
     and verdicts.any(verdict => verdict.serial == action.serial and verdict.is_turned_down)
 }
 
@@ -248,17 +248,17 @@ fn Account.shows_outcome(self, action: Action, verdicts: [Verdict]) -> Bool {
 // it stops at the first that would leave the screen with no sign of how it came out.
 fn Account.last_settled(self, last_applied: Size, verdicts: [Verdict]) -> Size {
   claim result <= last_applied
-  claim every action in @outbox.changes {
+  claim every action in @outbox.amendments {
     action.serial > result or @shows_outcome(action, verdicts) or @is_line_due(action, verdicts)
   }
 
-  claim result == last_applied or any action in @outbox.changes {
+  claim result == last_applied or any action in @outbox.amendments {
     action.serial == result + 1
       and not @shows_outcome(action, verdicts)
       and not @is_line_due(action, verdicts)
   }
 
-  for action in @outbox.changes {
+  for action in @outbox.amendments {
     if action.serial > last_applied { break }
     if not @shows_outcome(action, verdicts) and not @is_line_due(action, verdicts) {
       return action.serial - 1
@@ -278,8 +278,8 @@ pub fn Account.acknowledge(edit self, last_applied: Size, verdicts: [Verdict]) {
   claim @outbox.posts == old @outbox.posts
 
   // Rule 12: an edit that stops being pending has its outcome on the screen.
-  claim every action in old @outbox.changes {
-    if not @outbox.changes.has(action) and action.act is :revise(id, text) {
+  claim every action in old @outbox.amendments {
+    if not @outbox.amendments.has(action) and action.act is :revise(id, text) {
       @kept_words.get(id) == text or any verdict in verdicts {
         verdict.serial == action.serial
           and @history.messages.revisions.get(id) is some(held)
@@ -289,9 +289,9 @@ pub fn Account.acknowledge(edit self, last_applied: Size, verdicts: [Verdict]) {
   }
 
   // An action stays just if it, or an earlier one, hasn't been dealt with or can't be shown.
-  claim every action in old @outbox.changes {
-    @outbox.changes.has(action)
-      == (action.serial > last_applied or any earlier in old @outbox.changes {
+  claim every action in old @outbox.amendments {
+    @outbox.amendments.has(action)
+      == (action.serial > last_applied or any earlier in old @outbox.amendments {
         earlier.serial <= action.serial
           and not (old self).shows_outcome(earlier, verdicts)
           and not (old self).is_line_due(earlier, verdicts)
@@ -299,39 +299,39 @@ pub fn Account.acknowledge(edit self, last_applied: Size, verdicts: [Verdict]) {
   }
 
   // The words of a turned-down edit are kept as it stops being pending, unless the phone has
-  // changed that message since. No others are added, and none are lost.
-  claim every action in old @outbox.changes {
-    if not @outbox.changes.has(action)
+  // amended that message since. No others are added, and none are lost.
+  claim every action in old @outbox.amendments {
+    if not @outbox.amendments.has(action)
         and turns_down(verdicts, action)
         and action.act is :revise(id, text)
-        and @last_changes.get(id) == action.serial {
+        and @last_amendments.get(id) == action.serial {
       @kept_words.get(id) == text
     }
   }
 
   claim every id, text in old @kept_words { @kept_words.get(id) == text }
   claim every id, _ in @kept_words {
-    (old @kept_words).has(id) or any action in old @outbox.changes {
-      not @outbox.changes.has(action)
+    (old @kept_words).has(id) or any action in old @outbox.amendments {
+      not @outbox.amendments.has(action)
         and turns_down(verdicts, action)
-        and @last_changes.get(id) == action.serial
+        and @last_amendments.get(id) == action.serial
     }
   }
 
   last = @last_settled(last_applied, verdicts)
-  for index, action in @outbox.changes {
+  for index, action in @outbox.amendments {
     invariant every i in 0..index {
-      if (old self).is_line_due(@outbox.changes[i], verdicts)
-          and @outbox.changes[i].act is :revise(id, text) {
+      if (old self).is_line_due(@outbox.amendments[i], verdicts)
+          and @outbox.amendments[i].act is :revise(id, text) {
         @kept_words.get(id) == text
       }
     }
 
     invariant every id, _ in @kept_words {
-      (old @kept_words).has(id) or any done in @outbox.changes {
+      (old @kept_words).has(id) or any done in @outbox.amendments {
         done.serial <= last
           and (old self).is_line_due(done, verdicts)
-          and @last_changes.get(id) == done.serial
+          and @last_amendments.get(id) == done.serial
       }
     }
 
@@ -339,7 +339,7 @@ pub fn Account.acknowledge(edit self, last_applied: Size, verdicts: [Verdict]) {
     if action.act is :revise(id, text) and @is_line_due(action, verdicts) { @kept_words[id] = text }
   }
 
-  @outbox.drop_changes(last)
+  @outbox.drop_amendments(last)
 }
 
 // Returns the turned-down edits to show, in message order. A deletion hides one for good, whether

@@ -34,7 +34,7 @@ test "an edit that lost, with no line due, is pending until the phone has what i
   expect account.turned_down_edits().is_empty()
 }
 
-test "I can only change my own messages that I can see" {
+test "I can only amend my own messages that I can see" {
   var account = Account.new("ann")
   account.queue(:post("text 1"))
   account.receive(page([post(1), post(2, "bob")], newest: 3))

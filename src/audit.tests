@@ -28,7 +28,7 @@ pub fn Audit.new() -> Audit { Audit {} }
 pub fn Audit.take_step(edit self, step: Step) -> Bool {
   must_work: Bool? = match step {
     :gesture(name, :unsend) => @model.can_unsend(name)
-    :gesture(name, :act(:revise(id, _) | :delete(id))) => @model.can_change(name, id)
+    :gesture(name, :act(:revise(id, _) | :delete(id))) => @model.can_amend(name, id)
     else => none
   }
 

@@ -1,7 +1,7 @@
 // The server's copy of the conversation, which decides the order of everything. A crash keeps it.
 import ./past { Past }
 import ./protocol {
-  Act, Action, Body, Change, Head, Message, Origin, Revision, Serial, Verdict, Version, user_of,
+  Act, Action, Body, Amendment, Head, Message, Origin, Revision, Serial, Verdict, Version, user_of,
 }
 import ./stretches { Id }
 
@@ -112,7 +112,7 @@ pub fn Conversation.apply(edit self, device: Str, action: Action) {
       and message.revision.body == :posted(text)
   }
 
-  // Only its author changes a message, and nobody changes a deleted one.
+  // Only its author amends a message, and nobody amends a deleted one.
   claim every index, was in old @messages {
     @messages[index].origin == was.origin
       and (@messages[index] == was
@@ -175,12 +175,12 @@ pub fn Conversation.apply(edit self, device: Str, action: Action) {
   }
 }
 
-// A change that isn't allowed is dropped, so that it can't hold up its device's later actions.
+// An amendment that isn't allowed is dropped, so that it can't hold up its device's later actions.
 fn Conversation.revise(edit self, device: Str, action: Action, id: Id, body: Body) {
   proved require body is not :posted(_) and @applied.get(device) == action.serial
 
   if id > @messages.size { return }
-  is_allowed = @messages[id - 1].may_be_changed_by(user_of(device))
+  is_allowed = @messages[id - 1].may_be_amended_by(user_of(device))
   is_turned_down = is_allowed and body is :edited(_) and @has_unheard_edit(device, id, action.seen)
   if is_allowed and not is_turned_down {
     @log.push(id)
@@ -219,30 +219,32 @@ pub fn Conversation.subject(self, device: Str, action: Action) -> Message? {
   @messages.get(id - 1)
 }
 
-// Returns the last change to each message that was edited or deleted after version `since`.
-pub fn Conversation.changes_since(self, since: Version) -> List<Change> {
+// Returns the last amendment of each message that was edited or deleted after version `since`.
+pub fn Conversation.amendments_since(self, since: Version) -> List<Amendment> {
   claim every message in @messages {
     if message.revision.version > since and message.revision.body is not :posted(_) {
-      result.has(Change { id: message.id, revision: message.revision })
+      result.has(Amendment { id: message.id, revision: message.revision })
     }
   }
 
-  claim every change in result { @messages.get(change.id - 1)?.revision == change.revision }
+  claim every amendment in result {
+    @messages.get(amendment.id - 1)?.revision == amendment.revision
+  }
 
-  var changes = List<Change>()
+  var amendments = List<Amendment>()
   for index in since..@log.size {
     invariant every message in @messages {
       if since < message.revision.version <= index and message.revision.body is not :posted(_) {
-        changes.has(Change { id: message.id, revision: message.revision })
+        amendments.has(Amendment { id: message.id, revision: message.revision })
       }
     }
 
     id = @log[index]
     revision = @messages[id - 1].revision
     if revision.version == index + 1 and revision.body is not :posted(_) {
-      changes.push(Change { id, revision })
+      amendments.push(Amendment { id, revision })
     }
   }
 
-  changes
+  amendments
 }

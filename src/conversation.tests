@@ -39,7 +39,7 @@ test "the server passes over serials that were taken back, and no others" {
   expect conversation.head().version == 3
 }
 
-test "a change that isn't allowed does nothing, and doesn't hold up the next" {
+test "an amendment that isn't allowed does nothing, and doesn't hold up the next" {
   var conversation = Conversation.new()
   conversation.act("ann", 1, :post("mine"))
   conversation.act("bob", 1, each(:delete(1), :revise(1, "ours"), :delete(9)))
@@ -57,15 +57,15 @@ test "an edit or a deletion lands on the message that it names, among others jus
   expect conversation.bodies() == [:posted("ok"), :edited("ok"), :deleted, :posted("ok")]
 }
 
-test "the changes since a version have only each message's last" {
+test "the amendments since a version have only each message's last" {
   var conversation = Conversation.new()
   conversation.act("ann", 1, :post("one"))
   conversation.act("ann", 2, :revise(1, "secret"))
   conversation.act("ann", 3, :delete(1))
   conversation.act("ann", 4, :post("two"))
-  expect conversation.changes_since(0)
-    == [Change { id: 1, revision: Revision { version: 3, body: :deleted } }]
-  expect conversation.changes_since(3).is_empty()
+  expect conversation.amendments_since(0)
+    == [Amendment { id: 1, revision: Revision { version: 3, body: :deleted } }]
+  expect conversation.amendments_since(3).is_empty()
 }
 
 // Version 1 is the post, and version 2 is the edit.
@@ -92,7 +92,7 @@ test "a device may edit what it has heard of, and over its own edits" {
   expect conversation.bodies() == [:edited("nine")]
 }
 
-test "an edit's verdict has its own version, or that of the change that it lost to" {
+test "an edit's verdict has its own version, or that of the amendment that it lost to" {
   var conversation = edited_by_ann()
   conversation.act("ann/laptop", 1, :revise(1, "eight"), seen: 1)
   conversation.act("ann/laptop", 2, :revise(1, "nine"), seen: 2)

@@ -76,14 +76,15 @@ fn message_line(message: Message) -> Text {
   }
 }
 
+// The screen has no word for an amendment, so it calls those that are waiting "changes".
 fn gap_line(gap: Span, account: Account) -> Text {
-  var changed = 0
+  var amended = 0
   for id in gap.first..=gap.last {
-    if account.history.messages.revisions.has(id) { changed += 1 }
+    if account.history.messages.revisions.has(id) { amended += 1 }
   }
 
   ids = if gap.first == gap.last { "#{gap.first}" } else { "#{gap.first} to #{gap.last}" }
-  waiting = if changed > 0 { ", {changed.with_noun("change", "changes")} waiting" } else { "" }
+  waiting = if amended > 0 { ", {amended.with_noun("change", "changes")} waiting" } else { "" }
   "  ~~~ gap: {ids} not fetched{waiting} ~~~"
 }
 

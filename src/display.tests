@@ -8,7 +8,7 @@ fn after(steps: [Step]) -> World {
 
 fn by(user: Str, act: Act) -> Step { :gesture(user, :act(act)) }
 
-test "a timeline marks gaps, changes and what's pending" {
+test "a timeline marks gaps, amendments and what's pending" {
   world = after([
     :set_page_size(2),
     :join("ann"),

@@ -7,7 +7,7 @@ import ./stretches { Id, Stretches }
 pub type Messages {
   pub readonly stretches: Stretches = Stretches.new(),
   pub readonly origins: Map<Int, Origin> = Map(),
-  // This also has messages that haven't been fetched, since a page from before the change may
+  // This also has messages that haven't been fetched, since a page from before the amendment may
   // still be on its way.
   pub readonly revisions: Map<Int, Revision> = Map(),
 }
@@ -131,7 +131,9 @@ pub spec fn invents_nothing(before: Messages, update: Update, after: Messages) -
   })
     and every id, revision in after.revisions {
       before.revisions.get(id) == revision
-        or (any change in update.changes { change.id == id and change.revision == revision })
+        or (any amendment in update.amendments {
+          amendment.id == id and amendment.revision == revision
+        })
         or any message in update.messages { message.id == id and message.revision == revision }
     }
 }
@@ -140,8 +142,8 @@ pub spec fn invents_nothing(before: Messages, update: Update, after: Messages) -
 pub spec fn History.has_heard(self, update: Update) -> Bool {
   @latest.version >= update.head.version
     and (update.since > @synced.version or @synced.version >= update.head.version)
-    and (every change in update.changes {
-      is_as_recent(@messages.revisions.get(change.id), change.revision)
+    and (every amendment in update.amendments {
+      is_as_recent(@messages.revisions.get(amendment.id), amendment.revision)
     })
     and every message in update.messages {
       @messages.origins.has(message.id)
@@ -150,9 +152,9 @@ pub spec fn History.has_heard(self, update: Update) -> Bool {
 }
 
 pub fn History.apply(edit self, update: Update) {
-  // A change is kept whether or not its message has been fetched.
-  claim every change in update.changes {
-    is_as_recent(@messages.revisions.get(change.id), change.revision)
+  // An amendment is kept whether or not its message has been fetched.
+  claim every amendment in update.amendments {
+    is_as_recent(@messages.revisions.get(amendment.id), amendment.revision)
   }
 
   claim every message in update.messages {
@@ -186,13 +188,13 @@ pub fn History.apply(edit self, update: Update) {
     newest: max(@latest.newest, update.head.newest),
   }
 
-  for index, change in update.changes {
+  for index, amendment in update.amendments {
     invariant invents_nothing(old @messages, update, @messages)
-    invariant every done in update.changes[..index] {
+    invariant every done in update.amendments[..index] {
       is_as_recent(@messages.revisions.get(done.id), done.revision)
     }
 
-    @messages.revise(change.id, change.revision)
+    @messages.revise(amendment.id, amendment.revision)
   }
 
   for message in update.messages {
@@ -220,8 +222,8 @@ proof fn keeps_following(before: History, update: Update, after: History, past: 
   require past.is_possible(), past.confirms(update), before.follows(past)
   require only_advances(before.messages, after.messages)
   require invents_nothing(before.messages, update, after.messages)
-  require every change in update.changes {
-    is_as_recent(after.messages.revisions.get(change.id), change.revision)
+  require every amendment in update.amendments {
+    is_as_recent(after.messages.revisions.get(amendment.id), amendment.revision)
   }
 
   require after.latest.version == max(before.latest.version, update.head.version)
@@ -232,7 +234,7 @@ proof fn keeps_following(before: History, update: Update, after: History, past: 
 
   stays_real(before.messages, before.latest.version, update, after.messages, past)
 
-  // A change is either older than `since`, and so was already known, or else is in the update.
+  // An amendment is either older than `since`, and so was already known, or else is in the update.
   prove every index, real in past.at[after.synced.version] {
     real.revision.body is :posted(_)
       or is_as_recent(after.messages.revisions.get(real.id), real.revision)

@@ -3,7 +3,7 @@ import ./samples { page, post, push }
 
 fn History.body(self, id: Id) -> Body? { @messages.get(id)?.revision.body }
 
-test "a change waits for a message that hasn't been fetched" {
+test "an amendment waits for a message that hasn't been fetched" {
   var history = History.new()
   history.apply(push(1, :edited("better"), version: 3, newest: 2))
   history.apply(push(2, :deleted, version: 4, newest: 2))

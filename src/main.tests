@@ -75,14 +75,14 @@ test "neither an edit nor another device's message can be taken back" with scena
   })
 }
 
-test "a message can't be changed behind its pending deletion, sent or not" with scenarios {
+test "a message can't be amended behind its pending deletion, sent or not" with scenarios {
   (deletion, line_number) = each(
     ("ann offline\nann delete #1", 6),
     ("lose ann ack\nann delete #1\nann offline\nann crash\nann restart", 9),
   )
 
-  change = each("edit #1 no, keep it", "delete #1")
-  script = "join ann\nann post typo\n{deletion}\nshow ann\nann {change}\nheal\nshow ann\n"
+  amendment = each("edit #1 no, keep it", "delete #1")
+  script = "join ann\nann post typo\n{deletion}\nshow ann\nann {amendment}\nheal\nshow ann\n"
   with_tool(() => {
     expect run_command("run", input: script) == CommandResult {
       ..stopped(1, "line {line_number}: that message is already being deleted"),

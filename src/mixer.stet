@@ -115,9 +115,10 @@ fn next_move(edit rng: random.Rng, world: World, devices: Devices, name: Str, st
   move =
     Move.all[rng.weighted(Move.all.map(each_move => each_move.weight)) else panic("no weights")]
   match move {
-    :revise if changeable(edit rng, world, devices) is some((editor, id)) =>
+    :revise if choose_amendable(edit rng, world, devices) is some((editor, id)) =>
       "{editor} edit #{id} {text}"
-    :delete if changeable(edit rng, world, devices) is some((editor, id)) => "{editor} delete #{id}"
+    :delete if choose_amendable(edit rng, world, devices) is some((editor, id)) =>
+      "{editor} delete #{id}"
     :jump if newest > 0 => "{name} jump #{rng.between(1, newest)}"
     :crash_server if world.is_server_running => "server crash"
     :post | :revise | :delete => "{name} post {text}"
@@ -129,13 +130,13 @@ fn next_move(edit rng: random.Rng, world: World, devices: Devices, name: Str, st
   }
 }
 
-// Picks a message, and returns one of its author's devices that could change it now, and its
+// Picks a message, and returns one of its author's devices that could amend it now, and its
 // number.
-fn changeable(edit rng: random.Rng, world: World, devices: Devices) -> (Text, Int)? {
+fn choose_amendable(edit rng: random.Rng, world: World, devices: Devices) -> (Text, Int)? {
   message = try rng.choice(world.server.conversation.messages)
   editors = devices_of(message.origin.author(), devices).filter(name => {
     device = world.devices[name]
-    device.is_running and device.phone.account.refusal_to_change(message.id) is none
+    device.is_running and device.phone.account.refusal_to_amend(message.id) is none
   })
 
   // With no choice to make, it draws no number.

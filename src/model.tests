@@ -102,7 +102,7 @@ pub fn Model.can_unsend(self, name: Str) -> Bool? {
 }
 
 // Whether an edit or a deletion of this message has to work now.
-pub fn Model.can_change(self, name: Str, id: Int) -> Bool {
+pub fn Model.can_amend(self, name: Str, id: Int) -> Bool {
   device = @devices[name]
   if not device.is_running or not device.fetched.has(id) { return false }
   shown = @events[device.heard[id] - 1]
@@ -219,7 +219,7 @@ fn Device.hear(edit self, update: Update) {
   if update.since <= @as_of { @as_of = max(@as_of, update.head.version) }
   @fetched.extend(update.messages.map(message => message.id))
   versions = update.messages.map(message => (message.id, message.revision.version))
-    + update.changes.map(change => (change.id, change.revision.version))
+    + update.amendments.map(amendment => (amendment.id, amendment.revision.version))
   for (id, version) in versions { @heard[id] = max(@heard.get(id) else 0, version) }
 }
 

@@ -1,11 +1,11 @@
 // What a phone's user has done that the server hasn't confirmed.
 import ./protocol { Act, Action, Serial, Version }
 
-// Posts and changes wait apart, so that the newest post can be reached however many edits and
-// deletions came after it. Their serials say how the two interleave.
+// Posts and amendments wait apart, so that the newest post can be reached however many amendments
+// came after it. Their serials say how the two interleave.
 pub type Outbox {
   pub readonly posts: Deque<Action> = Deque(),
-  pub readonly changes: Deque<Action> = Deque(),
+  pub readonly amendments: Deque<Action> = Deque(),
   pub readonly last_serial: Size = 0,
   // The highest serial that has ever left the phone. Whatever is up to there may reach the server.
   pub readonly last_sent: Size = 0,
@@ -13,17 +13,19 @@ pub type Outbox {
   pub readonly taken_back: ProofOnly<SpecSet<Int>> = proof_only(SpecSet<Int>()),
 }
   claim every post in @posts { post.act is :post(_) and post.serial <= @last_serial }
-  claim every change in @changes { change.act is not :post(_) and change.serial <= @last_serial }
+  claim every amendment in @amendments {
+    amendment.act is not :post(_) and amendment.serial <= @last_serial
+  }
 
   // No serial is here twice.
-  claim is_oldest_first(@posts.items()) and is_oldest_first(@changes.items())
+  claim is_oldest_first(@posts.items()) and is_oldest_first(@amendments.items())
   claim every post in @posts {
-    every change in @changes { post.serial != change.serial }
+    every amendment in @amendments { post.serial != amendment.serial }
   }
 
   // What was taken back is gone for good, and its serial is never used again.
   claim every post in @posts { not @taken_back.has(post.serial) }
-  claim every change in @changes { not @taken_back.has(change.serial) }
+  claim every amendment in @amendments { not @taken_back.has(amendment.serial) }
   claim every serial: Int {
     if @taken_back.has(serial) { serial <= @last_serial }
   }
@@ -43,9 +45,9 @@ pub spec fn is_oldest_first(actions: [Action]) -> Bool {
 // Whether these are the oldest actions, in order, with none left out.
 pub spec fn Outbox.starts_with(self, actions: [Action]) -> Bool {
   is_oldest_first(actions)
-    and (every action in actions { @posts.has(action) or @changes.has(action) })
+    and (every action in actions { @posts.has(action) or @amendments.has(action) })
     and (every post in @posts { actions.has(post) or are_older(actions, post) })
-    and every change in @changes { actions.has(change) or are_older(actions, change) }
+    and every amendment in @amendments { actions.has(amendment) or are_older(actions, amendment) }
 }
 
 spec fn are_older(actions: [Action], later: Action) -> Bool {
@@ -67,9 +69,10 @@ pub spec fn lost_only_newest_post(before: Outbox, after: Outbox) -> Bool {
     and before.posts.items() == after.posts.items() + [post]
     and after.taken_back == before.taken_back.with_key(post.serial)
     and after.last_sent == before.last_sent
-    and after.changes.size == before.changes.size
-    and every at in 0..before.changes.size {
-      after.changes[at] == Action { ..before.changes[at], taken_back: after.changes[at].taken_back }
+    and after.amendments.size == before.amendments.size
+    and every at in 0..before.amendments.size {
+      after.amendments[at]
+        == Action { ..before.amendments[at], taken_back: after.amendments[at].taken_back }
     }
 }
 
@@ -80,18 +83,18 @@ pub table CantUnsend | reason: Str {
 
 pub fn Outbox.new() -> Outbox { Outbox {} }
 
-pub fn Outbox.size(self) -> Int { @posts.size + @changes.size }
+pub fn Outbox.size(self) -> Int { @posts.size + @amendments.size }
 
 pub fn Outbox.is_empty(self) -> Bool { @size() == 0 }
 
 // Adds an action, with the next serial.
 pub fn Outbox.add(edit self, act: Act, seen: Version) {
   // The last action that wasn't taken back has either been sent, or is still here.
-  newest_pending = max(@posts.last()?.serial else 0, @changes.last()?.serial else 0)
+  newest_pending = max(@posts.last()?.serial else 0, @amendments.last()?.serial else 0)
   taken_back = @last_serial - max(@last_sent, newest_pending)
   @last_serial += 1
   action = Action { serial: @last_serial, act, seen, taken_back }
-  if act is :post(_) { @posts.push_back(action) } else { @changes.push_back(action) }
+  if act is :post(_) { @posts.push_back(action) } else { @amendments.push_back(action) }
 }
 
 // Takes back the newest post, unless it has ever been sent.
@@ -102,9 +105,9 @@ pub fn Outbox.unsend(edit self) {
   post = @posts.last() else fail CantUnsend.no_message
   if post.serial <= @last_sent { fail CantUnsend.already_sent }
 
-  // The change that comes next has to tell the server, of this post and of any just before it.
-  next = @changes.size.partition_point(at => @changes[at].serial < post.serial)
-  if next < @changes.size { @changes[next].taken_back += post.taken_back + 1 }
+  // The amendment that comes next has to tell the server, of this post and of any just before it.
+  next = @amendments.size.partition_point(at => @amendments[at].serial < post.serial)
+  if next < @amendments.size { @amendments[next].taken_back += post.taken_back + 1 }
 
   @taken_back = proof_only(@taken_back.with_key(post.serial))
   @posts.pop_back()
@@ -125,7 +128,7 @@ pub fn Outbox.send(edit self, limit: Size) -> List<Action> {
 pub fn Outbox.actions(self) -> List<read Action> {
   claim result.size == @size() and @starts_with(result)
   claim every post in @posts { result.has(post) }
-  claim every change in @changes { result.has(change) }
+  claim every amendment in @amendments { result.has(amendment) }
 
   @oldest(@size())
 }
@@ -135,25 +138,25 @@ fn Outbox.oldest(self, limit: Size) -> List<read Action> {
   claim result.size == min(limit, @size()) and @starts_with(result)
 
   count = min(limit, @size())
-  var actions = List<read Action>(), post_at: Size = 0, change_at: Size = 0
+  var actions = List<read Action>(), post_at: Size = 0, amendment_at: Size = 0
   actions.reserve(count)
   while actions.size < count {
-    invariant actions.size == post_at + change_at
-    invariant post_at <= @posts.size and change_at <= @changes.size
+    invariant actions.size == post_at + amendment_at
+    invariant post_at <= @posts.size and amendment_at <= @amendments.size
     invariant is_oldest_first(actions)
-    invariant every action in actions { @posts.has(action) or @changes.has(action) }
+    invariant every action in actions { @posts.has(action) or @amendments.has(action) }
     invariant every i in 0..post_at { actions.has(@posts[i]) }
-    invariant every i in 0..change_at { actions.has(@changes[i]) }
+    invariant every i in 0..amendment_at { actions.has(@amendments[i]) }
     invariant every i in post_at..@posts.size { are_older(actions, @posts[i]) }
-    invariant every i in change_at..@changes.size { are_older(actions, @changes[i]) }
+    invariant every i in amendment_at..@amendments.size { are_older(actions, @amendments[i]) }
 
-    if change_at == @changes.size
-        or (post_at < @posts.size and @posts[post_at].serial < @changes[change_at].serial) {
+    if amendment_at == @amendments.size
+        or (post_at < @posts.size and @posts[post_at].serial < @amendments[amendment_at].serial) {
       actions.push(@posts[post_at])
       post_at += 1
     } else {
-      actions.push(@changes[change_at])
-      change_at += 1
+      actions.push(@amendments[amendment_at])
+      amendment_at += 1
     }
   }
 
@@ -177,9 +180,13 @@ pub fn Outbox.drop_posts(edit self, serials: [Serial]) {
 }
 
 // Drops the edits and deletions up to serial `last`.
-pub fn Outbox.drop_changes(edit self, last: Size) {
-  claim every change in @changes { (old @changes).has(change) }
-  claim every change in old @changes { @changes.has(change) == (change.serial > last) }
+pub fn Outbox.drop_amendments(edit self, last: Size) {
+  claim every amendment in @amendments { (old @amendments).has(amendment) }
+  claim every amendment in old @amendments {
+    @amendments.has(amendment) == (amendment.serial > last)
+  }
 
-  while @changes.first() is some(change) and change.serial <= last { @changes.pop_front() }
+  while @amendments.first() is some(amendment) and amendment.serial <= last {
+    @amendments.pop_front()
+  }
 }

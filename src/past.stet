@@ -1,6 +1,6 @@
 // The conversation as it stood at each version. Only proofs have this record, and they use it to
 // say that a late packet, or a phone that's behind, is still right about some earlier moment.
-import ./protocol { Change, Head, Message, Revision, Update }
+import ./protocol { Amendment, Head, Message, Revision, Update }
 
 // `at[v]` is the server's messages after change v.
 pub spec data Past { at: List<List<Message>> }
@@ -68,10 +68,12 @@ pub spec fn Past.confirms(self, update: Update) -> Bool {
   if not @had(update.head) { return false }
   real = @at[update.head.version]
   (every message in update.messages { real.get(message.id - 1) == message })
-    and (every change in update.changes { real.get(change.id - 1)?.revision == change.revision })
+    and (every amendment in update.amendments {
+      real.get(amendment.id - 1)?.revision == amendment.revision
+    })
     and every message in real {
       if message.revision.version > update.since and message.revision.body is not :posted(_) {
-        update.changes.has(Change { id: message.id, revision: message.revision })
+        update.amendments.has(Amendment { id: message.id, revision: message.revision })
       }
     }
 }

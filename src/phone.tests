@@ -170,11 +170,11 @@ fn Exchange.serve(edit self, request: Request) {
 
 // Rule 12, and that nothing is still pending once a send that carried it has been answered.
 fn Exchange.answer(edit self, request: Request, reply: Reply) {
-  before = copy @phone.account.outbox.changes
+  before = copy @phone.account.outbox.amendments
   @phone.receive(reply)
   account = @phone.account
   for action in before {
-    if account.outbox.changes.has(action) {
+    if account.outbox.amendments.has(action) {
       expect not (request is :send(carried) and carried.has(action))
     } else if action.act is :revise(id, _) | :delete(id) {
       expect account.history.messages.revisions[id].version >= @came_out[action.serial]
@@ -183,7 +183,7 @@ fn Exchange.answer(edit self, request: Request, reply: Reply) {
   }
 }
 
-test "a change is pending until it's shown, and no longer than its send's answer, in any order" {
+test "an amendment is pending until it's shown, and never past its send's answer, in any order" {
   var rng = random.new(each(0..300))
   var exchange = Exchange {}
   for _ in 0..3 { exchange.phone.act(:post("hi")) }
@@ -192,13 +192,15 @@ test "a change is pending until it's shown, and no longer than its send's answer
 
   for now in 2..80 {
     id = rng.between(1, 3)
-    change: Act = if rng.chance(0.15) { :delete(id) } else { :revise(id, "text {now}") }
+    amendment: Act = if rng.chance(0.15) { :delete(id) } else { :revise(id, "text {now}") }
     match rng.below(10) {
       0 => exchange.phone.act(:post("hi"))
-      1 | 2 => exchange.phone.act(change) catch _ {}
+      1 | 2 => exchange.phone.act(amendment) catch _ {}
       3 => {
         serial = exchange.server.conversation.last_applied("ann/laptop") + 1
-        _ = exchange.server.handle("ann/laptop", :send([Action { serial, act: change, seen: now }]))
+        _ = exchange.server.handle("ann/laptop", :send([
+          Action { serial, act: amendment, seen: now },
+        ]))
       }
       4 => exchange.phone.crash()
       5..=7 => if rng.choice(exchange.requests) is some(request) { exchange.serve(request) }

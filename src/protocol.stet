@@ -1,7 +1,9 @@
-// What the server and the phones say to each other.
+// What the server and the phones say to each other, and the words that all the code uses for it.
+//
+// A *change* is a post, an edit or a deletion. An *amendment* is an edit or a deletion.
 import ./stretches { Id, Span }
 
-// The server counts every post, edit and deletion. A version is that count at some moment.
+// The server counts every change. A version is that count at some moment.
 pub type Version = Int where it >= 0
 
 // Whose device this is. A user's first device has her name, and her others are like "ann/laptop".
@@ -28,24 +30,25 @@ pub fn Origin.author(self) -> Str { user_of(@device) }
 
 pub data Message { id: Id, origin: Origin, revision: Revision }
 
-pub fn Message.may_be_changed_by(self, user: Str) -> Bool {
+pub fn Message.may_be_amended_by(self, user: Str) -> Bool {
   @origin.author() == user and @revision.body is not :deleted
 }
 
-// An edit or a deletion. It doesn't say who wrote the message, so it isn't enough to show it.
-pub data Change { id: Id, revision: Revision }
+// An edit or a deletion that the server has carried out. It doesn't say who wrote the message, so
+// it isn't enough to show it.
+pub data Amendment { id: Id, revision: Revision }
 
 // How far the conversation had got at some moment. `newest` is 0 if there were no messages.
 pub data Head { version: Version = 0, newest: Size = 0 }
 
 // Everything that the server sends has this form, so a phone has only one way to learn anything.
-// `messages` and `changes` are as they stood at `head`. Between them, they have every message that
-// was edited or deleted after version `since`.
+// `messages` and `amendments` are as they stood at `head`. Between them, they have every message
+// that was edited or deleted after version `since`.
 pub data Update {
   head: Head,
   since: Version,
   messages: List<Message> = [],
-  changes: List<Change> = [],
+  amendments: List<Amendment> = [],
 } where every message in messages { message.id <= head.newest }
 
 // Something that a user does to the conversation.
@@ -75,7 +78,7 @@ pub type PageSize = Int where it >= 1, "must be at least 1"
 pub type Request =
   | send(List<Action>)
   | fetch(Span)
-  // Asks for every missed change, but only the newest messages. A retry has the same `asked_at`.
+  // Asks for every missed amendment, but only the newest messages. A retry has the same `asked_at`.
   | sync(asked_at: Tick, since: Head, PageSize, last_read: Size)
 
 // The device's read marker, if the request has it.

@@ -1,5 +1,5 @@
 // Builds the values that several modules' tests need.
-import ./protocol { Body, Change, Head, Message, Origin, Revision, Update, Version }
+import ./protocol { Body, Amendment, Head, Message, Origin, Revision, Update, Version }
 import ./stretches { Id }
 
 // A message as it was first posted, in a conversation that began with nothing but posts.
@@ -18,6 +18,6 @@ pub fn page(messages: [Message], newest: Size) -> Update {
 
 // The push that announces one edit or deletion.
 pub fn push(id: Id, body: Body, version: Version, newest: Size) -> Update {
-  change = Change { id, revision: Revision { version, body } }
-  Update { head: Head { version, newest }, since: version - 1, changes: [change] }
+  amendment = Amendment { id, revision: Revision { version, body } }
+  Update { head: Head { version, newest }, since: version - 1, amendments: [amendment] }
 }

@@ -283,6 +283,6 @@ fn Server.update(self, since: Version, messages: [Message]) -> Update {
     head: @conversation.head(),
     since,
     messages,
-    changes: @conversation.changes_since(since),
+    amendments: @conversation.amendments_since(since),
   }
 }

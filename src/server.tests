@@ -19,12 +19,12 @@ test "a fetch gets the messages that it names" {
     == [Outgoing { to: "bob", reply: :page(page([post(2), post(3)], newest: 5)) }]
 }
 
-test "a sync gets the newest page, and changes to older messages" {
+test "a sync gets the newest page, and amendments of older messages" {
   var server = with_posts(5)
   _ = server.handle("ann", sending(6, :delete(1)))
   sent = server.handle("bob", :sync(1, Head { version: 1, newest: 1 }, 2, 0))
   expect sent[0].reply.update().messages == [post(4), post(5)]
-  expect sent[0].reply.update().changes.map(change => change.id) == [1]
+  expect sent[0].reply.update().amendments.map(amendment => amendment.id) == [1]
 }
 
 test "a repeat is acknowledged with the server's copy, and isn't pushed again" {

@@ -50,7 +50,7 @@ test "a scroll or a jump that was made offline is fetched on reconnecting" {
   expect world.bodies("bob") == world.bodies("ann")
 }
 
-test "a late page shows the changes that overtook it" {
+test "a late page shows the amendments that overtook it" {
   var world = after_a_week_offline()
 
   // The crash stops the phone from asking again, so the late page is the only one.
@@ -139,7 +139,7 @@ test "outboxes longer than a batch drain side by side, each in order" {
   }
 }
 
-test "a change stays pending when an earlier send's answer doesn't show how it came out" {
+test "an amendment stays pending when an earlier send's answer doesn't show how it came out" {
   act: Act = each(:delete(1), :revise(1, "better"))
   var world = World.new()
   world.take_steps([:join("ann"), by_ann(:post("secret")), :plan_fault(:delay, "ann", :send)])
