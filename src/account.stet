@@ -41,7 +41,7 @@ pub type Account {
   // Once a message has been deleted on this phone, the phone never takes another amendment of it.
   claim every id: Id { @deleted.has(id) == @acts.has(:delete(id)) }
   claim every index, act in @acts {
-    if act is :revise(id, _) | :delete(id) {
+    if act is :edit(id, _) | :delete(id) {
       every earlier in 0..index { @acts[earlier] != :delete(id) }
     }
   }
@@ -78,15 +78,15 @@ pub type Account {
 
   // Words are kept for a message only if they're those of this phone's latest amendment of it.
   claim every index, act in @acts {
-    if act is :revise(id, _) | :delete(id) { (@last_amendments.get(id) else 0) >= index + 1 }
+    if act is :edit(id, _) | :delete(id) { (@last_amendments.get(id) else 0) >= index + 1 }
   }
 
   claim every id, serial in @last_amendments {
-    @acts.get(serial - 1) is some(:revise(amended, _) | :delete(amended)) and amended == id
+    @acts.get(serial - 1) is some(:edit(amended, _) | :delete(amended)) and amended == id
   }
 
   claim every id, text in @kept_words {
-    @last_amendments.get(id) is some(serial) and @acts.get(serial - 1) == :revise(id, text)
+    @last_amendments.get(id) is some(serial) and @acts.get(serial - 1) == :edit(id, text)
   }
 
   claim every method except [queue, acknowledge, mark_read] {
@@ -129,7 +129,7 @@ pub fn Account.refusal_to_amend(self, id: Id) -> Refusal? {
 // Puts what the user did in the outbox.
 pub fn Account.queue(edit self, act: Act) {
   claim if act is :post(_) { succeeds }
-  claim if act is :revise(id, _) | :delete(id) {
+  claim if act is :edit(id, _) | :delete(id) {
     succeeds
       == (@history.messages.get(id) is some(message)
         and message.origin.author() == @user()
@@ -158,14 +158,14 @@ pub fn Account.queue(edit self, act: Act) {
   }
 
   // An edit says just what the phone had heard of its message when it was made.
-  claim if succeeds and act is :revise(id, _) {
+  claim if succeeds and act is :edit(id, _) {
     @outbox.amendments.last()?.seen == @history.messages.revisions.get(id)?.version
   }
 
   // Amending a message drops the words that were kept for it, and no others.
   claim every other: Id {
     @kept_words.get(other)
-      == if succeeds and act is :revise(id, _) | :delete(id) and id == other {
+      == if succeeds and act is :edit(id, _) | :delete(id) and id == other {
         none
       } else {
         (old @kept_words).get(other)
@@ -173,7 +173,7 @@ pub fn Account.queue(edit self, act: Act) {
   }
 
   var seen: Version = 0
-  if act is :revise(id, _) | :delete(id) {
+  if act is :edit(id, _) | :delete(id) {
     if @refusal_to_amend(id) is some(refusal) { fail refusal }
     seen = @history.messages.revisions[id].version
     @last_amendments[id] = @outbox.last_serial + 1
@@ -227,7 +227,7 @@ pub fn Account.receive(edit self, update: Update) {
 
 // Whether an edit was turned down, and is still this phone's latest amendment of its message.
 fn Account.is_line_due(self, action: Action, verdicts: [Verdict]) -> Bool {
-  action.act is :revise(id, _)
+  action.act is :edit(id, _)
     and @last_amendments.get(id) == action.serial
     and verdicts.any(verdict => verdict.serial == action.serial and verdict.is_turned_down)
 }
@@ -235,7 +235,7 @@ fn Account.is_line_due(self, action: Action, verdicts: [Verdict]) -> Bool {
 // Whether the message that an action names already shows how it came out.
 fn Account.shows_outcome(self, action: Action, verdicts: [Verdict]) -> Bool {
   match action.act {
-    :revise(id, _) => @history.messages.revisions.get(id) is some(held)
+    :edit(id, _) => @history.messages.revisions.get(id) is some(held)
       and verdicts.any(
         verdict => verdict.serial == action.serial and verdict.version <= held.version
       )
@@ -279,7 +279,7 @@ pub fn Account.acknowledge(edit self, last_applied: Size, verdicts: [Verdict]) {
 
   // Rule 12: an edit that stops being pending has its outcome on the screen.
   claim every action in old @outbox.amendments {
-    if not @outbox.amendments.has(action) and action.act is :revise(id, text) {
+    if not @outbox.amendments.has(action) and action.act is :edit(id, text) {
       @kept_words.get(id) == text or any verdict in verdicts {
         verdict.serial == action.serial
           and @history.messages.revisions.get(id) is some(held)
@@ -303,7 +303,7 @@ pub fn Account.acknowledge(edit self, last_applied: Size, verdicts: [Verdict]) {
   claim every action in old @outbox.amendments {
     if not @outbox.amendments.has(action)
         and turns_down(verdicts, action)
-        and action.act is :revise(id, text)
+        and action.act is :edit(id, text)
         and @last_amendments.get(id) == action.serial {
       @kept_words.get(id) == text
     }
@@ -322,7 +322,7 @@ pub fn Account.acknowledge(edit self, last_applied: Size, verdicts: [Verdict]) {
   for index, action in @outbox.amendments {
     invariant every i in 0..index {
       if (old self).is_line_due(@outbox.amendments[i], verdicts)
-          and @outbox.amendments[i].act is :revise(id, text) {
+          and @outbox.amendments[i].act is :edit(id, text) {
         @kept_words.get(id) == text
       }
     }
@@ -336,7 +336,7 @@ pub fn Account.acknowledge(edit self, last_applied: Size, verdicts: [Verdict]) {
     }
 
     if action.serial > last { break }
-    if action.act is :revise(id, text) and @is_line_due(action, verdicts) { @kept_words[id] = text }
+    if action.act is :edit(id, text) and @is_line_due(action, verdicts) { @kept_words[id] = text }
   }
 
   @outbox.drop_amendments(last)

@@ -11,7 +11,7 @@ test "an acknowledgment clears an edit, but a post waits for its copy" {
   var account = Account.new("ann")
   account.queue(:post("text 1"))
   account.receive(page([post(1)], newest: 1))
-  account.queue(:revise(1, "better"))
+  account.queue(:edit(1, "better"))
   account.queue(:post("more"))
   account.queue(:delete(1))
   account.receive(push(1, :edited("better"), version: 2, newest: 1))
@@ -22,7 +22,7 @@ test "an acknowledgment clears an edit, but a post waits for its copy" {
 test "an edit that lost, with no line due, is pending until the phone has what it lost to" {
   var account = Account.new("ann")
   account.receive(page([post(1, "ann/laptop")], newest: 1))
-  account.queue(:revise(1, "mine"))
+  account.queue(:edit(1, "mine"))
   account.queue(:delete(1))
   verdicts = [Verdict { serial: 1, version: 2, is_turned_down: true }]
   account.acknowledge(2, verdicts)
@@ -39,7 +39,7 @@ test "I can only amend my own messages that I can see" {
   account.queue(:post("text 1"))
   account.receive(page([post(1), post(2, "bob")], newest: 3))
   account.receive(push(1, :deleted, version: 4, newest: 3))
-  expect account.queue(:revise(1, "x")) fails :already_deleted
+  expect account.queue(:edit(1, "x")) fails :already_deleted
   expect account.queue(:delete(2)) fails :not_yours
   expect account.queue(:delete(3)) fails :not_held
   expect account.outbox.is_empty()

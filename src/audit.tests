@@ -28,7 +28,7 @@ pub fn Audit.new() -> Audit { Audit {} }
 pub fn Audit.take_step(edit self, step: Step) -> Bool {
   must_work: Bool? = match step {
     :gesture(name, :unsend) => @model.can_unsend(name)
-    :gesture(name, :act(:revise(id, _) | :delete(id))) => @model.can_amend(name, id)
+    :gesture(name, :act(:edit(id, _) | :delete(id))) => @model.can_amend(name, id)
     else => none
   }
 
@@ -66,7 +66,7 @@ fn Audit.record(edit self, name: Str, act: Act) {
   @actions.increment(name)
   match act {
     :post(text) => @posts.push(Post { device: name, serial: @actions[name], text })
-    :revise(id, _) | :delete(id) => {
+    :edit(id, _) | :delete(id) => {
       expect owner(@posts[@find_post(@truth()[id - 1])].device) == owner(name)
     }
   }

@@ -85,7 +85,7 @@ pub spec fn Conversation.clashes(self, message: Message, device: Str, seen: Int)
 pub spec fn Conversation.new_body(self, message: Message, device: Str, action: Action) -> Body? {
   if message.origin.author() != user_of(device) or message.revision.body is :deleted { return none }
   match action.act {
-    :revise(id, text) if id == message.id and not @clashes(message, device, action.seen) => {
+    :edit(id, text) if id == message.id and not @clashes(message, device, action.seen) => {
       :edited(text)
     }
     :delete(id) if id == message.id => :deleted
@@ -96,7 +96,7 @@ pub spec fn Conversation.new_body(self, message: Message, device: Str, action: A
 // Carries out an action if it's its device's next. So a repeat does nothing, and an old edit that
 // arrives late can't replace a newer one.
 pub fn Conversation.apply(edit self, device: Str, action: Action) {
-  spec is_next = action.serial == (old self).last_applied(device) + action.taken_back + 1
+  spec is_next = action.serial == (old self).last_applied(device) + action.skipped_serials + 1
   claim if not is_next { identical(self, old self) }
   claim if is_next { @last_applied(device) == action.serial }
   claim every other: Text {
@@ -148,7 +148,7 @@ pub fn Conversation.apply(edit self, device: Str, action: Action) {
         or (is_next
           and other == device
           and verdict.serial == action.serial
-          and action.act is :revise(id, _)
+          and action.act is :edit(id, _)
           and (old @messages).get(id - 1) is some(was)
           and verdict.version == @messages[id - 1].revision.version
           and verdict.is_turned_down
@@ -170,13 +170,13 @@ pub fn Conversation.apply(edit self, device: Str, action: Action) {
       @posts[origin] = id
       @past = proof_only(@past.then(@messages))
     }
-    :revise(id, text) => @revise(device, action, id, :edited(text))
-    :delete(id) => @revise(device, action, id, :deleted)
+    :edit(id, text) => @amend(device, action, id, :edited(text))
+    :delete(id) => @amend(device, action, id, :deleted)
   }
 }
 
 // An amendment that isn't allowed is dropped, so that it can't hold up its device's later actions.
-fn Conversation.revise(edit self, device: Str, action: Action, id: Id, body: Body) {
+fn Conversation.amend(edit self, device: Str, action: Action, id: Id, body: Body) {
   proved require body is not :posted(_) and @applied.get(device) == action.serial
 
   if id > @messages.size { return }
@@ -189,7 +189,7 @@ fn Conversation.revise(edit self, device: Str, action: Action, id: Id, body: Bod
     @past = proof_only(@past.then(@messages))
   }
 
-  if action.act is :revise(_, _) {
+  if action.act is :edit(_, _) {
     version = @messages[id - 1].revision.version
     verdict = Verdict { serial: action.serial, version, is_turned_down }
     @verdicts.get_or_insert(device, []).push(verdict)
@@ -213,7 +213,7 @@ pub fn Conversation.subject(self, device: Str, action: Action) -> Message? {
 
   id = match action.act {
     :post(_) => try @posts.get(Origin { device, serial: action.serial })
-    :revise(id, _) | :delete(id) => id
+    :edit(id, _) | :delete(id) => id
   }
 
   @messages.get(id - 1)

@@ -17,23 +17,23 @@ test "a repeat is posted once, but the same words can be said twice" {
 test "an action can't overtake an earlier one, or be undone by it" {
   var conversation = Conversation.new()
   conversation.act("ann", 1, :post("first"))
-  conversation.act("ann", 3, :revise(1, "third"))
+  conversation.act("ann", 3, :edit(1, "third"))
   expect conversation.bodies() == [:posted("first")]
 
-  conversation.act("ann", 2, :revise(1, "second"))
-  conversation.act("ann", 3, :revise(1, "third"))
-  conversation.act("ann", 2, :revise(1, "second"))
+  conversation.act("ann", 2, :edit(1, "second"))
+  conversation.act("ann", 3, :edit(1, "third"))
+  conversation.act("ann", 2, :edit(1, "second"))
   expect conversation.bodies() == [:edited("third")]
 }
 
 test "the server passes over serials that were taken back, and no others" {
   var conversation = Conversation.new()
   conversation.act("ann", 1, :post("first"))
-  last = Action { serial: 5, act: :post("last"), taken_back: 2 }
+  last = Action { serial: 5, act: :post("last"), skipped_serials: 2 }
   conversation.apply("ann", last)
   expect conversation.bodies() == [:posted("first")]
 
-  conversation.act("ann", 2, :revise(1, "second"))
+  conversation.act("ann", 2, :edit(1, "second"))
   for _ in 0..2 { conversation.apply("ann", last) }
   expect conversation.bodies() == [:edited("second"), :posted("last")]
   expect conversation.head().version == 3
@@ -42,17 +42,17 @@ test "the server passes over serials that were taken back, and no others" {
 test "an amendment that isn't allowed does nothing, and doesn't hold up the next" {
   var conversation = Conversation.new()
   conversation.act("ann", 1, :post("mine"))
-  conversation.act("bob", 1, each(:delete(1), :revise(1, "ours"), :delete(9)))
+  conversation.act("bob", 1, each(:delete(1), :edit(1, "ours"), :delete(9)))
   conversation.act("bob", 2, :post("oops"))
   conversation.act("bob", 3, :delete(2))
-  conversation.act("bob", 4, :revise(2, "back"))
+  conversation.act("bob", 4, :edit(2, "back"))
   expect conversation.bodies() == [:posted("mine"), :deleted]
 }
 
 test "an edit or a deletion lands on the message that it names, among others just like it" {
   var conversation = Conversation.new()
   for serial in 1..=4 { conversation.act("ann", serial, :post("ok")) }
-  conversation.act("ann", 5, :revise(2, "ok"))
+  conversation.act("ann", 5, :edit(2, "ok"))
   conversation.act("ann", 6, :delete(3))
   expect conversation.bodies() == [:posted("ok"), :edited("ok"), :deleted, :posted("ok")]
 }
@@ -60,7 +60,7 @@ test "an edit or a deletion lands on the message that it names, among others jus
 test "the amendments since a version have only each message's last" {
   var conversation = Conversation.new()
   conversation.act("ann", 1, :post("one"))
-  conversation.act("ann", 2, :revise(1, "secret"))
+  conversation.act("ann", 2, :edit(1, "secret"))
   conversation.act("ann", 3, :delete(1))
   conversation.act("ann", 4, :post("two"))
   expect conversation.amendments_since(0)
@@ -72,13 +72,13 @@ test "the amendments since a version have only each message's last" {
 fn edited_by_ann() -> Conversation {
   var conversation = Conversation.new()
   conversation.act("ann", 1, :post("six"))
-  conversation.act("ann", 2, :revise(1, "seven"), seen: 1)
+  conversation.act("ann", 2, :edit(1, "seven"), seen: 1)
   conversation
 }
 
 test "an edit is turned down if its device hadn't heard of another's, and holds nothing up" {
   var conversation = edited_by_ann()
-  conversation.act("ann/laptop", 1, :revise(1, each("seven", "eight")), seen: 1)
+  conversation.act("ann/laptop", 1, :edit(1, each("seven", "eight")), seen: 1)
   conversation.act("ann/laptop", 2, :post("wine"))
   expect conversation.bodies() == [:edited("seven"), :posted("wine")]
   expect conversation.head().version == 3
@@ -86,18 +86,18 @@ test "an edit is turned down if its device hadn't heard of another's, and holds 
 
 test "a device may edit what it has heard of, and over its own edits" {
   var conversation = edited_by_ann()
-  conversation.act("ann/laptop", 1, :revise(1, "eight"), seen: 2)
-  conversation.act("ann/laptop", 2, :revise(1, "nine"), seen: 2)
-  conversation.act("ann", 3, :revise(1, "ten"), seen: each(1, 2, 3))
+  conversation.act("ann/laptop", 1, :edit(1, "eight"), seen: 2)
+  conversation.act("ann/laptop", 2, :edit(1, "nine"), seen: 2)
+  conversation.act("ann", 3, :edit(1, "ten"), seen: each(1, 2, 3))
   expect conversation.bodies() == [:edited("nine")]
 }
 
 test "an edit's verdict has its own version, or that of the amendment that it lost to" {
   var conversation = edited_by_ann()
-  conversation.act("ann/laptop", 1, :revise(1, "eight"), seen: 1)
-  conversation.act("ann/laptop", 2, :revise(1, "nine"), seen: 2)
+  conversation.act("ann/laptop", 1, :edit(1, "eight"), seen: 1)
+  conversation.act("ann/laptop", 2, :edit(1, "nine"), seen: 2)
   conversation.act("ann", 3, :delete(1))
-  conversation.act("ann/laptop", 3, :revise(1, "ten"), seen: 3)
+  conversation.act("ann/laptop", 3, :edit(1, "ten"), seen: 3)
   verdicts: List<Verdict> = [
     Verdict { serial: 1, version: 2, is_turned_down: true },
     Verdict { serial: 2, version: 3, is_turned_down: false },

@@ -92,7 +92,7 @@ fn gap_line(gap: Span, account: Account) -> Text {
 fn pending_line(user: Str, act: Act) -> Text {
   match act {
     :post(text) => "  {user}: {text}"
-    :revise(id, _) => "  editing #{id}"
+    :edit(id, _) => "  editing #{id}"
     :delete(id) => "  deleting #{id}"
   }
 }

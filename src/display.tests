@@ -18,12 +18,12 @@ test "a timeline marks gaps, amendments and what's pending" {
     by("ann", :post("four")),
     :join("bob"),
     by("ann", :delete(1)),
-    by("ann", :revise(3, "3")),
+    by("ann", :edit(3, "3")),
     by("ann", :delete(4)),
     by("bob", :post("five")),
     :set_online("bob", false),
     by("bob", :post("six")),
-    by("bob", :revise(5, "5")),
+    by("bob", :edit(5, "5")),
     by("bob", :delete(5)),
   ])
 

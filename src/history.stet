@@ -34,7 +34,7 @@ fn supersedes(heard: Revision, kept: Revision) -> Bool {
   kept.body is not :deleted and heard.version > kept.version
 }
 
-fn Messages.revise(edit self, id: Id, revision: Revision) {
+fn Messages.keep_if_newer(edit self, id: Id, revision: Revision) {
   claim only_advances(old self, self)
   claim is_as_recent(@revisions.get(id), revision)
   claim identical(@origins, old @origins)
@@ -61,7 +61,7 @@ fn Messages.add(edit self, message: Message) {
     (old @revisions).get(id) == kept or (id == message.id and kept == message.revision)
   }
 
-  @revise(message.id, message.revision)
+  @keep_if_newer(message.id, message.revision)
   if @origins.has(message.id) { return }
   @origins[message.id] = message.origin
   @stretches.add(message.id)
@@ -194,7 +194,7 @@ pub fn History.apply(edit self, update: Update) {
       is_as_recent(@messages.revisions.get(done.id), done.revision)
     }
 
-    @messages.revise(amendment.id, amendment.revision)
+    @messages.keep_if_newer(amendment.id, amendment.revision)
   }
 
   for message in update.messages {

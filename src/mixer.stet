@@ -42,7 +42,7 @@ const phrases: List<Text> = [
 
 table Move     | weight: F64 {
   post         | 40.0
-  revise       | 12.0
+  edit         | 12.0
   delete       | 6.0
   scroll       | 3.0
   jump         | 3.0
@@ -115,13 +115,13 @@ fn next_move(edit rng: random.Rng, world: World, devices: Devices, name: Str, st
   move =
     Move.all[rng.weighted(Move.all.map(each_move => each_move.weight)) else panic("no weights")]
   match move {
-    :revise if choose_amendable(edit rng, world, devices) is some((editor, id)) =>
+    :edit if choose_amendable(edit rng, world, devices) is some((editor, id)) =>
       "{editor} edit #{id} {text}"
     :delete if choose_amendable(edit rng, world, devices) is some((editor, id)) =>
       "{editor} delete #{id}"
     :jump if newest > 0 => "{name} jump #{rng.between(1, newest)}"
     :crash_server if world.is_server_running => "server crash"
-    :post | :revise | :delete => "{name} post {text}"
+    :post | :edit | :delete => "{name} post {text}"
     :scroll | :jump => "{name} scroll"
     :mark_read => "{name} read"
     :go_offline => "{name} offline"

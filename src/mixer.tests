@@ -35,7 +35,7 @@ test "each person's devices join in order, and all of them act and fail" {
 fn saying_ok(step: Step) -> Step {
   match step {
     :gesture(user, :act(:post(_))) => :gesture(user, :act(:post("ok")))
-    :gesture(user, :act(:revise(id, _))) => :gesture(user, :act(:revise(id, "ok")))
+    :gesture(user, :act(:edit(id, _))) => :gesture(user, :act(:edit(id, "ok")))
     else => step
   }
 }

@@ -120,7 +120,7 @@ fn Model.make_gesture(edit self, name: Str, gesture: Gesture) {
     :act(act) => {
       device.acts.push(act)
       device.heard_before.push(device.heard)
-      if act is :revise(id, _) | :delete(id) { _ = device.notices.swap_remove(id) }
+      if act is :edit(id, _) | :delete(id) { _ = device.notices.swap_remove(id) }
     }
     :unsend => _ = device.taken_back.add(newest_post else panic("no message was pending"))
     :mark_read => {
@@ -175,7 +175,7 @@ fn Model.carry_out(edit self, name: Str, serial: Int) {
   @devices[name].carried_out = serial
   (id, body) = match @devices[name].acts[serial - 1] {
     :post(text) => (@newest_at(@events.size) + 1, Body.posted(text))
-    :revise(id, text) => (id, Body.edited(text))
+    :edit(id, text) => (id, Body.edited(text))
     :delete(id) => (id, Body.deleted)
   }
 
@@ -200,10 +200,10 @@ fn Model.clashes(self, name: Str, serial: Int, id: Int) -> Bool {
 // It stops at the first edit or deletion whose outcome wouldn't be on the screen.
 fn Device.acknowledge(edit self, last: Int) {
   for serial in @acknowledged + 1..=last {
-    if @acts[serial - 1] is :revise(id, _) | :delete(id) {
+    if @acts[serial - 1] is :edit(id, _) | :delete(id) {
       later = @acts[serial..]
-      is_latest = not later.any(act => act is :revise(other, _) | :delete(other) and other == id)
-      if is_latest and @turned_down.has(serial) and @acts[serial - 1] is :revise(_, text) {
+      is_latest = not later.any(act => act is :edit(other, _) | :delete(other) and other == id)
+      if is_latest and @turned_down.has(serial) and @acts[serial - 1] is :edit(_, text) {
         @notices[id] = text
       } else if @heard[id] < @came_out[serial] {
         return
@@ -315,7 +315,7 @@ fn Model.pending(self, name: Str) -> List<Text> {
   for index, act in device.acts {
     match act {
       :post(text) => if posts.has(index + 1) { lines.push("  {owner(name)}: {text}") }
-      :revise(id, _) => if index >= device.acknowledged { lines.push("  editing #{id}") }
+      :edit(id, _) => if index >= device.acknowledged { lines.push("  editing #{id}") }
       :delete(id) => if index >= device.acknowledged { lines.push("  deleting #{id}") }
     }
   }

@@ -72,7 +72,7 @@ pub spec fn lost_only_newest_post(before: Outbox, after: Outbox) -> Bool {
     and after.amendments.size == before.amendments.size
     and every at in 0..before.amendments.size {
       after.amendments[at]
-        == Action { ..before.amendments[at], taken_back: after.amendments[at].taken_back }
+        == Action { ..before.amendments[at], skipped_serials: after.amendments[at].skipped_serials }
     }
 }
 
@@ -91,9 +91,9 @@ pub fn Outbox.is_empty(self) -> Bool { @size() == 0 }
 pub fn Outbox.add(edit self, act: Act, seen: Version) {
   // The last action that wasn't taken back has either been sent, or is still here.
   newest_pending = max(@posts.last()?.serial else 0, @amendments.last()?.serial else 0)
-  taken_back = @last_serial - max(@last_sent, newest_pending)
+  skipped_serials = @last_serial - max(@last_sent, newest_pending)
   @last_serial += 1
-  action = Action { serial: @last_serial, act, seen, taken_back }
+  action = Action { serial: @last_serial, act, seen, skipped_serials }
   if act is :post(_) { @posts.push_back(action) } else { @amendments.push_back(action) }
 }
 
@@ -107,7 +107,9 @@ pub fn Outbox.unsend(edit self) {
 
   // The amendment that comes next has to tell the server, of this post and of any just before it.
   next = @amendments.size.partition_point(at => @amendments[at].serial < post.serial)
-  if next < @amendments.size { @amendments[next].taken_back += post.taken_back + 1 }
+  if next < @amendments.size {
+    @amendments[next].skipped_serials += post.skipped_serials + 1
+  }
 
   @taken_back = proof_only(@taken_back.with_key(post.serial))
   @posts.pop_back()

@@ -159,7 +159,7 @@ fn Exchange.serve(edit self, request: Request) {
     var trial = copy @server.conversation
     for action in actions {
       trial.apply("ann", action)
-      if action.act is :revise(id, _) | :delete(id) {
+      if action.act is :edit(id, _) | :delete(id) {
         _ = @came_out.get_or_insert(action.serial, trial.messages[id - 1].revision.version)
       }
     }
@@ -176,9 +176,9 @@ fn Exchange.answer(edit self, request: Request, reply: Reply) {
   for action in before {
     if account.outbox.amendments.has(action) {
       expect not (request is :send(carried) and carried.has(action))
-    } else if action.act is :revise(id, _) | :delete(id) {
+    } else if action.act is :edit(id, _) | :delete(id) {
       expect account.history.messages.revisions[id].version >= @came_out[action.serial]
-        or (action.act is :revise(_, text) and account.turned_down_edits().has((id, text)))
+        or (action.act is :edit(_, text) and account.turned_down_edits().has((id, text)))
     }
   }
 }
@@ -192,7 +192,7 @@ test "an amendment is pending until it's shown, and never past its send's answer
 
   for now in 2..80 {
     id = rng.between(1, 3)
-    amendment: Act = if rng.chance(0.15) { :delete(id) } else { :revise(id, "text {now}") }
+    amendment: Act = if rng.chance(0.15) { :delete(id) } else { :edit(id, "text {now}") }
     match rng.below(10) {
       0 => exchange.phone.act(:post("hi"))
       1 | 2 => exchange.phone.act(amendment) catch _ {}

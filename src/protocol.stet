@@ -52,7 +52,7 @@ pub data Update {
 } where every message in messages { message.id <= head.newest }
 
 // Something that a user does to the conversation.
-pub type Act = post(Text) | revise(Id, Text) | delete(Id)
+pub type Act = post(Text) | edit(Id, Text) | delete(Id)
 
 pub data Action {
   serial: Serial,
@@ -60,11 +60,11 @@ pub data Action {
   // For an edit or a deletion, the version of the message that its phone held at the time.
   seen: Version = 0,
   // How many serials just before this one were taken back, so that the server won't wait for them.
-  taken_back: Size = 0,
+  skipped_serials: Size = 0,
 }
 
 // The serial of the action that has to be carried out first, or 0 if there's none.
-pub fn Action.previous(self) -> Int { @serial - 1 - @taken_back }
+pub fn Action.previous(self) -> Int { @serial - 1 - @skipped_serials }
 
 // What the server made of an edit. `version` is the one that its message had just afterward, which
 // is the edit's own, or that of the edit or the deletion that it lost to.

@@ -74,7 +74,7 @@ table usage(keyword: Str) -> Str {
 fn parse_device_step(name: Str, words: [Str], line: Str) -> Step {
   match words {
     ["post", _, ..] => :gesture(name, :act(:post(text_after(line, 2))))
-    ["edit", id, _, ..] => :gesture(name, :act(:revise(parse_id(id), text_after(line, 3))))
+    ["edit", id, _, ..] => :gesture(name, :act(:edit(parse_id(id), text_after(line, 3))))
     ["delete", id] => :gesture(name, :act(:delete(parse_id(id))))
     ["unsend"] => :gesture(name, :unsend)
     ["scroll"] => :gesture(name, :scroll)

@@ -1,6 +1,6 @@
 test "text keeps its inner spaces, and may look like a command or a comment" {
   expect parse(" ann \t post  a  #b ") == :step(:gesture("ann", :act(:post("a  #b"))))
-  expect parse("ann edit #12 edit 3") == :step(:gesture("ann", :act(:revise(12, "edit 3"))))
+  expect parse("ann edit #12 edit 3") == :step(:gesture("ann", :act(:edit(12, "edit 3"))))
   expect parse("note ann post") == :note("ann post")
   expect parse("# ann post") is none and parse("  ") is none
 }

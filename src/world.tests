@@ -56,7 +56,7 @@ test "a late page shows the amendments that overtook it" {
   // The crash stops the phone from asking again, so the late page is the only one.
   world.take_steps([:plan_fault(:delay, "bob", :page), :gesture("bob", :scroll)])
   world.take_steps([:crash_phone("bob"), :restart_phone("bob")])
-  world.take_steps([by_ann(:revise(2, "two")), by_ann(:delete(3))])
+  world.take_steps([by_ann(:edit(2, "two")), by_ann(:delete(3))])
   expect world.bodies("bob")[1] is none
 
   world.take_step(:wait(30))
@@ -140,7 +140,7 @@ test "outboxes longer than a batch drain side by side, each in order" {
 }
 
 test "an amendment stays pending when an earlier send's answer doesn't show how it came out" {
-  act: Act = each(:delete(1), :revise(1, "better"))
+  act: Act = each(:delete(1), :edit(1, "better"))
   var world = World.new()
   world.take_steps([:join("ann"), by_ann(:post("secret")), :plan_fault(:delay, "ann", :send)])
   world.take_steps([by_ann(:post("hi")), :wait(26), :plan_fault(:lose, "ann", :ack)])
@@ -153,7 +153,7 @@ test "an amendment stays pending when an earlier send's answer doesn't show how 
 fn before_a_clash() -> World {
   var world = World.new()
   world.take_steps([:join("ann"), :join("ann/laptop"), by_ann(:post("six"))])
-  world.take_steps([:set_online("ann/laptop", false), by_ann(:revise(1, "seven"))])
+  world.take_steps([:set_online("ann/laptop", false), by_ann(:edit(1, "seven"))])
   world
 }
 
@@ -166,7 +166,7 @@ test "an edit's words are kept when it's confirmed by the answer to an earlier s
     :plan_fault(:delay, "ann/laptop", :send),
   ])
   world.take_steps([by_laptop(:post("hi")), :set_online("ann/laptop", true)])
-  world.take_steps([:plan_fault(:lose, "ann/laptop", :ack), by_laptop(:revise(1, "eight"))])
+  world.take_steps([:plan_fault(:lose, "ann/laptop", :ack), by_laptop(:edit(1, "eight"))])
 
   // Every retry is lost, so the only answer is to the late send, which has just the post.
   for _ in 0..10 { world.take_step(:plan_fault(:lose, "ann/laptop", :send)) }
@@ -179,7 +179,7 @@ test "an edit's words are kept when it's confirmed by the answer to an earlier s
 
 test "turned-down words outlast a server's crash, and a read while the edit is pending" {
   var world = before_a_clash()
-  world.take_steps([by_laptop(:revise(1, "eight")), :plan_fault(:lose, "ann/laptop", :ack)])
+  world.take_steps([by_laptop(:edit(1, "eight")), :plan_fault(:lose, "ann/laptop", :ack)])
   world.take_steps([:set_online("ann/laptop", true), :crash_server])
   world.take_steps([:gesture("ann/laptop", :mark_read), :heal])
   expect world.account("ann/laptop").turned_down_edits() == [(1, "eight")]
@@ -187,7 +187,7 @@ test "turned-down words outlast a server's crash, and a read while the edit is p
 
 test "a late acknowledgment shows no words of a message that I've seen deleted" {
   var world = before_a_clash()
-  world.take_steps([by_laptop(:revise(1, "eight")), :plan_fault(:delay, "ann/laptop", :ack)])
+  world.take_steps([by_laptop(:edit(1, "eight")), :plan_fault(:delay, "ann/laptop", :ack)])
   world.take_steps([:set_online("ann/laptop", true), by_ann(:delete(1)), :heal])
   expect world.account("ann/laptop").turned_down_edits().is_empty()
 }
@@ -249,7 +249,7 @@ type SmallPage = Int where 1 <= it <= 3
 
 type Move =
   | post(Seat, Word)
-  | revise(Seat, SmallId, Word)
+  | edit(Seat, SmallId, Word)
   | delete(Seat, SmallId)
   | unsend(Seat)
   | scroll(Seat)
@@ -269,7 +269,7 @@ fn Word.text(self, index: Int) -> Text {
 fn Move.step(self, world: World, names: [Text], index: Int) -> Step {
   match self {
     :post(seat, word) => :gesture(names[Int(seat)], :act(:post(word.text(index))))
-    :revise(seat, id, word) => :gesture(names[Int(seat)], :act(:revise(id, word.text(index))))
+    :edit(seat, id, word) => :gesture(names[Int(seat)], :act(:edit(id, word.text(index))))
     :delete(seat, id) => :gesture(names[Int(seat)], :act(:delete(id)))
     :unsend(seat) => :gesture(names[Int(seat)], :unsend)
     :scroll(seat) => :gesture(names[Int(seat)], :scroll)
@@ -340,7 +340,7 @@ test "the rules hold while edits keep clashing on a bad network" {
     seat = Seat.all[rng.below(3)]
     id = rng.between(1, 2)
     move: Move = match rng.below(20) {
-      0..=7 => :revise(seat, id, :fresh)
+      0..=7 => :edit(seat, id, :fresh)
       8 if index > 150 => :delete(seat, id)
       9 => :post(seat, :yes)
       10 => :mark_read(seat)
@@ -377,7 +377,7 @@ test "the rules hold while messages are taken back, and it ends as if they'd nev
       _ if not device.is_running => :toggle_running(seat)
       0..=4 => :post(seat, Word.all[rng.below(3)])
       5..=9 => :unsend(seat)
-      10..=12 => :revise(seat, rng.between(1, 3), :fresh)
+      10..=12 => :edit(seat, rng.between(1, 3), :fresh)
       13 => :delete(seat, rng.between(2, 6))
       14..=16 if device.is_online or rng.chance(0.6) => :toggle_online(seat)
       17 => :mark_read(seat)
