@@ -8,7 +8,7 @@ import ./stretches { Id }
 import ./unread { Unread }
 
 pub type Account {
-  pub readonly name: Text,  // The device's, such as "ann" or "ann/laptop".
+  pub readonly device: Text,
   pub readonly history: History = History.new(),
   pub readonly outbox: Outbox = Outbox.new(),
   pub readonly last_read: Size = 0,
@@ -30,13 +30,13 @@ pub type Account {
   claim every index, act in @acts {
     if act is :post(_) {
       (any post in @outbox.posts { post.serial == index + 1 })
-        or holds_copy(@history, @name, index + 1)
+        or holds_copy(@history, @device, index + 1)
         or @outbox.taken_back.has(index + 1)
     }
   }
 
   // A message is never both in the outbox and in the history.
-  claim every post in @outbox.posts { not holds_copy(@history, @name, post.serial) }
+  claim every post in @outbox.posts { not holds_copy(@history, @device, post.serial) }
 
   // Once a message has been deleted on this phone, the phone never takes another amendment of it.
   claim every id: Id { @deleted.has(id) == @acts.has(:delete(id)) }
@@ -63,13 +63,13 @@ pub type Account {
 
   // No serial is used again.
   claim every _, origin in @history.messages.origins {
-    origin.device != @name or origin.serial <= @outbox.last_serial
+    origin.device != @device or origin.serial <= @outbox.last_serial
   }
 
   // A message only leaves the outbox once the history has the server's copy, or by an unsend.
   claim every method except [unsend] {
     every post in old @outbox.posts {
-      @outbox.posts.has(post) or holds_copy(@history, @name, post.serial)
+      @outbox.posts.has(post) or holds_copy(@history, @device, post.serial)
     }
   }
 
@@ -99,8 +99,8 @@ pub type Account {
   claim every method { @last_read >= old @last_read }
   claim every method except [mark_read, share_marker] { @last_read == old @last_read }
 
-pub spec fn holds_copy(history: History, name: Str, serial: Int) -> Bool {
-  any _, origin in history.messages.origins { origin.device == name and origin.serial == serial }
+pub spec fn holds_copy(history: History, device: Str, serial: Int) -> Bool {
+  any _, origin in history.messages.origins { origin.device == device and origin.serial == serial }
 }
 
 pub table Refusal | reason: Str {
@@ -110,13 +110,13 @@ pub table Refusal | reason: Str {
   being_deleted   | "that message is already being deleted"
 }
 
-pub fn Account.new(name: Str) -> Account {
+pub fn Account.new(device: Str) -> Account {
   claim result.last_read == 0
 
-  Account { name }
+  Account { device }
 }
 
-pub fn Account.user(self) -> Str { user_of(@name) }
+pub fn Account.user(self) -> Str { user_of(@device) }
 
 // Why this phone can't edit or delete a message now, or none if it can.
 pub fn Account.refusal_to_amend(self, id: Id) -> Refusal? {
@@ -202,7 +202,7 @@ pub fn Account.send(edit self, limit: Size) -> List<Action> { @outbox.send(limit
 pub fn Account.receive(edit self, update: Update) {
   // The server can't have a message from this phone that it never sent.
   require every message in update.messages {
-    message.origin.device != @name or message.origin.serial <= @outbox.last_serial
+    message.origin.device != @device or message.origin.serial <= @outbox.last_serial
   }
 
   claim @history.has_heard(update)
@@ -216,8 +216,8 @@ pub fn Account.receive(edit self, update: Update) {
   if @outbox.is_empty() { return }
 
   origins = update.messages.map(message => @history.messages.origins[message.id])
-  serials = origins.filter(origin => origin.device == @name).map(origin => origin.serial)
-  prove every origin in origins { origin.device != @name or serials.has(origin.serial) }
+  serials = origins.filter(origin => origin.device == @device).map(origin => origin.serial)
+  prove every origin in origins { origin.device != @device or serials.has(origin.serial) }
   prove every id, origin in @history.messages.origins {
     origins.has(origin) or (old @history).messages.origins.get(id) == origin
   }

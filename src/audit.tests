@@ -27,8 +27,8 @@ pub fn Audit.new() -> Audit { Audit {} }
 // Returns false if the step was refused.
 pub fn Audit.take_step(edit self, step: Step) -> Bool {
   must_work: Bool? = match step {
-    :gesture(name, :unsend) => @model.can_unsend(name)
-    :gesture(name, :act(:edit(id, _) | :delete(id))) => @model.can_amend(name, id)
+    :gesture(device, :unsend) => @model.can_unsend(device)
+    :gesture(device, :act(:edit(id, _) | :delete(id))) => @model.can_amend(device, id)
     else => none
   }
 
@@ -39,35 +39,35 @@ pub fn Audit.take_step(edit self, step: Step) -> Bool {
 
   expect must_work != false
   @model.take_step(step)
-  if step is :gesture(name, :mark_read) {
-    @furthest_read[owner(name)] = max(@furthest(name), @model.last_read(name))
+  if step is :gesture(device, :mark_read) {
+    @furthest_read[owner(device)] = max(@furthest(device), @model.last_read(device))
   }
 
   for packet in arrived { @model.deliver(packet) }
-  if step is :gesture(name, :act(act)) { @record(name, act) }
-  if step is :gesture(name, :unsend) {
-    _ = @posts.remove(@posts.find_last_where(post => post.device == name) else panic("no post"))
+  if step is :gesture(device, :act(act)) { @record(device, act) }
+  if step is :gesture(device, :unsend) {
+    _ = @posts.remove(@posts.find_last_where(post => post.device == device) else panic("no post"))
   }
 
   if step is :plan_fault(_, _, _) { @planned_faults += 1 }
-  for _, device in copy @world.devices {
-    account = device.phone.account
+  for _, node in copy @world.nodes {
+    account = node.phone.account
     @check_rows(account)
     @check_own_posts(account)
     @check_unread(account)
     @check_marker(account)
-    expect player.play(edit @world, :show([account.name])) == @model.screen(account.name)
+    expect player.play(edit @world, :show([account.device])) == @model.screen(account.device)
   }
 
   true
 }
 
-fn Audit.record(edit self, name: Str, act: Act) {
-  @actions.increment(name)
+fn Audit.record(edit self, device: Str, act: Act) {
+  @actions.increment(device)
   match act {
-    :post(text) => @posts.push(Post { device: name, serial: @actions[name], text })
+    :post(text) => @posts.push(Post { device, serial: @actions[device], text })
     :edit(id, _) | :delete(id) => {
-      expect owner(@posts[@find_post(@truth()[id - 1])].device) == owner(name)
+      expect owner(@posts[@find_post(@truth()[id - 1])].device) == owner(device)
     }
   }
 }
@@ -101,11 +101,11 @@ fn Audit.check_rows(edit self, account: Account) {
         bodies = @model.bodies(message.id)
         expect bodies[0] == :posted(@posts[@find_post(message)].text)
         expect bodies.get(age) == message.revision.body
-        expect age >= (@seen.get((account.name, message.id)) else 0)
-        @seen[(account.name, message.id)] = age
+        expect age >= (@seen.get((account.device, message.id)) else 0)
+        @seen[(account.device, message.id)] = age
 
         // No change that the phone has caught up to is missing.
-        expect age + 1 >= @times_changed(message.id, @model.as_of(account.name))
+        expect age + 1 >= @times_changed(message.id, @model.as_of(account.device))
       }
     }
   }
@@ -114,7 +114,7 @@ fn Audit.check_rows(edit self, account: Account) {
 // Rule 3.
 fn Audit.check_own_posts(self, account: Account) {
   rows = timeline.rows(account.history)
-  for post in @posts.filter(post => owner(post.device) == owner(account.name)) {
+  for post in @posts.filter(post => owner(post.device) == owner(account.device)) {
     confirmed = rows.count(row => {
       row is :message(message)
         and message.origin.device == post.device
@@ -122,7 +122,7 @@ fn Audit.check_own_posts(self, account: Account) {
     })
 
     expect confirmed <= 1
-    if post.device != account.name { continue }
+    if post.device != account.device { continue }
 
     pending = account.outbox.actions().count(action => {
       action.serial == post.serial and action.act == :post(post.text)
@@ -134,13 +134,13 @@ fn Audit.check_own_posts(self, account: Account) {
 
 // Rule 4. It rewinds the server's messages to the version that the phone's count is about.
 fn Audit.check_unread(self, account: Account) {
-  version = @model.as_of(account.name)
+  version = @model.as_of(account.device)
   posted = Set.of(@world.server.conversation.log[..version])
   unread = @truth().count(message => {
     posted.has(message.id)
       and not (message.revision.body is :deleted and message.revision.version <= version)
-      and message.id > @model.last_read(account.name)
-      and owner(message.origin.device) != owner(account.name)
+      and message.id > @model.last_read(account.device)
+      and owner(message.origin.device) != owner(account.device)
   })
 
   match account.unread() {
@@ -149,12 +149,12 @@ fn Audit.check_unread(self, account: Account) {
   }
 }
 
-fn Audit.furthest(self, name: Str) -> Int { @furthest_read.get(owner(name)) else 0 }
+fn Audit.furthest(self, device: Str) -> Int { @furthest_read.get(owner(device)) else 0 }
 
 // Rule 7.
 fn Audit.check_marker(edit self, account: Account) {
-  expect (@markers.get(account.name) else 0) <= account.last_read <= @furthest(account.name)
-  @markers[account.name] = account.last_read
+  expect (@markers.get(account.device) else 0) <= account.last_read <= @furthest(account.device)
+  @markers[account.device] = account.last_read
 }
 
 // Brings everything back up, and checks each tick until the phones have caught up. Unlike `heal`,
@@ -162,9 +162,9 @@ fn Audit.check_marker(edit self, account: Account) {
 fn Audit.check_recovery(edit self) {
   for fault in Fault.all { expect @take_step(:set_chance(fault, 0)) }
   _ = @take_step(:restart_server)
-  for name in @world.devices.keys() {
-    _ = @take_step(:restart_phone(name))
-    expect @take_step(:set_online(name, true))
+  for device in @world.nodes.keys() {
+    _ = @take_step(:restart_phone(device))
+    expect @take_step(:set_online(device, true))
   }
 
   // A heartbeat and a retry fit in 30 ticks. Each fault that was planned may cost as many again.
@@ -188,18 +188,18 @@ pub fn Audit.finish(edit self) {
     expect @model.bodies(message.id).last() == message.revision.body
   }
 
-  for name in @world.devices.keys() {
-    expect @truth().filter(message => message.origin.device == name).map(m => m.origin.serial)
-      == @posts.filter(post => post.device == name).map(post => post.serial)
+  for device in @world.nodes.keys() {
+    expect @truth().filter(message => message.origin.device == device).map(m => m.origin.serial)
+      == @posts.filter(post => post.device == device).map(post => post.serial)
 
     for _ in 0..@posts.size {
-      if @world.devices[name].phone.account.history.messages.origins.size == @posts.size { break }
-      expect @take_step(:gesture(name, :scroll))
+      if @world.nodes[device].phone.account.history.messages.origins.size == @posts.size { break }
+      expect @take_step(:gesture(device, :scroll))
     }
 
-    account = @world.devices[name].phone.account
+    account = @world.nodes[device].phone.account
     expect timeline.rows(account.history) == @truth().map(message => timeline.Row.message(message))
     expect account.outbox.is_empty() and account.unread() is :exact(_)
-    expect account.last_read == @furthest(name)
+    expect account.last_read == @furthest(device)
   }
 }

@@ -3,13 +3,13 @@ import ./account { Account }
 import ./protocol { Act, Message }
 import ./stretches { Id, Span }
 import ./timeline { Row }
-import ./world { Device, World }
+import ./world { PhoneNode, World }
 
 // It's there because other messages may turn out to lie above the pending ones.
 const divider = "  --- not yet confirmed ---"
 
-pub fn phone_lines(device: Device) -> List<Text> {
-  spec shown = device.phone.account
+pub fn phone_lines(node: PhoneNode) -> List<Text> {
+  spec shown = node.phone.account
   spec rows = timeline.rows(shown.history)
   spec edits = shown.turned_down_edits()
   spec pending = shown.outbox.actions()
@@ -17,7 +17,7 @@ pub fn phone_lines(device: Device) -> List<Text> {
 
   // Each row, pending action and turned-down edit has one line, in order, and there are no others.
   claim result.size == above_edits + edits.size
-  claim result[0] == heading(device)
+  claim result[0] == heading(node)
   claim every index, row in rows { result[1 + index] == row_line(row, shown) }
   claim if pending.size > 0 { result[1 + rows.size] == divider }
   claim every index, action in pending {
@@ -28,8 +28,8 @@ pub fn phone_lines(device: Device) -> List<Text> {
     result[above_edits + index] == turned_down_line(id, text)
   }
 
-  account = device.phone.account
-  var lines: List<Text> = [heading(device)]
+  account = node.phone.account
+  var lines: List<Text> = [heading(node)]
   for row in timeline.rows(account.history) { lines.push(row_line(row, account)) }
   if not account.outbox.is_empty() { lines.push(divider) }
   for action in account.outbox.actions() { lines.push(pending_line(account.user(), action.act)) }
@@ -37,16 +37,16 @@ pub fn phone_lines(device: Device) -> List<Text> {
   lines
 }
 
-fn heading(device: Device) -> Text {
-  status = if not device.is_running {
+fn heading(node: PhoneNode) -> Text {
+  status = if not node.is_running {
     " (crashed)"
-  } else if device.is_online {
+  } else if node.is_online {
     ""
   } else {
     " (offline)"
   }
 
-  "{device.phone.account.name}{status}: {unread_text(device.phone.account)}"
+  "{node.phone.account.device}{status}: {unread_text(node.phone.account)}"
 }
 
 fn unread_text(account: Account) -> Text {

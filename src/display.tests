@@ -6,7 +6,7 @@ fn after(steps: [Step]) -> World {
   world
 }
 
-fn by(user: Str, act: Act) -> Step { :gesture(user, :act(act)) }
+fn by(device: Str, act: Act) -> Step { :gesture(device, :act(act)) }
 
 test "a timeline marks gaps, amendments and what's pending" {
   world = after([
@@ -27,7 +27,7 @@ test "a timeline marks gaps, amendments and what's pending" {
     by("bob", :delete(5)),
   ])
 
-  expect phone_lines(world.devices["bob"]) == [
+  expect phone_lines(world.nodes["bob"]) == [
     "bob (offline): 1 unread (minimum), as of change 8",
     "  ~~~ gap: #1 to #2 not fetched, 1 change waiting ~~~",
     "  #3 ann (edited): 3",
@@ -49,7 +49,7 @@ test "headings say who has crashed, and how far the user has read" {
     :crash_server,
   ])
 
-  expect phone_lines(world.devices["ann"])[0]
+  expect phone_lines(world.nodes["ann"])[0]
     == "ann (crashed): 0 unread (exact) after #1, as of change 1"
   expect server_lines(world) == ["server (crashed): 1 message, as of change 1", "  #1 ann: one"]
   expect network_line(world)

@@ -6,14 +6,14 @@ import ./network { Percent }
 import ./protocol { PageSize }
 import ./world { World, default_page_size }
 
-pub type Phones = Int where it >= 1, "must be at least 1"
-pub type Devices = Int where it >= 1, "must be at least 1"
+pub type UserCount = Int where it >= 1, "must be at least 1"
+pub type DeviceCount = Int where it >= 1, "must be at least 1"
 pub type Steps = Int where it >= 0, "can't be negative"
 
 pub data Options {
   seed: Int = 1,                            // the same seed gives the same run
-  phones: Phones = 3,                       // how many people chat
-  devices: Devices = 1,                     // how many devices each of them has
+  user_count: UserCount = 3,                // how many people chat
+  devices_per_user: DeviceCount = 1,        // how many devices each of them has
   steps: Steps = 80,                        // how many things happen
   page_size: PageSize = default_page_size,  // messages in a page
   lose: Percent = 20,                       // percent of packets that are lost
@@ -23,9 +23,9 @@ pub data Options {
   script: Bool = false,                     // print the script instead of its timelines
 }
 
-pub Options is cli.Cli
+pub Options is cli.Cli { user_count as "--phones", devices_per_user as "--devices" }
 
-const names: List<Text> = ["ann", "bob", "cy", "dee", "eve", "fay", "gus", "hal"]
+const user_names: List<Text> = ["ann", "bob", "cy", "dee", "eve", "fay", "gus", "hal"]
 
 const phrases: List<Text> = [
   "Lunch at noon?",
@@ -56,25 +56,25 @@ table Move     | weight: F64 {
 // Passes each line of the script to `play`, which has to carry it out in the World. A line is only
 // chosen once those before it have been played, so that it's one that the user could really do.
 pub fn mix<E>(options: Options, edit world: World, play: fn(edit World, Str) fails E) {
-  users = List.filled_by(options.phones, index => {
-    if index < names.size { names[index] } else { "user{index + 1}" }
+  users = List.filled_by(options.user_count, index => {
+    if index < user_names.size { user_names[index] } else { "user{index + 1}" }
   })
 
-  devices = users.flat_map(user => devices_of(user, options.devices))
+  devices = users.flat_map(user => devices_of(user, options.devices_per_user))
 
   play(edit world, "seed {options.seed}")
   play(edit world, "page-size {options.page_size}")
   play(edit world, "chance lose {options.lose}")
   play(edit world, "chance repeat {options.repeat}")
   play(edit world, "chance delay {options.delay}")
-  for name in devices { play(edit world, "join {name}") }
+  for device in devices { play(edit world, "join {device}") }
 
   // This isn't the network's stream of numbers, so that a replay gives the network the same ones.
   var rng = random.stream(options.seed, 1)
   for step in 0..options.steps {
-    name = devices[rng.below(devices.size)]
-    line = recovery(edit rng, world, name)
-      else next_move(edit rng, world, options.devices, name, step + 1)
+    device = devices[rng.below(devices.size)]
+    line = recovery(edit rng, world, device)
+      else next_move(edit rng, world, options.devices_per_user, device, step + 1)
     play(edit world, line)
   }
 
@@ -82,8 +82,8 @@ pub fn mix<E>(options: Options, edit world: World, play: fn(edit World, Str) fai
   if options.heal {
     play(edit world, "note The network heals, and everyone scrolls to the top")
     play(edit world, "heal")
-    for name in devices {
-      while has_gap(world, name) { play(edit world, "{name} scroll") }
+    for device in devices {
+      while has_gap(world, device) { play(edit world, "{device} scroll") }
     }
 
     play(edit world, "show")
@@ -92,51 +92,61 @@ pub fn mix<E>(options: Options, edit world: World, play: fn(edit World, Str) fai
   play(edit world, "show network")
 }
 
-fn devices_of(user: Str, count: Devices) -> List<Text> {
+fn devices_of(user: Str, count: DeviceCount) -> List<Text> {
   List.filled_by(count, index => if index == 0 { Text(user) } else { "{user}/{index + 1}" })
 }
 
 // Sometimes brings back whatever is down. Until then, a crashed phone can't do anything.
-fn recovery(edit rng: random.Rng, world: World, name: Str) -> Text? {
-  device = world.devices[name]
+fn recovery(edit rng: random.Rng, world: World, device: Str) -> Text? {
+  node = world.nodes[device]
   if not world.is_server_running and rng.chance(0.3) { return "server restart" }
-  if not device.is_running {
-    return if rng.chance(0.6) { "{name} restart" } else { "wait 1" }
+  if not node.is_running {
+    return if rng.chance(0.6) { "{device} restart" } else { "wait 1" }
   }
 
-  if not device.is_online and rng.chance(0.2) { return "{name} online" }
+  if not node.is_online and rng.chance(0.2) { return "{device} online" }
   none
 }
 
 // Texts end with the step's number, so that a reader can tell them apart.
-fn next_move(edit rng: random.Rng, world: World, devices: Devices, name: Str, step: Int) -> Text {
+fn next_move(
+  edit rng: random.Rng,
+  world: World,
+  devices_per_user: DeviceCount,
+  device: Str,
+  step: Int,
+) -> Text {
   text = "{phrases[rng.below(phrases.size)]} ({step})"
-  newest = world.devices[name].phone.account.history.latest.newest
+  newest = world.nodes[device].phone.account.history.latest.newest
   move =
     Move.all[rng.weighted(Move.all.map(each_move => each_move.weight)) else panic("no weights")]
   match move {
-    :edit if choose_amendable(edit rng, world, devices) is some((editor, id)) =>
+    :edit if choose_amendable(edit rng, world, devices_per_user) is some((editor, id)) =>
       "{editor} edit #{id} {text}"
-    :delete if choose_amendable(edit rng, world, devices) is some((editor, id)) =>
+    :delete if choose_amendable(edit rng, world, devices_per_user) is some((editor, id)) =>
       "{editor} delete #{id}"
-    :jump if newest > 0 => "{name} jump #{rng.between(1, newest)}"
+    :jump if newest > 0 => "{device} jump #{rng.between(1, newest)}"
     :crash_server if world.is_server_running => "server crash"
-    :post | :edit | :delete => "{name} post {text}"
-    :scroll | :jump => "{name} scroll"
-    :mark_read => "{name} read"
-    :go_offline => "{name} offline"
-    :crash => "{name} crash"
+    :post | :edit | :delete => "{device} post {text}"
+    :scroll | :jump => "{device} scroll"
+    :mark_read => "{device} read"
+    :go_offline => "{device} offline"
+    :crash => "{device} crash"
     :wait | :crash_server => "wait {rng.between(1, 8)}"
   }
 }
 
 // Picks a message, and returns one of its author's devices that could amend it now, and its
 // number.
-fn choose_amendable(edit rng: random.Rng, world: World, devices: Devices) -> (Text, Int)? {
+fn choose_amendable(
+  edit rng: random.Rng,
+  world: World,
+  devices_per_user: DeviceCount,
+) -> (Text, Int)? {
   message = try rng.choice(world.server.conversation.messages)
-  editors = devices_of(message.origin.author(), devices).filter(name => {
-    device = world.devices[name]
-    device.is_running and device.phone.account.refusal_to_amend(message.id) is none
+  editors = devices_of(message.origin.author(), devices_per_user).filter(device => {
+    node = world.nodes[device]
+    node.is_running and node.phone.account.refusal_to_amend(message.id) is none
   })
 
   // With no choice to make, it draws no number.
@@ -144,7 +154,7 @@ fn choose_amendable(edit rng: random.Rng, world: World, devices: Devices) -> (Te
   (try rng.choice(editors), message.id)
 }
 
-fn has_gap(world: World, name: Str) -> Bool {
-  history = world.devices[name].phone.account.history
+fn has_gap(world: World, device: Str) -> Bool {
+  history = world.nodes[device].phone.account.history
   history.messages.stretches.newest_gap(history.latest.newest) is not none
 }

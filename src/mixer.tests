@@ -20,13 +20,13 @@ test "a run has every kind of move" {
 }
 
 test "each person's devices join in order, and all of them act and fail" {
-  lines = script_for(Options { phones: 2, devices: 3, steps: 1500 })
+  lines = script_for(Options { user_count: 2, devices_per_user: 3, steps: 1500 })
   expect lines.filter_map(line => line.strip_prefix("join "))
     == ["ann", "ann/2", "ann/3", "bob", "bob/2", "bob/3"]
 
   for word in ["post", "edit", "delete", "scroll", "jump", "read", "offline", "crash"] {
     expect ["ann", "ann/2", "bob/3"].all(
-      name => lines.any(line => line.starts_with("{name} {word}"))
+      device => lines.any(line => line.starts_with("{device} {word}"))
     )
   }
 }
@@ -34,8 +34,8 @@ test "each person's devices join in order, and all of them act and fail" {
 // The mixer numbers its texts, so by itself it never says anything twice.
 fn saying_ok(step: Step) -> Step {
   match step {
-    :gesture(user, :act(:post(_))) => :gesture(user, :act(:post("ok")))
-    :gesture(user, :act(:edit(id, _))) => :gesture(user, :act(:edit(id, "ok")))
+    :gesture(device, :act(:post(_))) => :gesture(device, :act(:post("ok")))
+    :gesture(device, :act(:edit(id, _))) => :gesture(device, :act(:edit(id, "ok")))
     else => step
   }
 }
@@ -62,7 +62,7 @@ test "the rules hold throughout long runs" {
   seed = if repeats_itself { each(0, 4, 8) } else { each(0..12) }
   options = Options {
     seed,
-    phones: 2 + seed % 3,
+    user_count: 2 + seed % 3,
     steps: 150,
     page_size: 1 + seed / 3,
     lose,
@@ -77,11 +77,11 @@ test "the rules hold throughout long runs with several devices each" {
   set_time_limit(120s)
   (lose, repeat, delay) = each((0, 0, 0), (20, 10, 15), (60, 50, 50), (0, 100, 0), (0, 0, 100))
   seed = each(0..8)
-  (phones, devices) = if seed % 2 == 0 { (1, 3) } else { (2, 2) }
+  (user_count, devices_per_user) = if seed % 2 == 0 { (1, 3) } else { (2, 2) }
   options = Options {
     seed,
-    phones,
-    devices,
+    user_count,
+    devices_per_user,
     steps: 150,
     page_size: 1 + seed / 2,
     lose,

@@ -8,7 +8,7 @@ import ./world { Gesture, Step }
 // A post, an edit or a deletion that the server has carried out.
 data Event { id: Int, device: Text, serial: Int, body: Body }
 
-data Device {
+data DeviceState {
   acts: List<Act> = [],
   heard_before: List<Map<Int, Int>> = [],  // What `heard` was at each of the acts.
   taken_back: Set<Int> = Set(),
@@ -31,7 +31,7 @@ data Device {
 
 pub type Model {
   events: List<Event> = [],
-  devices: Map<Text, Device> = Map(),
+  states: Map<Text, DeviceState> = Map(),
   markers: Map<Text, Int> = Map(),
   page_size: Int = 3,
 }
@@ -45,26 +45,26 @@ pub fn Model.bodies(self, id: Int) -> List<Body> {
   @events.filter(event => event.id == id).map(event => event.body)
 }
 
-pub fn Model.as_of(self, name: Str) -> Int { @devices[name].as_of }
+pub fn Model.as_of(self, device: Str) -> Int { @states[device].as_of }
 
-pub fn Model.last_read(self, name: Str) -> Int { @devices[name].last_read }
+pub fn Model.last_read(self, device: Str) -> Int { @states[device].last_read }
 
 // The furthest marker that any of this device's user's syncs has brought to the server.
-fn Model.marker(self, name: Str) -> Int { @markers.get(owner(name)) else 0 }
+fn Model.marker(self, device: Str) -> Int { @markers.get(owner(device)) else 0 }
 
 // Whether the user has scrolled or jumped to a message that hasn't come.
-fn Model.is_waiting(self, name: Str) -> Bool {
-  @devices[name].wanted.any(id => not @devices[name].fetched.has(id))
+fn Model.is_waiting(self, device: Str) -> Bool {
+  @states[device].wanted.any(id => not @states[device].fetched.has(id))
 }
 
 // Whether every phone has heard of every change, has its user's marker, and has nothing left to
 // send or to fetch.
 pub fn Model.is_settled(self) -> Bool {
-  @devices.all((name, device) => {
-    device.as_of == @events.size
-      and device.last_read == @marker(name)
-      and @pending(name).is_empty()
-      and not @is_waiting(name)
+  @states.all((device, state) => {
+    state.as_of == @events.size
+      and state.last_read == @marker(device)
+      and @pending(device).is_empty()
+      and not @is_waiting(device)
   })
 }
 
@@ -74,61 +74,61 @@ fn Model.newest_at(self, version: Int) -> Int {
 
 pub fn Model.take_step(edit self, step: Step) {
   match step {
-    :join(name) => @devices[name] = Device {}
-    :gesture(name, gesture) => @make_gesture(name, gesture)
-    :set_online(name, is_online) => @devices[name].is_online = is_online
-    :crash_phone(name) => {
-      @devices[name].is_running = false
-      @devices[name].wanted = []
+    :join(device) => @states[device] = DeviceState {}
+    :gesture(device, gesture) => @make_gesture(device, gesture)
+    :set_online(device, is_online) => @states[device].is_online = is_online
+    :crash_phone(device) => {
+      @states[device].is_running = false
+      @states[device].wanted = []
     }
-    :restart_phone(name) => @devices[name].is_running = true
+    :restart_phone(device) => @states[device].is_running = true
     :set_page_size(size) => @page_size = size
-    :heal => for _, edit device in @devices { (device.is_online, device.is_running) = (true, true) }
+    :heal => for _, edit state in @states { (state.is_online, state.is_running) = (true, true) }
     else => {}
   }
 
-  for _, edit device in @devices {
-    if device.is_online and device.is_running { device.acts_when_connected = device.acts.size }
+  for _, edit state in @states {
+    if state.is_online and state.is_running { state.acts_when_connected = state.acts.size }
   }
 }
 
 // Whether an unsend has to work now. It's none if the message may be waiting behind a full batch.
-pub fn Model.can_unsend(self, name: Str) -> Bool? {
-  device = @devices[name]
-  serial = @pending_posts(name).last() else return false
-  if not device.is_running { return false }
-  if serial > device.acts_when_connected { return true }
+pub fn Model.can_unsend(self, device: Str) -> Bool? {
+  state = @states[device]
+  serial = @pending_posts(device).last() else return false
+  if not state.is_running { return false }
+  if serial > state.acts_when_connected { return true }
   if serial <= 50 { false } else { none }
 }
 
 // Whether an edit or a deletion of this message has to work now.
-pub fn Model.can_amend(self, name: Str, id: Int) -> Bool {
-  device = @devices[name]
-  if not device.is_running or not device.fetched.has(id) { return false }
-  shown = @events[device.heard[id] - 1]
-  owner(shown.device) == owner(name)
+pub fn Model.can_amend(self, device: Str, id: Int) -> Bool {
+  state = @states[device]
+  if not state.is_running or not state.fetched.has(id) { return false }
+  shown = @events[state.heard[id] - 1]
+  owner(shown.device) == owner(device)
     and shown.body is not :deleted
-    and not device.acts.has(:delete(id))
+    and not state.acts.has(:delete(id))
 }
 
-fn Model.make_gesture(edit self, name: Str, gesture: Gesture) {
-  newest = @newest_at(@devices[name].latest)
-  newest_post = @pending_posts(name).last()
-  edit device = @devices[name]
-  missing = List.filled_by(newest, index => index + 1).filter(id => not device.fetched.has(id))
+fn Model.make_gesture(edit self, device: Str, gesture: Gesture) {
+  newest = @newest_at(@states[device].latest)
+  newest_post = @pending_posts(device).last()
+  edit state = @states[device]
+  missing = List.filled_by(newest, index => index + 1).filter(id => not state.fetched.has(id))
   match gesture {
     :act(act) => {
-      device.acts.push(act)
-      device.heard_before.push(device.heard)
-      if act is :edit(id, _) | :delete(id) { _ = device.notices.swap_remove(id) }
+      state.acts.push(act)
+      state.heard_before.push(state.heard)
+      if act is :edit(id, _) | :delete(id) { _ = state.notices.swap_remove(id) }
     }
-    :unsend => _ = device.taken_back.add(newest_post else panic("no message was pending"))
+    :unsend => _ = state.taken_back.add(newest_post else panic("no message was pending"))
     :mark_read => {
-      device.last_read = newest
-      device.notices.clear()
+      state.last_read = newest
+      state.notices.clear()
     }
-    :scroll => device.wanted = page_from(missing.last() else 0, -1, missing, @page_size)
-    :jump(id) => device.wanted = page_from(id, 1, missing, @page_size)
+    :scroll => state.wanted = page_from(missing.last() else 0, -1, missing, @page_size)
+    :jump(id) => state.wanted = page_from(id, 1, missing, @page_size)
   }
 }
 
@@ -146,59 +146,59 @@ pub fn Model.deliver(edit self, packet: Packet) {
   match packet.payload {
     :to_server(:send(actions)) => for action in actions { @carry_out(packet.device, action.serial) }
     :to_server(:sync(_, _, _, last_read)) => {
-      expect last_read <= @devices[packet.device].last_read
+      expect last_read <= @states[packet.device].last_read
       @markers[owner(packet.device)] = max(@marker(packet.device), last_read)
     }
     :to_server(:fetch(_)) => {}
     :to_phone(reply) => {
       if reply is :news(_, last_read, _) | :marker(last_read, _) {
         expect last_read <= @marker(packet.device)
-        @devices[packet.device].last_read = max(@devices[packet.device].last_read, last_read)
+        @states[packet.device].last_read = max(@states[packet.device].last_read, last_read)
       }
 
-      edit device = @devices[packet.device]
-      device.hear(reply.update())
-      if reply is :ack(serial, _, _) { device.acknowledge(serial) }
-      for id in device.notices.keys() {
-        if @events[device.heard[id] - 1].body is :deleted { _ = device.notices.swap_remove(id) }
+      edit state = @states[packet.device]
+      state.hear(reply.update())
+      if reply is :ack(serial, _, _) { state.acknowledge(serial) }
+      for id in state.notices.keys() {
+        if @events[state.heard[id] - 1].body is :deleted { _ = state.notices.swap_remove(id) }
       }
     }
   }
 }
 
-fn Model.carry_out(edit self, name: Str, serial: Int) {
+fn Model.carry_out(edit self, device: Str, serial: Int) {
   // Nothing that was taken back ever reaches the server, which doesn't wait for it.
-  expect not @devices[name].taken_back.has(serial)
-  var next = @devices[name].carried_out + 1
-  while @devices[name].taken_back.has(next) { next += 1 }
+  expect not @states[device].taken_back.has(serial)
+  var next = @states[device].carried_out + 1
+  while @states[device].taken_back.has(next) { next += 1 }
   if serial != next { return }
-  @devices[name].carried_out = serial
-  (id, body) = match @devices[name].acts[serial - 1] {
+  @states[device].carried_out = serial
+  (id, body) = match @states[device].acts[serial - 1] {
     :post(text) => (@newest_at(@events.size) + 1, Body.posted(text))
     :edit(id, text) => (id, Body.edited(text))
     :delete(id) => (id, Body.deleted)
   }
 
   if not @events.any(event => event.id == id and event.body is :deleted) {
-    if body is :edited(_) and @clashes(name, serial, id) {
-      _ = @devices[name].turned_down.add(serial)
+    if body is :edited(_) and @clashes(device, serial, id) {
+      _ = @states[device].turned_down.add(serial)
     } else {
-      @events.push(Event { id, device: name, serial, body })
+      @events.push(Event { id, device, serial, body })
     }
   }
 
   last = @events.find_last_where(event => event.id == id) else panic("no such message")
-  @devices[name].came_out[serial] = last + 1
+  @states[device].came_out[serial] = last + 1
 }
 
 // Whether another device has made any edit that this one hadn't heard of when it made this act.
-fn Model.clashes(self, name: Str, serial: Int, id: Int) -> Bool {
-  unheard = @events[@devices[name].heard_before[serial - 1][id]..]
-  unheard.any(event => event.id == id and event.body is :edited(_) and event.device != name)
+fn Model.clashes(self, device: Str, serial: Int, id: Int) -> Bool {
+  unheard = @events[@states[device].heard_before[serial - 1][id]..]
+  unheard.any(event => event.id == id and event.body is :edited(_) and event.device != device)
 }
 
 // It stops at the first edit or deletion whose outcome wouldn't be on the screen.
-fn Device.acknowledge(edit self, last: Int) {
+fn DeviceState.acknowledge(edit self, last: Int) {
   for serial in @acknowledged + 1..=last {
     if @acts[serial - 1] is :edit(id, _) | :delete(id) {
       later = @acts[serial..]
@@ -214,7 +214,7 @@ fn Device.acknowledge(edit self, last: Int) {
   }
 }
 
-fn Device.hear(edit self, update: Update) {
+fn DeviceState.hear(edit self, update: Update) {
   @latest = max(@latest, update.head.version)
   if update.since <= @as_of { @as_of = max(@as_of, update.head.version) }
   @fetched.extend(update.messages.map(message => message.id))
@@ -223,15 +223,15 @@ fn Device.hear(edit self, update: Update) {
   for (id, version) in versions { @heard[id] = max(@heard.get(id) else 0, version) }
 }
 
-// Returns the lines that `show` should print for a user.
-pub fn Model.screen(self, name: Str) -> List<Text> {
-  var lines: List<Text> = [@heading(name)]
-  lines.append(@timeline(@devices[name]))
-  pending = @pending(name)
+// Returns the lines that `show` should print for a device.
+pub fn Model.screen(self, device: Str) -> List<Text> {
+  var lines: List<Text> = [@heading(device)]
+  lines.append(@timeline(@states[device]))
+  pending = @pending(device)
   if not pending.is_empty() { lines.push("  --- not yet confirmed ---") }
   lines.append(pending)
   for id in 1..=@events.size {
-    if @devices[name].notices.get(id) is some(text) {
+    if @states[device].notices.get(id) is some(text) {
       lines.push("  ! edit of #{id} turned down: {text}")
     }
   }
@@ -240,40 +240,40 @@ pub fn Model.screen(self, name: Str) -> List<Text> {
   lines
 }
 
-fn Model.heading(self, name: Str) -> Text {
-  device = @devices[name]
-  var count = 0, is_exact = device.as_of == device.latest
-  for id in device.last_read + 1..=@newest_at(device.as_of) {
-    if device.fetched.has(id) {
-      event = @events[device.heard[id] - 1]
-      if owner(event.device) != owner(name) and event.body is not :deleted { count += 1 }
+fn Model.heading(self, device: Str) -> Text {
+  state = @states[device]
+  var count = 0, is_exact = state.as_of == state.latest
+  for id in state.last_read + 1..=@newest_at(state.as_of) {
+    if state.fetched.has(id) {
+      event = @events[state.heard[id] - 1]
+      if owner(event.device) != owner(device) and event.body is not :deleted { count += 1 }
     } else {
       is_exact = false
     }
   }
 
-  status = match (device.is_running, device.is_online) {
+  status = match (state.is_running, state.is_online) {
     (false, _) => " (crashed)"
     (true, false) => " (offline)"
     (true, true) => ""
   }
 
   label = if is_exact { "exact" } else { "minimum" }
-  marker = if device.last_read == 0 { "" } else { " after #{device.last_read}" }
-  "{name}{status}: {count} unread ({label}){marker}, as of change {device.as_of}"
+  marker = if state.last_read == 0 { "" } else { " after #{state.last_read}" }
+  "{device}{status}: {count} unread ({label}){marker}, as of change {state.as_of}"
 }
 
-fn Model.timeline(self, device: Device) -> List<Text> {
+fn Model.timeline(self, state: DeviceState) -> List<Text> {
   var lines = List<Text>()
-  ids = List.filled_by(@newest_at(device.latest), index => index + 1)
-  for run in ids.chunks_by(id => device.fetched.has(id)) {
-    if device.fetched.has(run[0]) {
-      for id in run { lines.push(@events[device.heard[id] - 1].line()) }
+  ids = List.filled_by(@newest_at(state.latest), index => index + 1)
+  for run in ids.chunks_by(id => state.fetched.has(id)) {
+    if state.fetched.has(run[0]) {
+      for id in run { lines.push(@events[state.heard[id] - 1].line()) }
       continue
     }
 
     span = if run.size == 1 { "#{run[0]}" } else { "#{run[0]} to #{run[run.size - 1]}" }
-    waiting = match run.count(id => device.heard.has(id)) {
+    waiting = match run.count(id => state.heard.has(id)) {
       0 => ""
       1 => ", 1 change waiting"
       count => ", {count} changes waiting"
@@ -294,29 +294,29 @@ fn Event.line(self) -> Text {
 }
 
 // Returns the serials of a device's messages that are neither confirmed nor taken back.
-fn Model.pending_posts(self, name: Str) -> List<Int> {
-  device = @devices[name]
+fn Model.pending_posts(self, device: Str) -> List<Int> {
+  state = @states[device]
   var confirmed = Set<Int>()
   for event in @events {
-    if event.device == name and device.fetched.has(event.id) { _ = confirmed.add(event.serial) }
+    if event.device == device and state.fetched.has(event.id) { _ = confirmed.add(event.serial) }
   }
 
-  List.filled_by(device.acts.size, index => index + 1).filter(serial => {
-    device.acts[serial - 1] is :post(_)
+  List.filled_by(state.acts.size, index => index + 1).filter(serial => {
+    state.acts[serial - 1] is :post(_)
       and not confirmed.has(serial)
-      and not device.taken_back.has(serial)
+      and not state.taken_back.has(serial)
   })
 }
 
-fn Model.pending(self, name: Str) -> List<Text> {
-  device = @devices[name]
-  posts = @pending_posts(name)
+fn Model.pending(self, device: Str) -> List<Text> {
+  state = @states[device]
+  posts = @pending_posts(device)
   var lines = List<Text>()
-  for index, act in device.acts {
+  for index, act in state.acts {
     match act {
-      :post(text) => if posts.has(index + 1) { lines.push("  {owner(name)}: {text}") }
-      :edit(id, _) => if index >= device.acknowledged { lines.push("  editing #{id}") }
-      :delete(id) => if index >= device.acknowledged { lines.push("  deleting #{id}") }
+      :post(text) => if posts.has(index + 1) { lines.push("  {owner(device)}: {text}") }
+      :edit(id, _) => if index >= state.acknowledged { lines.push("  editing #{id}") }
+      :delete(id) => if index >= state.acknowledged { lines.push("  deleting #{id}") }
     }
   }
 

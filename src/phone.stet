@@ -30,7 +30,7 @@ pub type Phone { pub readonly account: Account, session: Session = Session {} }
   }
   claim every method except [unsend] {
     every post in old @account.outbox.posts {
-      @account.outbox.posts.has(post) or holds_copy(@account.history, @account.name, post.serial)
+      @account.outbox.posts.has(post) or holds_copy(@account.history, @account.device, post.serial)
     }
   }
 
@@ -60,7 +60,7 @@ pub type Phone { pub readonly account: Account, session: Session = Session {} }
       or (@session.wanted is none and old @session.wanted is some(page) and @holds_all(page))
   }
 
-pub fn Phone.new(name: Str) -> Phone { Phone { account: Account.new(name) } }
+pub fn Phone.new(device: Str) -> Phone { Phone { account: Account.new(device) } }
 
 pub fn Phone.crash(edit self) { @session = Session {} }
 

@@ -7,26 +7,27 @@ import ./world { World }
 pub fn play(edit world: World, command: Command) -> List<Text> {
   match command {
     :step(step) => world.take_step(step)
-    :chatter(name, count) => {
-      _ = world.device(name)
+    :chatter(device, count) => {
+      _ = world.node(device)
       for index in 0..count {
-        world.take_step(:gesture(name, :act(:post("chatter {index + 1} of {count}"))))
+        world.take_step(:gesture(device, :act(:post("chatter {index + 1} of {count}"))))
       }
     }
-    :show(names) => return show(world, if names.is_empty() { world.devices.keys() } else { names })
+    :show(targets) =>
+      return show(world, if targets.is_empty() { world.nodes.keys() } else { targets })
     :note(text) => return ["== {text}", ""]
   }
 
   []
 }
 
-fn show(world: World, names: [Text]) -> List<Text> {
+fn show(world: World, targets: [Text]) -> List<Text> {
   var lines = List<Text>()
-  for name in names {
-    match name {
+  for target in targets {
+    match target {
       "server" => lines.append(display.server_lines(world))
       "network" => lines.push(display.network_line(world))
-      else => lines.append(display.phone_lines(world.device(name)))
+      else => lines.append(display.phone_lines(world.node(target)))
     }
 
     lines.push("")

@@ -1,5 +1,6 @@
 // What the server and the phones say to each other, and the words that all the code uses for it.
 //
+// A `user` is a person's name, such as "ann", and a `device` is a device's, such as "ann/laptop".
 // A *change* is a post, an edit or a deletion. An *amendment* is an edit or a deletion.
 import ./stretches { Id, Span }
 

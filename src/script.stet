@@ -6,8 +6,8 @@ import ./world { Step }
 
 pub type Command =
   | step(Step)
-  | chatter(name: Text, count: Int)
-  | show(names: List<Text>)  // With no names, it shows every phone.
+  | chatter(device: Text, count: Int)
+  | show(targets: List<Text>)  // Devices, "server" or "network". With none, it shows every phone.
   | note(Text)
 
 pub data BadLine { reason: Text }
@@ -25,19 +25,19 @@ pub fn parse(line: Str) -> Command? {
   match words {
     ["show", ..] => :show(words[1..].map(word => Text(word)))
     ["note", ..] => :note(text_after(line, 1))
-    [name, "chatter", count] if not keywords.has(name) => :chatter(name, parse_count(count))
-    [name, ..] if not keywords.has(name) => :step(parse_device_step(name, words[1..], line))
+    [device, "chatter", count] if not keywords.has(device) => :chatter(device, parse_count(count))
+    [device, ..] if not keywords.has(device) => :step(parse_device_step(device, words[1..], line))
     else => :step(parse_world_step(words))
   }
 }
 
 fn parse_world_step(words: [Str]) -> Step {
   match words {
-    ["join", name] => {
-      if keywords.has(name) or name.starts_with("#") { bad("{name} can't be a user's name") }
-      parts = name.split('/').list()
-      if parts.size > 2 or parts.has("") { bad("expected NAME or NAME/DEVICE, not {name}") }
-      :join(name)
+    ["join", device] => {
+      if keywords.has(device) or device.starts_with("#") { bad("{device} can't be a user's name") }
+      parts = device.split('/').list()
+      if parts.size > 2 or parts.has("") { bad("expected NAME or NAME/DEVICE, not {device}") }
+      :join(device)
     }
     ["server", "crash"] => :crash_server
     ["server", "restart"] => :restart_server
@@ -51,9 +51,8 @@ fn parse_world_step(words: [Str]) -> Step {
       Fault.from_name(fault) else bad("expected lose, repeat or delay, not {fault}"),
       Percent.of(parse_count(percent)) else bad("a chance is from 0 to 100"),
     )
-    [word, name, kind] if Fault.from_name(word) is some(fault) => {
-      kinds = Kind.all.map(each_kind => each_kind.name).join(", ")
-      :plan_fault(fault, name, Kind.from_name(kind) else bad("expected one of {kinds}, not {kind}"))
+    [word, device, kind] if Fault.from_name(word) is some(fault) => {
+      :plan_fault(fault, device, parse_kind(kind))
     }
     else => bad("expected {usage(words[0])}")
   }
@@ -71,21 +70,21 @@ table usage(keyword: Str) -> Str {
   else        => "a fault, a name and a kind of packet, as in: lose ann ack"
 }
 
-fn parse_device_step(name: Str, words: [Str], line: Str) -> Step {
+fn parse_device_step(device: Str, words: [Str], line: Str) -> Step {
   match words {
-    ["post", _, ..] => :gesture(name, :act(:post(text_after(line, 2))))
-    ["edit", id, _, ..] => :gesture(name, :act(:edit(parse_id(id), text_after(line, 3))))
-    ["delete", id] => :gesture(name, :act(:delete(parse_id(id))))
-    ["unsend"] => :gesture(name, :unsend)
-    ["scroll"] => :gesture(name, :scroll)
-    ["jump", id] => :gesture(name, :jump(parse_id(id)))
-    ["read"] => :gesture(name, :mark_read)
-    ["online"] => :set_online(name, true)
-    ["offline"] => :set_online(name, false)
-    ["crash"] => :crash_phone(name)
-    ["restart"] => :restart_phone(name)
+    ["post", _, ..] => :gesture(device, :act(:post(text_after(line, 2))))
+    ["edit", id, _, ..] => :gesture(device, :act(:edit(parse_id(id), text_after(line, 3))))
+    ["delete", id] => :gesture(device, :act(:delete(parse_id(id))))
+    ["unsend"] => :gesture(device, :unsend)
+    ["scroll"] => :gesture(device, :scroll)
+    ["jump", id] => :gesture(device, :jump(parse_id(id)))
+    ["read"] => :gesture(device, :mark_read)
+    ["online"] => :set_online(device, true)
+    ["offline"] => :set_online(device, false)
+    ["crash"] => :crash_phone(device)
+    ["restart"] => :restart_phone(device)
     else => bad(
-      "after {name}, expected post TEXT, chatter COUNT, edit #N TEXT, delete #N, unsend, scroll, "
+      "after {device}, expected post TEXT, chatter COUNT, edit #N TEXT, delete #N, unsend, scroll, "
         + "jump #N, read, offline, online, crash or restart"
     )
   }
@@ -104,6 +103,11 @@ fn parse_count(word: Str) -> Int {
   count = word.to_int() else bad("expected a whole number, not {word}")
   if count < 0 { bad("expected 0 or more, not {word}") }
   count
+}
+
+fn parse_kind(word: Str) -> Kind {
+  kinds = Kind.all.map(kind => kind.name).join(", ")
+  Kind.from_name(word) else bad("expected one of {kinds}, not {word}")
 }
 
 fn parse_id(word: Str) -> Id {

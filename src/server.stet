@@ -214,7 +214,7 @@ fn Server.move_marker(edit self, device: Str, last_read: Size) -> List<Outgoing>
 
   @markers[user] = last_read
   push = Reply.marker(last_read, @update(@conversation.head().version, []))
-  for name in @connected {
+  for connected_device in @connected {
     invariant every other in @connected {
       _rest.has(other)
         or other == device
@@ -222,7 +222,9 @@ fn Server.move_marker(edit self, device: Str, last_read: Size) -> List<Outgoing>
         or any sent in pushes { sent.to == other }
     }
 
-    if name != device and user_of(name) == user { pushes.push(Outgoing { to: name, reply: push }) }
+    if connected_device != device and user_of(connected_device) == user {
+      pushes.push(Outgoing { to: connected_device, reply: push })
+    }
   }
 
   pushes
@@ -258,12 +260,14 @@ fn Server.carry_out(edit self, device: Str, actions: [Action]) -> List<Outgoing>
   if after == before { return outgoing }
 
   push = Reply.push(@update(before.version, @messages_after(before.newest, after.newest)))
-  for name in @connected {
+  for connected_device in @connected {
     invariant every other in @connected {
       _rest.has(other) or other == device or any sent in outgoing { sent.to == other }
     }
 
-    if name != device { outgoing.push(Outgoing { to: name, reply: push }) }
+    if connected_device != device {
+      outgoing.push(Outgoing { to: connected_device, reply: push })
+    }
   }
 
   outgoing

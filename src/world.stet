@@ -14,26 +14,27 @@ import ./unread { agrees_with_past, true_count }
 pub type Gesture = act(Act) | unsend | scroll | jump(Id) | mark_read
 
 pub type Step =
-  | join(name: Text)
-  | gesture(name: Text, Gesture)
-  | set_online(name: Text, Bool)
-  | crash_phone(name: Text)
-  | restart_phone(name: Text)
+  | join(device: Text)
+  | gesture(device: Text, Gesture)
+  | set_online(device: Text, Bool)
+  | crash_phone(device: Text)
+  | restart_phone(device: Text)
   | crash_server
   | restart_server
   | set_page_size(PageSize)
   | set_seed(Int)
   | set_chance(Fault, Percent)
-  | plan_fault(Fault, name: Text, Kind)
+  | plan_fault(Fault, device: Text, Kind)
   | wait(ticks: Tick)
   | heal
 
 // Why a step can't be taken. A step that's refused changes nothing.
 pub data Refused { reason: Text }
 
-pub data Device { phone: Phone, is_online: Bool = true, is_running: Bool = true }
+// A phone as the simulator runs it.
+pub data PhoneNode { phone: Phone, is_online: Bool = true, is_running: Bool = true }
 
-fn Device.is_connected(self) -> Bool { @is_online and @is_running }
+fn PhoneNode.is_connected(self) -> Bool { @is_online and @is_running }
 
 pub const default_page_size = 3
 
@@ -41,7 +42,7 @@ pub type World {
   pub readonly now: Tick = 0,
   pub readonly server: Server = Server.new(),
   pub readonly is_server_running: Bool = true,
-  pub readonly devices: Map<Text, Device> = Map(),
+  pub readonly nodes: Map<Text, PhoneNode> = Map(),  // One for each device.
   pub readonly network: Network = Network.new(),
   pub readonly crashes: Int = 0,
   arrivals: List<Packet>? = none,  // Only kept during a traced step.
@@ -54,14 +55,14 @@ pub type World {
     if @network.carries(packet) { is_true(packet, @server.conversation.past) }
   }
 
-  claim every name, device in @devices { device.phone.account.name == name }
-  claim every _, device in @devices {
-    device.phone.account.history.follows(@server.conversation.past)
+  claim every device, node in @nodes { node.phone.account.device == device }
+  claim every _, node in @nodes {
+    node.phone.account.history.follows(@server.conversation.past)
   }
 
   // Rule 7: no marker is past the furthest that its user has read, and none moves back.
-  claim every name, device in @devices {
-    device.phone.account.last_read <= (@furthest_read.get(user_of(name)) else 0)
+  claim every device, node in @nodes {
+    node.phone.account.last_read <= (@furthest_read.get(user_of(device)) else 0)
   }
 
   claim every user, last_read in @server.markers { last_read <= (@furthest_read.get(user) else 0) }
@@ -69,39 +70,39 @@ pub type World {
     if @network.carries(packet) { was_read(packet, @furthest_read) }
   }
 
-  claim every method except [device] {
-    every name, was in old @devices {
-      @devices.get(name) is some(device)
-        and device.phone.account.last_read >= was.phone.account.last_read
+  claim every method except [node] {
+    every device, was in old @nodes {
+      @nodes.get(device) is some(node)
+        and node.phone.account.last_read >= was.phone.account.last_read
     }
   }
 
   // Rule 9: neither the network nor the server ever has a message that was taken back.
   claim every packet: Packet {
-    if @network.carries(packet) { holds_only_sent(packet, @devices) }
+    if @network.carries(packet) { holds_only_sent(packet, @nodes) }
   }
 
   claim every message in @server.conversation.messages {
-    was_sent(message.origin.device, message.origin.serial, @devices)
+    was_sent(message.origin.device, message.origin.serial, @nodes)
   }
 
-  claim every method except [device] {
-    every name, was in old @devices {
+  claim every method except [node] {
+    every device, was in old @nodes {
       every serial: Int {
         if was.phone.account.outbox.taken_back.has(serial) {
-          @devices.get(name) is some(device) and device.phone.account.outbox.taken_back.has(serial)
+          @nodes.get(device) is some(node) and node.phone.account.outbox.taken_back.has(serial)
         }
       }
     }
   }
 
-spec fn was_sent(name: Str, serial: Int, devices: Map<Text, Device>) -> Bool {
-  devices.get(name) is some(device) and device.phone.account.outbox.has_sent(serial)
+spec fn was_sent(device: Str, serial: Int, nodes: Map<Text, PhoneNode>) -> Bool {
+  nodes.get(device) is some(node) and node.phone.account.outbox.has_sent(serial)
 }
 
-spec fn holds_only_sent(packet: Packet, devices: Map<Text, Device>) -> Bool {
+spec fn holds_only_sent(packet: Packet, nodes: Map<Text, PhoneNode>) -> Bool {
   :to_server(:send(actions)) = packet.payload else return true
-  every action in actions { was_sent(packet.device, action.serial, devices) }
+  every action in actions { was_sent(packet.device, action.serial, nodes) }
 }
 
 // Whether the marker in a packet, if it has one, is no further than its user has read.
@@ -120,8 +121,8 @@ spec fn is_true(packet: Packet, past: Past) -> Bool {
 
 pub fn World.new() -> World { World {} }
 
-pub fn World.device(self, name: Str) -> edit Device fails Refused {
-  @devices.get(name) else fail Refused { reason: "{name} hasn't joined" }
+pub fn World.node(self, device: Str) -> edit PhoneNode fails Refused {
+  @nodes.get(device) else fail Refused { reason: "{device} hasn't joined" }
 }
 
 // Whatever happens to a phone or to the server takes one tick. Settings take no time.
@@ -129,45 +130,45 @@ pub fn World.take_step(edit self, step: Step) {
   // Only her own reading moves how far a user has read.
   claim every user: Text {
     @furthest_read.get(user) == (old @furthest_read).get(user)
-      or (step is :gesture(name, :mark_read) and user_of(name) == user)
+      or (step is :gesture(device, :mark_read) and user_of(device) == user)
   }
 
   // An unsend works just when its device is running and has a newest post that was never sent.
-  claim if step is :gesture(name, :unsend) {
+  claim if step is :gesture(device, :unsend) {
     succeeds
-      == ((old @devices).get(name) is some(was)
+      == ((old @nodes).get(device) is some(was)
         and was.is_running
         and was.phone.account.outbox.can_unsend())
   }
 
-  claim if succeeds and step is :gesture(name, :unsend) {
-    (old @devices).get(name)?.phone.account.outbox.posts.last() is some(post)
-      and @devices.get(name) is some(device)
-      and device.phone.account.outbox.taken_back.has(post.serial)
+  claim if succeeds and step is :gesture(device, :unsend) {
+    (old @nodes).get(device)?.phone.account.outbox.posts.last() is some(post)
+      and @nodes.get(device) is some(node)
+      and node.phone.account.outbox.taken_back.has(post.serial)
   }
 
   match step {
-    :join(name) => {
-      if @devices.has(name) { fail Refused { reason: "{name} has already joined" } }
-      if user_of(name) != name { _ = @device(user_of(name)) }
-      @devices[name] = Device { phone: Phone.new(name) }
+    :join(device) => {
+      if @nodes.has(device) { fail Refused { reason: "{device} has already joined" } }
+      if user_of(device) != device { _ = @node(user_of(device)) }
+      @nodes[device] = PhoneNode { phone: Phone.new(device) }
     }
-    :gesture(name, gesture) => @make_gesture(name, gesture)
-    :set_online(name, is_online) => @device(name).set_online(is_online)
-    :crash_phone(name) => {
-      edit device = @device(name)
-      if not device.is_running {
-        fail Refused { reason: "{name}'s phone has already crashed" }
+    :gesture(device, gesture) => @make_gesture(device, gesture)
+    :set_online(device, is_online) => @node(device).set_online(is_online)
+    :crash_phone(device) => {
+      edit node = @node(device)
+      if not node.is_running {
+        fail Refused { reason: "{device}'s phone has already crashed" }
       }
 
-      device.phone.crash()
-      device.is_running = false
+      node.phone.crash()
+      node.is_running = false
       @crashes += 1
     }
-    :restart_phone(name) => {
-      edit device = @device(name)
-      if device.is_running { fail Refused { reason: "{name}'s phone hasn't crashed" } }
-      device.is_running = true
+    :restart_phone(device) => {
+      edit node = @node(device)
+      if node.is_running { fail Refused { reason: "{device}'s phone hasn't crashed" } }
+      node.is_running = true
     }
     :crash_server => {
       if not @is_server_running { fail Refused { reason: "the server has already crashed" } }
@@ -182,9 +183,9 @@ pub fn World.take_step(edit self, step: Step) {
     :set_page_size(size) => @page_size = size
     :set_seed(seed) => @network.seed(seed)
     :set_chance(fault, percent) => @network.set_chance(fault, percent)
-    :plan_fault(fault, name, kind) => {
-      _ = @device(name)
-      @network.plan(fault, name, kind)
+    :plan_fault(fault, device, kind) => {
+      _ = @node(device)
+      @network.plan(fault, device, kind)
     }
     :wait(ticks) => for _ in 0..ticks { @tick() }
     :heal => @heal()
@@ -209,27 +210,27 @@ fn takes_a_tick(step: Step) -> Bool {
   }
 }
 
-fn Device.set_online(edit self, is_online: Bool) {
+fn PhoneNode.set_online(edit self, is_online: Bool) {
   if is_online and not @is_online { @phone.reconnect() }
   @is_online = is_online
 }
 
-fn World.make_gesture(edit self, name: Str, gesture: Gesture) {
+fn World.make_gesture(edit self, device: Str, gesture: Gesture) {
   page_size = @page_size
-  edit device = @device(name)
-  if not device.is_running { fail Refused { reason: "{name}'s phone has crashed" } }
+  edit node = @node(device)
+  if not node.is_running { fail Refused { reason: "{device}'s phone has crashed" } }
   match gesture {
-    :act(act) => device.phone.act(act) catch refusal { fail Refused { reason: refusal.reason } }
-    :unsend => device.phone.unsend() catch refusal { fail Refused { reason: refusal.reason } }
-    :scroll => device.phone.scroll(page_size)
-    :jump(id) => device.phone.jump(id, page_size) catch _ {
-      fail Refused { reason: "{name}'s phone hasn't heard of message {id}" }
+    :act(act) => node.phone.act(act) catch refusal { fail Refused { reason: refusal.reason } }
+    :unsend => node.phone.unsend() catch refusal { fail Refused { reason: refusal.reason } }
+    :scroll => node.phone.scroll(page_size)
+    :jump(id) => node.phone.jump(id, page_size) catch _ {
+      fail Refused { reason: "{device}'s phone hasn't heard of message {id}" }
     }
     :mark_read => {
-      device.phone.mark_read()
-      spec newest = device.phone.account.history.latest.newest
-      spec furthest = max(newest, @furthest_read.get(user_of(name)) else 0)
-      @furthest_read = proof_only(@furthest_read.with_entry(user_of(name), furthest))
+      node.phone.mark_read()
+      spec newest = node.phone.account.history.latest.newest
+      spec furthest = max(newest, @furthest_read.get(user_of(device)) else 0)
+      @furthest_read = proof_only(@furthest_read.with_entry(user_of(device), furthest))
     }
   }
 }
@@ -237,10 +238,10 @@ fn World.make_gesture(edit self, name: Str, gesture: Gesture) {
 // Has each phone send what's due, and then delivers all that has arrived, including the replies.
 fn World.tick(edit self) {
   @now += 1
-  for name, edit device in @devices {
-    if not device.is_connected() { continue }
-    for request in device.phone.poll(@now, @page_size) {
-      @network.send(@now, Packet { device: name, payload: :to_server(request) })
+  for device, edit node in @nodes {
+    if not node.is_connected() { continue }
+    for request in node.phone.poll(@now, @page_size) {
+      @network.send(@now, Packet { device, payload: :to_server(request) })
     }
   }
 
@@ -250,7 +251,7 @@ fn World.tick(edit self) {
 // A packet is dropped if whoever it's for is down or offline.
 fn World.deliver(edit self, packet: Packet) {
   proved require is_true(packet, @server.conversation.past) and was_read(packet, @furthest_read)
-  proved require holds_only_sent(packet, @devices)
+  proved require holds_only_sent(packet, @nodes)
 
   match packet.payload {
     :to_server(request) => if @is_server_running {
@@ -260,9 +261,9 @@ fn World.deliver(edit self, packet: Packet) {
       }
     }
     :to_phone(reply) => {
-      edit device = @devices[packet.device]
-      if not device.is_connected() { return }
-      device.phone.receive(reply)
+      edit node = @nodes[packet.device]
+      if not node.is_connected() { return }
+      node.phone.receive(reply)
       @note_arrival(packet)
     }
   }
@@ -274,24 +275,24 @@ fn World.note_arrival(edit self, packet: Packet) {
 
 // Ends all faults, brings everything back up, and waits until every phone has caught up.
 fn World.heal(edit self) {
-  claim every name, device in @devices {
-    device.phone.account.last_read == @server.last_read(user_of(name))
+  claim every device, node in @nodes {
+    node.phone.account.last_read == @server.last_read(user_of(device))
   }
 
   @network.heal()
   @is_server_running = true
-  for _, edit device in @devices {
-    device.is_running = true
-    device.set_online(true)
+  for _, edit node in @nodes {
+    node.is_running = true
+    node.set_online(true)
   }
 
   while not @is_settled() { @tick() }
 }
 
 fn World.is_settled(self) -> Bool {
-  @network.is_empty() and @devices.all((_, device) => {
-    not device.phone.is_busy()
-      and device.phone.account.history.synced == @server.conversation.head()
-      and device.phone.account.last_read == @server.last_read(device.phone.account.user())
+  @network.is_empty() and @nodes.all((_, node) => {
+    not node.phone.is_busy()
+      and node.phone.account.history.synced == @server.conversation.head()
+      and node.phone.account.last_read == @server.last_read(node.phone.account.user())
   })
 }

@@ -10,11 +10,11 @@ fn World.take_steps(edit self, steps: [Step]) {
   for step in steps { @take_step(step) }
 }
 
-fn World.account(self, user: Str) -> read Account { @devices[user].phone.account }
+fn World.account(self, device: Str) -> read Account { @nodes[device].phone.account }
 
 // Each row's text, or none for a gap.
-fn World.bodies(self, user: Str) -> List<Body?> {
-  timeline.rows(@account(user).history).map(row => {
+fn World.bodies(self, device: Str) -> List<Body?> {
+  timeline.rows(@account(device).history).map(row => {
     if row is :message(message) { some(message.revision.body) } else { none }
   })
 }
@@ -128,12 +128,12 @@ test "outboxes longer than a batch drain side by side, each in order" {
   var world = World.new()
   world.take_steps([:join("ann"), :join("bob"), :crash_server])
   for n in 1..=120 {
-    for user in ["ann", "bob"] { world.take_step(:gesture(user, :act(:post("{n}")))) }
+    for device in ["ann", "bob"] { world.take_step(:gesture(device, :act(:post("{n}")))) }
   }
 
   world.take_step(:heal)
-  for user in ["ann", "bob"] {
-    sent = world.server.conversation.messages.filter(message => message.origin.device == user)
+  for device in ["ann", "bob"] {
+    sent = world.server.conversation.messages.filter(message => message.origin.device == device)
     expect sent.map(message => message.revision.body)
       == List.filled_by(120, n => Body.posted("{n + 1}"))
   }
@@ -266,44 +266,44 @@ fn Word.text(self, index: Int) -> Text {
   if self is :fresh { "text {index}" } else { @name }
 }
 
-fn Move.step(self, world: World, names: [Text], index: Int) -> Step {
+fn Move.step(self, world: World, devices: [Text], index: Int) -> Step {
   match self {
-    :post(seat, word) => :gesture(names[Int(seat)], :act(:post(word.text(index))))
-    :edit(seat, id, word) => :gesture(names[Int(seat)], :act(:edit(id, word.text(index))))
-    :delete(seat, id) => :gesture(names[Int(seat)], :act(:delete(id)))
-    :unsend(seat) => :gesture(names[Int(seat)], :unsend)
-    :scroll(seat) => :gesture(names[Int(seat)], :scroll)
-    :jump(seat, id) => :gesture(names[Int(seat)], :jump(id))
-    :mark_read(seat) => :gesture(names[Int(seat)], :mark_read)
+    :post(seat, word) => :gesture(devices[Int(seat)], :act(:post(word.text(index))))
+    :edit(seat, id, word) => :gesture(devices[Int(seat)], :act(:edit(id, word.text(index))))
+    :delete(seat, id) => :gesture(devices[Int(seat)], :act(:delete(id)))
+    :unsend(seat) => :gesture(devices[Int(seat)], :unsend)
+    :scroll(seat) => :gesture(devices[Int(seat)], :scroll)
+    :jump(seat, id) => :gesture(devices[Int(seat)], :jump(id))
+    :mark_read(seat) => :gesture(devices[Int(seat)], :mark_read)
     :toggle_online(seat) =>
-      :set_online(names[Int(seat)], not world.devices[names[Int(seat)]].is_online)
-    :toggle_running(seat) => if world.devices[names[Int(seat)]].is_running {
-      :crash_phone(names[Int(seat)])
+      :set_online(devices[Int(seat)], not world.nodes[devices[Int(seat)]].is_online)
+    :toggle_running(seat) => if world.nodes[devices[Int(seat)]].is_running {
+      :crash_phone(devices[Int(seat)])
     } else {
-      :restart_phone(names[Int(seat)])
+      :restart_phone(devices[Int(seat)])
     }
     :toggle_server => if world.is_server_running { :crash_server } else { :restart_server }
-    :fault(fault, seat, kind) => :plan_fault(fault, names[Int(seat)], kind)
+    :fault(fault, seat, kind) => :plan_fault(fault, devices[Int(seat)], kind)
     :chance(fault, percent) => :set_chance(fault, percent)
     :pause(_) => :wait(1)
   }
 }
 
-fn audit_moves(names: [Text], moves: [Move], page_size: SmallPage) {
+fn audit_moves(devices: [Text], moves: [Move], page_size: SmallPage) {
   var audit = Audit.new()
 
   // The third joins last, and so starts with a gap.
-  var opening: List<Step> = [:set_page_size(page_size), :join(names[0]), :join(names[1])]
+  var opening: List<Step> = [:set_page_size(page_size), :join(devices[0]), :join(devices[1])]
   for n in 1..=4 {
-    opening.push(:gesture(names[n % 2], :act(:post("opening {n}"))))
+    opening.push(:gesture(devices[n % 2], :act(:post("opening {n}"))))
   }
 
-  opening.push(:join(names[2]))
+  opening.push(:join(devices[2]))
   for step in opening { expect audit.take_step(step) }
 
   for index, move in moves {
     times = if move is :pause(ticks) { ticks } else { 1 }
-    for _ in 0..times { _ = audit.take_step(move.step(audit.world, names, index)) }
+    for _ in 0..times { _ = audit.take_step(move.step(audit.world, devices, index)) }
   }
 
   audit.finish()
@@ -327,9 +327,9 @@ test "the rules hold when one person has several devices" (
 test "the rules hold while edits keep clashing on a bad network" {
   set_time_limit(120s)
   seed = each(0..20)
-  names: List<Text> = ["ann", "ann/laptop", "ann/tablet"]
+  devices: List<Text> = ["ann", "ann/laptop", "ann/tablet"]
   var audit = Audit.new(), rng = random.new(seed), times_shown = 0
-  for name in names { expect audit.take_step(:join(name)) }
+  for device in devices { expect audit.take_step(:join(device)) }
   for _ in 0..2 { expect audit.take_step(by_ann(:post("ok"))) }
   expect audit.take_step(:set_seed(seed))
   for fault in Fault.all {
@@ -350,8 +350,10 @@ test "the rules hold while edits keep clashing on a bad network" {
       else => :pause(1)
     }
 
-    _ = audit.take_step(move.step(audit.world, names, index))
-    times_shown += names.count(name => not audit.world.account(name).turned_down_edits().is_empty())
+    _ = audit.take_step(move.step(audit.world, devices, index))
+    times_shown += devices.count(
+      device => not audit.world.account(device).turned_down_edits().is_empty()
+    )
   }
 
   expect times_shown > 0
@@ -362,8 +364,8 @@ test "the rules hold while edits keep clashing on a bad network" {
 test "the rules hold while messages are taken back, and it ends as if they'd never been written" {
   set_time_limit(120s)
   seed = each(0..20)
-  names: List<Text> = ["ann", "ann/laptop", "bob"]
-  var steps = names.map(name => Step.join(name)) + [by_ann(:post("ok")), :set_seed(seed)]
+  devices: List<Text> = ["ann", "ann/laptop", "bob"]
+  var steps = devices.map(device => Step.join(device)) + [by_ann(:post("ok")), :set_seed(seed)]
   for fault in Fault.all { steps.push(:set_chance(fault, 15 * (seed % 4))) }
   var audit = Audit.new(), rng = random.new(seed), times_taken_back = 0
   for step in steps { expect audit.take_step(step) }
@@ -371,24 +373,24 @@ test "the rules hold while messages are taken back, and it ends as if they'd nev
   // `steps` becomes the same run, with a wait for each unsend and for the post that it took back.
   for index in 0..200 {
     seat = Seat.all[rng.below(3)]
-    name = names[Int(seat)]
-    device = audit.world.devices[name]
+    device = devices[Int(seat)]
+    node = audit.world.nodes[device]
     move: Move = match rng.below(20) {
-      _ if not device.is_running => :toggle_running(seat)
+      _ if not node.is_running => :toggle_running(seat)
       0..=4 => :post(seat, Word.all[rng.below(3)])
       5..=9 => :unsend(seat)
       10..=12 => :edit(seat, rng.between(1, 3), :fresh)
       13 => :delete(seat, rng.between(2, 6))
-      14..=16 if device.is_online or rng.chance(0.6) => :toggle_online(seat)
+      14..=16 if node.is_online or rng.chance(0.6) => :toggle_online(seat)
       17 => :mark_read(seat)
       18 if not audit.world.is_server_running or rng.chance(0.2) => :toggle_server
       else => :toggle_running(seat)
     }
 
-    step = move.step(audit.world, names, index)
+    step = move.step(audit.world, devices, index)
     if not audit.take_step(step) { continue }
     if move is :unsend(_) {
-      at = steps.find_last_where(done => done is :gesture(by, :act(:post(_))) and by == name)
+      at = steps.find_last_where(done => done is :gesture(by, :act(:post(_))) and by == device)
       steps[at else panic("no post")] = :wait(1)
       times_taken_back += 1
     }
@@ -399,7 +401,7 @@ test "the rules hold while messages are taken back, and it ends as if they'd nev
   expect times_taken_back > 0
   var plain = World.new(), real = copy audit.world
   plain.take_steps(steps)
-  everything = Command.show(names + ["server", "network"])
+  everything = Command.show(devices + ["server", "network"])
   for step in [Step.wait(0), :heal] {
     plain.take_step(step)
     real.take_step(step)
