@@ -1,7 +1,7 @@
 // What a phone keeps on its disk: the history, what it has yet to send, and how far its user has
 // read. Each method stands for one transaction, so a crash falls between two calls.
 import ./history { History, only_advances }
-import ./outbox { Outbox, lost_only_newest_post }
+import ./outbox { Outbox, gained_only, lost_only_newest_post }
 import ./past { Past }
 import ./protocol { Act, Action, Serial, Update, Verdict, Version, user_of }
 import ./stretches { Id }
@@ -18,16 +18,11 @@ pub type Account {
   deleted: Set<Id> = Set(),
   // The words of the edits that were turned down, until the user reads or tries again.
   kept_words: Map<Id, Text> = Map(),
-  // All that the user has ever done on this phone, in the order of its serials.
-  pub readonly acts: ProofOnly<List<Act>> = proof_only([]),
 }
-  claim @acts.size == @outbox.last_serial
-  claim every post in @outbox.posts { @acts.get(post.serial - 1) == post.act }
-  claim every amendment in @outbox.amendments { @acts.get(amendment.serial - 1) == amendment.act }
-  claim every method except [queue] { @acts == old @acts }
+  claim every method except [queue] { @outbox.acts == old @outbox.acts }
 
   // No message that this phone ever sent has gone missing, unless it was taken back.
-  claim every index, act in @acts {
+  claim every index, act in @outbox.acts {
     if act is :post(_) {
       (any post in @outbox.posts { post.serial == index + 1 })
         or holds_copy(@history, @device, index + 1)
@@ -39,10 +34,10 @@ pub type Account {
   claim every post in @outbox.posts { not holds_copy(@history, @device, post.serial) }
 
   // Once a message has been deleted on this phone, the phone never takes another amendment of it.
-  claim every id: Id { @deleted.has(id) == @acts.has(:delete(id)) }
-  claim every index, act in @acts {
+  claim every id: Id { @deleted.has(id) == @outbox.acts.has(:delete(id)) }
+  claim every index, act in @outbox.acts {
     if act is :edit(id, _) | :delete(id) {
-      every earlier in 0..index { @acts[earlier] != :delete(id) }
+      every earlier in 0..index { @outbox.acts[earlier] != :delete(id) }
     }
   }
 
@@ -54,7 +49,7 @@ pub type Account {
   }
 
   // A deletion stays pending until the phone shows the message as deleted.
-  claim every index, act in @acts {
+  claim every index, act in @outbox.acts {
     if act is :delete(id) {
       (any amendment in @outbox.amendments { amendment.serial == index + 1 })
         or @history.messages.revisions.get(id)?.body == :deleted
@@ -77,16 +72,16 @@ pub type Account {
   claim every method { only_advances(old @history.messages, @history.messages) }
 
   // Words are kept for a message only if they're those of this phone's latest amendment of it.
-  claim every index, act in @acts {
+  claim every index, act in @outbox.acts {
     if act is :edit(id, _) | :delete(id) { (@last_amendments.get(id) else 0) >= index + 1 }
   }
 
   claim every id, serial in @last_amendments {
-    @acts.get(serial - 1) is some(:edit(amended, _) | :delete(amended)) and amended == id
+    @outbox.acts.get(serial - 1) is some(:edit(amended, _) | :delete(amended)) and amended == id
   }
 
   claim every id, text in @kept_words {
-    @last_amendments.get(id) is some(serial) and @acts.get(serial - 1) == :edit(id, text)
+    @last_amendments.get(id) is some(serial) and @outbox.acts.get(serial - 1) == :edit(id, text)
   }
 
   claim every method except [queue, acknowledge, mark_read] {
@@ -134,27 +129,13 @@ pub fn Account.queue(edit self, act: Act) {
       == (@history.messages.get(id) is some(message)
         and message.origin.author() == @user()
         and message.revision.body is not :deleted
-        and not (old @acts).has(:delete(id)))
+        and not (old @outbox.acts).has(:delete(id)))
   }
 
-  claim @acts == if succeeds { old @acts + [act] } else { old @acts }
   claim if succeeds {
-    (before, after) = if act is :post(_) {
-      (old @outbox.posts, @outbox.posts)
-    } else {
-      (old @outbox.amendments, @outbox.amendments)
-    }
-
-    after.last() is some(action)
-      and action.serial == @outbox.last_serial
-      and action.act == act
-      and after.items() == before.items() + [action]
-  }
-
-  claim if act is :post(_) {
-    @outbox.amendments == old @outbox.amendments
+    gained_only(old @outbox, @outbox, act)
   } else {
-    @outbox.posts == old @outbox.posts
+    identical(@outbox, old @outbox)
   }
 
   // An edit says just what the phone had heard of its message when it was made.
@@ -181,7 +162,6 @@ pub fn Account.queue(edit self, act: Act) {
     if act is :delete(_) { _ = @deleted.add(id) }
   }
 
-  @acts = proof_only(@acts + [act])
   @outbox.add(act, seen)
 }
 

@@ -1,4 +1,6 @@
-// What a phone's user has done that the server hasn't confirmed.
+// What a phone's user has done that's still pending. A post waits here until the phone has the
+// server's copy. An amendment waits until it's acknowledged and the phone can show how it came out,
+// so it may still be here after the server has confirmed it.
 import ./protocol { Act, Action, Serial, Version }
 
 // Posts and amendments wait apart, so that the newest post can be reached however many amendments
@@ -11,7 +13,14 @@ pub type Outbox {
   pub readonly last_sent: Size = 0,
   // The serials of all the posts that were ever taken back.
   pub readonly taken_back: ProofOnly<SpecSet<Int>> = proof_only(SpecSet<Int>()),
+  // All that the user has ever done on this phone, in the order of its serials.
+  pub readonly acts: ProofOnly<List<Act>> = proof_only([]),
 }
+  claim @acts.size == @last_serial
+  claim every post in @posts { @acts.get(post.serial - 1) == post.act }
+  claim every amendment in @amendments { @acts.get(amendment.serial - 1) == amendment.act }
+  claim every method except [add] { @acts == old @acts }
+
   claim every post in @posts { post.act is :post(_) and post.serial <= @last_serial }
   claim every amendment in @amendments {
     amendment.act is not :post(_) and amendment.serial <= @last_serial
@@ -63,6 +72,22 @@ pub spec fn Outbox.can_unsend(self) -> Bool {
   @posts.last() is some(post) and post.serial > @last_sent
 }
 
+// Whether an act has joined the end of its queue with the newest serial, and nothing has left.
+pub spec fn gained_only(before: Outbox, after: Outbox, act: Act) -> Bool {
+  (was, now, is_other_queue_the_same) = if act is :post(_) {
+    (before.posts, after.posts, after.amendments == before.amendments)
+  } else {
+    (before.amendments, after.amendments, after.posts == before.posts)
+  }
+
+  after.acts == before.acts + [act]
+    and now.last() is some(action)
+    and action.serial == after.last_serial
+    and action.act == act
+    and now.items() == was.items() + [action]
+    and is_other_queue_the_same
+}
+
 // Whether the newest post is gone and recorded as taken back, and everything else is still pending.
 pub spec fn lost_only_newest_post(before: Outbox, after: Outbox) -> Bool {
   before.posts.last() is some(post)
@@ -93,6 +118,7 @@ pub fn Outbox.add(edit self, act: Act, seen: Version) {
   newest_pending = max(@posts.last()?.serial else 0, @amendments.last()?.serial else 0)
   skipped_serials = @last_serial - max(@last_sent, newest_pending)
   @last_serial += 1
+  @acts = proof_only(@acts + [act])
   action = Action { serial: @last_serial, act, seen, skipped_serials }
   if act is :post(_) { @posts.push_back(action) } else { @amendments.push_back(action) }
 }

@@ -47,7 +47,7 @@ pub type Phone { pub readonly account: Account, session: Session = Session {} }
 
   claim every method except [poll] { @account.outbox.last_sent == old @account.outbox.last_sent }
   claim every method except [receive] { identical(@account.history, old @account.history) }
-  claim every method except [act] { @account.acts == old @account.acts }
+  claim every method except [act] { @account.outbox.acts == old @account.outbox.acts }
 
   // Nothing counts as read until the user says so, here or on another device.
   claim every method { @account.last_read >= old @account.last_read }
@@ -69,7 +69,7 @@ pub fn Phone.reconnect(edit self) { @session = Session { wanted: @session.wanted
 
 pub fn Phone.act(edit self, act: Act) {
   claim if act is :post(_) { succeeds }
-  claim if succeeds { @account.acts == old @account.acts + [act] }
+  claim if succeeds { @account.outbox.acts == old @account.outbox.acts + [act] }
 
   @account.queue(act)
   @session.send_at = 0

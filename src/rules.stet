@@ -38,7 +38,7 @@ pub proof fn a_post_appears_once(world: World, device: Text, serial: Serial) {
 
   spec account = world.nodes[device].phone.account
 
-  require account.acts.get(serial - 1) is some(:post(_))
+  require account.outbox.acts.get(serial - 1) is some(:post(_))
   require not account.outbox.taken_back.has(serial)
 
   spec rows = timeline.rows(account.history)
