@@ -19,7 +19,7 @@ test "an acknowledgment clears an edit, but a post waits for its copy" {
   expect account.outbox.actions().map(action => action.act) == [:post("more"), :delete(1)]
 }
 
-test "an edit that lost, with no line due, is pending until the phone has what it lost to" {
+test "a turned-down edit that I've since replaced is pending until I have what it lost to" {
   var account = Account.new("ann")
   account.receive(page([post(1, "ann/laptop")], newest: 1))
   account.queue(:edit(1, "mine"))

@@ -15,8 +15,8 @@ data DeviceState {
   acts_when_connected: Int = 0,  // How many acts it had when it was last connected.
   carried_out: Int = 0,
   acknowledged: Int = 0,
-  turned_down: Set<Int> = Set(),    // By the server, whether or not the device knows.
-  notices: Map<Int, Text> = Map(),  // The turned-down words on the screen, for each message.
+  turned_down: Set<Int> = Set(),              // By the server, whether or not the device knows.
+  turned_down_edits: Map<Int, Text> = Map(),  // Those on the screen, for each message.
   // For each edit and deletion, the version that its message had once the server had dealt with it.
   came_out: Map<Int, Int> = Map(),
   fetched: Set<Int> = Set(),
@@ -120,12 +120,12 @@ fn Model.make_gesture(edit self, device: Str, gesture: Gesture) {
     :act(act) => {
       state.acts.push(act)
       state.heard_before.push(state.heard)
-      if act is :edit(id, _) | :delete(id) { _ = state.notices.swap_remove(id) }
+      if act is :edit(id, _) | :delete(id) { _ = state.turned_down_edits.swap_remove(id) }
     }
     :unsend => _ = state.taken_back.add(newest_post else panic("no message was pending"))
     :mark_read => {
       state.last_read = newest
-      state.notices.clear()
+      state.turned_down_edits.clear()
     }
     :scroll => state.wanted = page_from(missing.last() else 0, -1, missing, @page_size)
     :jump(id) => state.wanted = page_from(id, 1, missing, @page_size)
@@ -159,8 +159,10 @@ pub fn Model.deliver(edit self, packet: Packet) {
       edit state = @states[packet.device]
       state.hear(reply.update())
       if reply is :ack(serial, _, _) { state.acknowledge(serial) }
-      for id in state.notices.keys() {
-        if @events[state.heard[id] - 1].body is :deleted { _ = state.notices.swap_remove(id) }
+      for id in state.turned_down_edits.keys() {
+        if @events[state.heard[id] - 1].body is :deleted {
+          _ = state.turned_down_edits.swap_remove(id)
+        }
       }
     }
   }
@@ -204,7 +206,7 @@ fn DeviceState.acknowledge(edit self, last: Int) {
       later = @acts[serial..]
       is_latest = not later.any(act => act is :edit(other, _) | :delete(other) and other == id)
       if is_latest and @turned_down.has(serial) and @acts[serial - 1] is :edit(_, text) {
-        @notices[id] = text
+        @turned_down_edits[id] = text
       } else if @heard[id] < @came_out[serial] {
         return
       }
@@ -231,7 +233,7 @@ pub fn Model.screen(self, device: Str) -> List<Text> {
   if not pending.is_empty() { lines.push("  --- not yet confirmed ---") }
   lines.append(pending)
   for id in 1..=@events.size {
-    if @states[device].notices.get(id) is some(text) {
+    if @states[device].turned_down_edits.get(id) is some(text) {
       lines.push("  ! edit of #{id} turned down: {text}")
     }
   }
