@@ -94,7 +94,8 @@ pub spec fn Conversation.new_body(self, message: Message, device: Str, action: A
 }
 
 // Carries out an action if it's its device's next. So a repeat does nothing, and an old edit that
-// arrives late can't replace a newer one.
+// arrives late can't replace a newer one. An amendment that's dropped or turned down still counts
+// as dealt with, so that it can't hold up its device's later actions.
 pub fn Conversation.apply(edit self, device: Str, action: Action) {
   spec is_next = action.serial == (old self).last_applied(device) + action.skipped_serials + 1
   claim if not is_next { identical(self, old self) }
@@ -112,7 +113,7 @@ pub fn Conversation.apply(edit self, device: Str, action: Action) {
       and message.revision.body == :posted(text)
   }
 
-  // Only its author amends a message, and nobody amends a deleted one.
+  // Rule 5: only its author amends a message, and nobody amends a deleted one.
   claim every index, was in old @messages {
     @messages[index].origin == was.origin
       and (@messages[index] == was
@@ -131,7 +132,7 @@ pub fn Conversation.apply(edit self, device: Str, action: Action) {
     }
   }
 
-  // An edit never overwrites another device's edit that its own device hadn't heard of.
+  // Rule 8: an edit never overwrites another device's edit that its own device hadn't heard of.
   claim every index, was in old @messages {
     if was.revision.body is :edited(_)
         and @messages[index] != was
@@ -161,39 +162,65 @@ pub fn Conversation.apply(edit self, device: Str, action: Action) {
   if action.previous() != @last_applied(device) { return }
   @applied[device] = action.serial
   match action.act {
-    :post(text) => {
-      id = @messages.size + 1
-      origin = Origin { device, serial: action.serial }
-      @log.push(id)
-      revision = Revision { version: @log.size, body: :posted(text) }
-      @messages.push(Message { id, origin, revision })
-      @posts[origin] = id
-      @past = proof_only(@past.then(@messages))
+    :post(text) => @post(Origin { device, serial: action.serial }, text)
+    :edit(id, text) => {
+      ruling = @ruling_on_edit(device, id, action.seen)
+      if ruling is :carry_out { @amend(device, id, :edited(text)) }
+      @record_verdict(device, action.serial, id, is_turned_down: ruling is :turn_down)
     }
-    :edit(id, text) => @amend(device, action, id, :edited(text))
-    :delete(id) => @amend(device, action, id, :deleted)
+    :delete(id) => if @may_amend(device, id) { @amend(device, id, :deleted) }
   }
 }
 
-// An amendment that isn't allowed is dropped, so that it can't hold up its device's later actions.
-fn Conversation.amend(edit self, device: Str, action: Action, id: Id, body: Body) {
-  proved require body is not :posted(_) and @applied.get(device) == action.serial
+// Adds a message at the end, as the next version.
+fn Conversation.post(edit self, take origin: Origin, text: Str) {
+  proved require @applied.get(origin.device) == origin.serial
+  proved require every message in @messages { message.origin != origin }
 
-  if id > @messages.size { return }
-  is_allowed = @messages[id - 1].may_be_amended_by(user_of(device))
-  is_turned_down = is_allowed and body is :edited(_) and @has_unheard_edit(device, id, action.seen)
-  if is_allowed and not is_turned_down {
-    @log.push(id)
-    @messages[id - 1].revision = Revision { version: @log.size, body }
-    @editors[id] = device
-    @past = proof_only(@past.then(@messages))
-  }
+  id = @messages.size + 1
+  @log.push(id)
+  revision = Revision { version: @log.size, body: :posted(text) }
+  @messages.push(Message { id, origin, revision })
+  @posts[origin] = id
+  @past = proof_only(@past.then(@messages))
+}
 
-  if action.act is :edit(_, _) {
-    version = @messages[id - 1].revision.version
-    verdict = Verdict { serial: action.serial, version, is_turned_down }
-    @verdicts.get_or_insert(device, []).push(verdict)
-  }
+// Gives a message a new body, as the next version.
+fn Conversation.amend(edit self, device: Str, id: Id, body: Body) {
+  proved require body is not :posted(_) and @may_amend(device, id)
+
+  @log.push(id)
+  @messages[id - 1].revision = Revision { version: @log.size, body }
+  @editors[id] = device
+  @past = proof_only(@past.then(@messages))
+}
+
+// Records how an edit came out, for its device's acknowledgments. It has to come after `amend`,
+// since it takes the version that the message has now.
+fn Conversation.record_verdict(
+  edit self,
+  device: Str,
+  serial: Serial,
+  id: Id,
+  is_turned_down: Bool,
+) {
+  proved require @applied.get(device) == serial
+
+  message = @messages.get(id - 1) else return
+  verdict = Verdict { serial, version: message.revision.version, is_turned_down }
+  @verdicts.get_or_insert(device, []).push(verdict)
+}
+
+fn Conversation.may_amend(self, device: Str, id: Id) -> Bool {
+  @messages.get(id - 1) is some(message) and message.may_be_amended_by(user_of(device))
+}
+
+// What becomes of an edit. Its user is shown one that's turned down, and not one that's dropped.
+type Ruling = carry_out | turn_down | drop
+
+fn Conversation.ruling_on_edit(self, device: Str, id: Id, seen: Version) -> Ruling {
+  if not @may_amend(device, id) { return :drop }
+  if @has_unheard_edit(device, id, seen) { :turn_down } else { :carry_out }
 }
 
 // Only the last edit matters. If it's this device's own, the device had heard of those before it.
