@@ -1,8 +1,9 @@
 // The rules that the server follows. It only speaks when a request arrives, and never retries.
 import ./conversation { Conversation }
 import ./protocol {
-  Action, Head, Message, Origin, Reply, Request, Update, Verdict, Version, user_of,
+  Action, Head, Message, Origin, PageSize, Reply, Request, Tick, Update, Verdict, Version, user_of,
 }
+import ./stretches { Span }
 
 pub type Server {
   pub readonly conversation: Conversation = Conversation.new(),
@@ -103,6 +104,7 @@ pub spec fn skips_none(actions: [Action], done: Int) -> Bool {
   }
 }
 
+// Returns the answer to a request, followed by any pushes to other devices.
 pub fn Server.handle(edit self, device: Str, request: Request) -> List<Outgoing> {
   spec user = user_of(device)
 
@@ -167,70 +169,17 @@ pub fn Server.handle(edit self, device: Str, request: Request) -> List<Outgoing>
   }
 
   _ = @connected.add(device)
-  head = @conversation.head()
   match request {
-    :send(actions) => @carry_out(device, actions)
-    :fetch(span) => {
-      page = @update(head.version, @messages_after(span.first - 1, span.last))
-      [Outgoing { to: device, reply: :page(page) }]
-    }
+    :send(actions) => @answer_send(device, actions)
+    :fetch(span) => @answer_fetch(device, span)
     :sync(asked_at, since, page_size, last_read) => {
-      pushes = @move_marker(device, last_read)
-      skipped = max(since.newest, head.newest - page_size)
-      news = @update(since.version, @messages_after(skipped, head.newest))
-      reply = Reply.news(asked_at, @last_read(user_of(device)), news)
-      var outgoing: List<Outgoing> = [Outgoing { to: device, reply }]
-      outgoing.append(pushes)
-      outgoing
+      @answer_sync(device, asked_at, since, page_size, last_read)
     }
   }
 }
 
-// Takes a device's marker if it's the furthest, and returns the pushes for her other devices.
-fn Server.move_marker(edit self, device: Str, last_read: Size) -> List<Outgoing> {
-  claim identical(@conversation, old @conversation) and identical(@connected, old @connected)
-  claim every outgoing in result {
-    outgoing.to != device
-      and user_of(outgoing.to) == user_of(device)
-      and outgoing.reply is :marker(pushed, update)
-      and pushed == @last_read(user_of(device))
-      and @conversation.past.confirms(update)
-      and update.head == @conversation.head()
-  }
-
-  claim if last_read > (old self).last_read(user_of(device)) {
-    every other in @connected {
-      other == device
-        or user_of(other) != user_of(device)
-        or any outgoing in result { outgoing.to == other }
-    }
-  } else {
-    result.is_empty()
-  }
-
-  user = user_of(device)
-  var pushes = List<Outgoing>()
-  if last_read <= @last_read(user) { return pushes }
-
-  @markers[user] = last_read
-  push = Reply.marker(last_read, @update(@conversation.head().version, []))
-  for connected_device in @connected {
-    invariant every other in @connected {
-      _rest.has(other)
-        or other == device
-        or user_of(other) != user
-        or any sent in pushes { sent.to == other }
-    }
-
-    if connected_device != device and user_of(connected_device) == user {
-      pushes.push(Outgoing { to: connected_device, reply: push })
-    }
-  }
-
-  pushes
-}
-
-fn Server.carry_out(edit self, device: Str, actions: [Action]) -> List<Outgoing> {
+// Carries out a batch, acknowledges it, and pushes any changes to every other device.
+fn Server.answer_send(edit self, device: Str, actions: [Action]) -> List<Outgoing> {
   claim posts_only(old @conversation, @conversation, device, actions)
 
   // Every other device that's connected is told of each change, with all the new messages.
@@ -260,17 +209,76 @@ fn Server.carry_out(edit self, device: Str, actions: [Action]) -> List<Outgoing>
   if after == before { return outgoing }
 
   push = Reply.push(@update(before.version, @messages_after(before.newest, after.newest)))
-  for connected_device in @connected {
-    invariant every other in @connected {
-      _rest.has(other) or other == device or any sent in outgoing { sent.to == other }
-    }
+  @push_to(:all_other_devices, device, push, edit outgoing)
+  outgoing
+}
 
-    if connected_device != device {
-      outgoing.push(Outgoing { to: connected_device, reply: push })
-    }
+fn Server.answer_fetch(self, device: Str, span: Span) -> List<Outgoing> {
+  page = @update(@conversation.head().version, @messages_after(span.first - 1, span.last))
+  [Outgoing { to: device, reply: :page(page) }]
+}
+
+// Answers with what the device has missed. If it has read the furthest, its marker becomes its
+// user's, and is pushed to her other devices.
+fn Server.answer_sync(
+  edit self,
+  device: Str,
+  asked_at: Tick,
+  since: Head,
+  page_size: PageSize,
+  last_read: Size,
+) -> List<Outgoing> {
+  user = user_of(device)
+  moves_marker = last_read > @last_read(user)
+  if moves_marker { @markers[user] = last_read }
+
+  head = @conversation.head()
+  skipped = max(since.newest, head.newest - page_size)
+  update = @update(since.version, @messages_after(skipped, head.newest))
+  news = Reply.news(asked_at, @last_read(user), update)
+  var outgoing: List<Outgoing> = [Outgoing { to: device, reply: news }]
+  if not moves_marker { return outgoing }
+
+  push = Reply.marker(last_read, @update(head.version, []))
+  @push_to(:her_other_devices, device, push, edit outgoing)
+  outgoing
+}
+
+type Audience = all_other_devices | her_other_devices
+
+fn Audience.includes(self, sender: Str, device: Str) -> Bool {
+  device != sender and match self {
+    :all_other_devices => true
+    :her_other_devices => user_of(device) == user_of(sender)
+  }
+}
+
+// Adds a push for each connected device in the sender's audience.
+fn Server.push_to(
+  self,
+  audience: Audience,
+  sender: Str,
+  push: Reply,
+  edit outgoing: List<Outgoing>,
+) {
+  claim (old outgoing).is_prefix_of(outgoing)
+  claim every sent in outgoing[(old outgoing).size..] {
+    sent.reply == push and audience.includes(sender, sent.to)
   }
 
-  outgoing
+  claim every device in @connected {
+    not audience.includes(sender, device) or any sent in outgoing { sent.to == device }
+  }
+
+  for device in @connected {
+    invariant every other in @connected {
+      _rest.has(other)
+        or not audience.includes(sender, other)
+        or any sent in outgoing { sent.to == other }
+    }
+
+    if audience.includes(sender, device) { outgoing.push(Outgoing { to: device, reply: push }) }
+  }
 }
 
 // Returns the messages after the first `skipped`, up to message `last`. A phone only names messages
