@@ -1,4 +1,4 @@
-import ./samples { page, post, push }
+import ./samples { first_sync_answer, page, post, push }
 
 test "a pending message is matched by its serial, and not by its text" {
   var account = Account.new("ann")
@@ -47,7 +47,7 @@ test "I can only amend my own messages that I can see" {
 
 test "reading makes the count exact, even with a gap above" {
   var account = Account.new("bob")
-  account.receive(Update { ..page([post(3)], newest: 3), since: 0 })
+  account.receive(first_sync_answer([post(3)], newest: 3))
   expect account.unread() == :minimum(1)
   account.mark_read()
   expect account.unread() == :exact(0)
@@ -57,14 +57,14 @@ test "what I read while my phone was behind stays read when it catches up" {
   var account = Account.new("bob")
   account.receive(Update { ..page([post(2)], newest: 2), since: 1 })
   account.mark_read()
-  account.receive(Update { ..page([post(1), post(2), post(3)], newest: 3), since: 0 })
+  account.receive(first_sync_answer([post(1), post(2), post(3)], newest: 3))
   expect account.unread() == :exact(1)
 }
 
 test "another device's message is mine, but doesn't confirm the one that's pending here" {
   var account = Account.new("ann/laptop")
   account.queue(:post("text 1"))
-  account.receive(Update { ..page([post(1, "ann"), post(2, "ann/tablet")], newest: 2), since: 0 })
+  account.receive(first_sync_answer([post(1, "ann"), post(2, "ann/tablet")], newest: 2))
   expect account.outbox.size() == 1 and account.unread() == :exact(0)
   expect account.queue(:delete(each(1, 2))) succeeds
 }

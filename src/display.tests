@@ -1,12 +1,4 @@
-import ./world { Step }
-
-fn after(steps: [Step]) -> World {
-  var world = World.new()
-  for step in steps { world.take_step(step) }
-  world
-}
-
-fn by(device: Str, act: Act) -> Step { :gesture(device, :act(act)) }
+import ./scenes { after, by }
 
 test "a timeline marks gaps, amendments and what's pending" {
   world = after([

@@ -1,5 +1,5 @@
 import ./protocol { Body }
-import ./samples { page, post, push }
+import ./samples { first_sync_answer, page, post, push }
 
 fn History.body(self, id: Id) -> Body? { @messages.get(id)?.revision.body }
 
@@ -36,7 +36,7 @@ test "any order of updates, with a repeat, ends with the newest text" {
 
 test "a phone that misses a change knows that it's behind" {
   var history = History.new()
-  history.apply(Update { ..page([post(1)], newest: 1), since: 0 })
+  history.apply(first_sync_answer([post(1)], newest: 1))
   history.apply(push(1, :edited("second"), version: 2, newest: 1))
   expect history.synced.version == 2 and not history.is_behind()
 

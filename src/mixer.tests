@@ -1,5 +1,6 @@
 import ./audit { Audit }
 import ./player
+import ./scenes { by }
 import ./script
 import ./world { Step }
 
@@ -34,8 +35,8 @@ test "each person's devices join in order, and all of them act and fail" {
 // The mixer numbers its texts, so by itself it never says anything twice.
 fn saying_ok(step: Step) -> Step {
   match step {
-    :gesture(device, :act(:post(_))) => :gesture(device, :act(:post("ok")))
-    :gesture(device, :act(:edit(id, _))) => :gesture(device, :act(:edit(id, "ok")))
+    :gesture(device, :act(:post(_))) => by(device, :post("ok"))
+    :gesture(device, :act(:edit(id, _))) => by(device, :edit(id, "ok"))
     else => step
   }
 }

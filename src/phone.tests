@@ -1,13 +1,13 @@
 import random
 import ./protocol { Action, Head, Tick, Update }
-import ./samples { page, post, push }
+import ./samples { first_sync_answer, page, post, push }
 import ./server { Server }
 
 // A phone that synced at tick 1, and got the last two of nine messages.
 fn synced_phone() -> Phone {
   var phone = Phone.new("bob")
   _ = phone.poll(1, 2)
-  phone.receive(:news(1, 0, Update { ..page([post(8), post(9)], newest: 9), since: 0 }))
+  phone.receive(:news(1, 0, first_sync_answer([post(8), post(9)], newest: 9)))
   phone
 }
 

@@ -16,6 +16,12 @@ pub fn page(messages: [Message], newest: Size) -> Update {
   Update { head: Head { version: newest, newest }, since: newest, messages }
 }
 
+// The answer to a new phone's first sync. Unlike a page, it covers every change from the start, so
+// the phone catches up to it.
+pub fn first_sync_answer(messages: [Message], newest: Size) -> Update {
+  Update { ..page(messages, newest), since: 0 }
+}
+
 // The push that announces one edit or deletion.
 pub fn push(id: Id, body: Body, version: Version, newest: Size) -> Update {
   amendment = Amendment { id, revision: Revision { version, body } }

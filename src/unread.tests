@@ -1,10 +1,10 @@
 import ./protocol { Update }
-import ./samples { page, post, push }
+import ./samples { first_sync_answer, page, post, push }
 
 // A phone that has caught up to a conversation of `newest` posts, and holds these.
 fn caught_up(messages: [Message], newest: Size) -> History {
   var history = History.new()
-  history.apply(Update { ..page(messages, newest), since: 0 })
+  history.apply(first_sync_answer(messages, newest))
   history
 }
 
