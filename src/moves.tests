@@ -1,0 +1,87 @@
+// Generates moves for three devices, and audits the runs that they make.
+import ./audit { Audit }
+import ./network { Fault, Kind, Percent }
+import ./scenes { by }
+import ./world { Step, World }
+
+// With so few devices, messages and words, generated moves often meet, and often say the same
+// thing.
+pub type Seat = first | second | third
+pub type Word = yes | no | fresh
+type SmallId = Int where 1 <= it <= 6
+type Pause = Int where 1 <= it <= 35
+type SmallPage = Int where 1 <= it <= 3
+
+pub type Move =
+  | post(Seat, Word)
+  | edit(Seat, SmallId, Word)
+  | delete(Seat, SmallId)
+  | unsend(Seat)
+  | scroll(Seat)
+  | jump(Seat, SmallId)
+  | mark_read(Seat)
+  | toggle_online(Seat)
+  | toggle_running(Seat)
+  | toggle_server
+  | fault(Fault, Seat, Kind)
+  | chance(Fault, Percent)
+  | pause(Pause)
+
+fn Word.text(self, index: Int) -> Text {
+  if self is :fresh { "text {index}" } else { @name }
+}
+
+pub fn Move.step(self, world: World, devices: [Text], index: Int) -> Step {
+  match self {
+    :post(seat, word) => by(devices[Int(seat)], :post(word.text(index)))
+    :edit(seat, id, word) => by(devices[Int(seat)], :edit(id, word.text(index)))
+    :delete(seat, id) => by(devices[Int(seat)], :delete(id))
+    :unsend(seat) => :gesture(devices[Int(seat)], :unsend)
+    :scroll(seat) => :gesture(devices[Int(seat)], :scroll)
+    :jump(seat, id) => :gesture(devices[Int(seat)], :jump(id))
+    :mark_read(seat) => :gesture(devices[Int(seat)], :mark_read)
+    :toggle_online(seat) =>
+      :set_online(devices[Int(seat)], not world.nodes[devices[Int(seat)]].is_online)
+    :toggle_running(seat) => if world.nodes[devices[Int(seat)]].is_running {
+      :crash_phone(devices[Int(seat)])
+    } else {
+      :restart_phone(devices[Int(seat)])
+    }
+    :toggle_server => if world.is_server_running { :crash_server } else { :restart_server }
+    :fault(fault, seat, kind) => :plan_fault(fault, devices[Int(seat)], kind)
+    :chance(fault, percent) => :set_chance(fault, percent)
+    :pause(_) => :wait(1)
+  }
+}
+
+fn audit_moves(devices: [Text], moves: [Move], page_size: SmallPage) {
+  var audit = Audit.new()
+
+  // The third joins last, and so starts with a gap.
+  var opening: List<Step> = [:set_page_size(page_size), :join(devices[0]), :join(devices[1])]
+  for n in 1..=4 { opening.push(by(devices[n % 2], :post("opening {n}"))) }
+
+  opening.push(:join(devices[2]))
+  for step in opening { expect audit.take_step(step) }
+
+  for index, move in moves {
+    times = if move is :pause(ticks) { ticks } else { 1 }
+    for _ in 0..times { _ = audit.take_step(move.step(audit.world, devices, index)) }
+  }
+
+  audit.finish()
+}
+
+test "the rules hold after each step, whatever happens" (moves: List<Move>, page_size: SmallPage) {
+  set_time_limit(120s)
+  audit_moves(["ann", "bob", "cy"], moves, page_size)
+}
+
+test "the rules hold when one person has several devices" (
+  moves: List<Move>,
+  page_size: SmallPage,
+  is_alone: Bool,
+) {
+  set_time_limit(120s)
+  audit_moves(["ann", if is_alone { "ann/tablet" } else { "anna" }, "ann/laptop"], moves, page_size)
+}
