@@ -24,6 +24,13 @@ pub type Audit {
 
 pub fn Audit.new() -> Audit { Audit {} }
 
+// Starts an audit with some steps, none of which may be refused.
+pub fn Audit.after(steps: [Step]) -> Audit {
+  var audit = Audit.new()
+  for step in steps { expect audit.take_step(step) }
+  audit
+}
+
 // Returns false if the step was refused.
 pub fn Audit.take_step(edit self, step: Step) -> Bool {
   must_work: Bool? = match step {

@@ -1,8 +1,7 @@
 // Two of Ann's devices edit the same message, and the server turns one edit down.
 import random
 import ./audit { Audit }
-import ./moves { Move, Seat }
-import ./network { Fault }
+import ./moves { Move, Seat, draw, opening, should_toggle_server }
 import ./scenes { account_of, after, by, take_steps }
 import ./world { World }
 
@@ -55,33 +54,42 @@ test "a late acknowledgment shows no turned-down edit of a message that I've see
   expect account_of(world, "ann/laptop").turned_down_edits().is_empty()
 }
 
+table Choice     | weight: Size {
+  edit           | 8
+  delete         | 1
+  post           | 1
+  mark_read      | 1
+  toggle_online  | 1
+  toggle_running | 1
+  toggle_server  | 1
+  pause          | 6
+}
+
+fn next_move(edit rng: random.Rng, world: World, may_delete: Bool) -> Move {
+  seat = Seat.all[rng.below(Seat.all.size)]
+  id = rng.between(1, 2)
+  match draw(edit rng, Choice.all, choice => choice.weight) {
+    :edit => :edit(seat, id, :fresh)
+    :delete if may_delete => :delete(seat, id)
+    :post => :post(seat, :yes)
+    :mark_read => :mark_read(seat)
+    :toggle_online => :toggle_online(seat)
+    :toggle_running => :toggle_running(seat)
+    :toggle_server if should_toggle_server(edit rng, world) => :toggle_server
+    :pause | :delete | :toggle_server => :pause(1)
+  }
+}
+
 // Generated moves and mixes seldom make edits meet. Here three devices fight over two messages.
 test "the rules hold while edits keep clashing on a bad network" {
   set_time_limit(120s)
   seed = each(0..20)
   devices: List<Text> = ["ann", "ann/laptop", "ann/tablet"]
-  var audit = Audit.new(), rng = random.new(seed), times_shown = 0
-  for device in devices { expect audit.take_step(:join(device)) }
-  for _ in 0..2 { expect audit.take_step(by("ann", :post("ok"))) }
-  expect audit.take_step(:set_seed(seed))
-  for fault in Fault.all {
-    expect audit.take_step(:set_chance(fault, 15 * (1 + seed % 3)))
-  }
-
+  var audit = Audit.after(opening(devices, post_count: 2, seed, fault_chance: 15 * (1 + seed % 3)))
+  var rng = random.new(seed), times_shown = 0
   for index in 0..200 {
-    seat = Seat.all[rng.below(3)]
-    id = rng.between(1, 2)
-    move: Move = match rng.below(20) {
-      0..=7 => :edit(seat, id, :fresh)
-      8 if index > 150 => :delete(seat, id)
-      9 => :post(seat, :yes)
-      10 => :mark_read(seat)
-      11 => :toggle_online(seat)
-      12 => :toggle_running(seat)
-      13 if not audit.world.is_server_running or rng.chance(0.2) => :toggle_server
-      else => :pause(1)
-    }
-
+    // A deletion ends the fight over its message, so those only come near the end.
+    move = next_move(edit rng, audit.world, may_delete: index > 150)
     _ = audit.take_step(move.step(audit.world, devices, index))
     times_shown += devices.count(
       device => not account_of(audit.world, device).turned_down_edits().is_empty()

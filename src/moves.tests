@@ -1,4 +1,6 @@
-// Generates moves for three devices, and audits the runs that they make.
+// Moves for three devices, and audits of the runs that generated ones make. clashes.tests and
+// unsend.tests draw the same moves with weights of their own.
+import random
 import ./audit { Audit }
 import ./network { Fault, Kind, Percent }
 import ./scenes { by }
@@ -54,16 +56,33 @@ pub fn Move.step(self, world: World, devices: [Text], index: Int) -> Step {
   }
 }
 
+// The devices join, the first of them posts a few times, and then the network goes bad.
+pub fn opening(devices: [Text], post_count: Size, seed: Int, fault_chance: Percent) -> List<Step> {
+  var steps = devices.map(device => Step.join(device))
+  for _ in 0..post_count { steps.push(by(devices[0], :post("ok"))) }
+  steps.push(:set_seed(seed))
+  for fault in Fault.all { steps.push(:set_chance(fault, fault_chance)) }
+  steps
+}
+
+// Draws one of the choices, each as often as its weight says.
+pub fn draw<T: Copy>(edit rng: random.Rng, choices: [T], weight: fn(T) -> Size) -> T {
+  tickets = choices.flat_map(choice => List.filled(weight(choice), choice))
+  tickets[rng.below(tickets.size)]
+}
+
+// A server that's down is always ready to come back, but one that's up seldom goes down.
+pub fn should_toggle_server(edit rng: random.Rng, world: World) -> Bool {
+  not world.is_server_running or rng.chance(0.2)
+}
+
 fn audit_moves(devices: [Text], moves: [Move], page_size: SmallPage) {
-  var audit = Audit.new()
-
   // The third joins last, and so starts with a gap.
-  var opening: List<Step> = [:set_page_size(page_size), :join(devices[0]), :join(devices[1])]
-  for n in 1..=4 { opening.push(by(devices[n % 2], :post("opening {n}"))) }
+  var steps: List<Step> = [:set_page_size(page_size), :join(devices[0]), :join(devices[1])]
+  for n in 1..=4 { steps.push(by(devices[n % 2], :post("opening {n}"))) }
+  steps.push(:join(devices[2]))
 
-  opening.push(:join(devices[2]))
-  for step in opening { expect audit.take_step(step) }
-
+  var audit = Audit.after(steps)
   for index, move in moves {
     times = if move is :pause(ticks) { ticks } else { 1 }
     for _ in 0..times { _ = audit.take_step(move.step(audit.world, devices, index)) }
