@@ -41,9 +41,12 @@ fn saying_ok(step: Step) -> Step {
   }
 }
 
-fn audit_mix(options: Options, repeats_itself: Bool) {
+// Audits a long mix on a perfect network, a poor one, a terrible one, and ones that repeat or delay
+// every packet.
+fn audit_on_each_network(options: Options, repeats_itself: Bool) {
+  (lose, repeat, delay) = each((0, 0, 0), (20, 10, 15), (60, 50, 50), (0, 100, 0), (0, 0, 100))
   var audit = Audit.new()
-  for line in script_for(options) {
+  for line in script_for(Options { ..options, steps: 150, lose, repeat, delay }) {
     match script.parse(line) {
       some(:step(:wait(ticks))) => for _ in 0..ticks { expect audit.take_step(:wait(1)) }
       some(:step(step)) =>
@@ -58,37 +61,16 @@ fn audit_mix(options: Options, repeats_itself: Bool) {
 // Generated moves are few, so these runs are the ones that reach many gaps and long outages.
 test "the rules hold throughout long runs" {
   set_time_limit(120s)
-  (lose, repeat, delay) = each((0, 0, 0), (20, 10, 15), (60, 50, 50), (0, 100, 0), (0, 0, 100))
   repeats_itself = each(false, true)
   seed = if repeats_itself { each(0, 4, 8) } else { each(0..12) }
-  options = Options {
-    seed,
-    user_count: 2 + seed % 3,
-    steps: 150,
-    page_size: 1 + seed / 3,
-    lose,
-    repeat,
-    delay,
-  }
-
-  audit_mix(options, repeats_itself)
+  options = Options { seed, user_count: 2 + seed % 3, page_size: 1 + seed / 3 }
+  audit_on_each_network(options, repeats_itself)
 }
 
 test "the rules hold throughout long runs with several devices each" {
   set_time_limit(120s)
-  (lose, repeat, delay) = each((0, 0, 0), (20, 10, 15), (60, 50, 50), (0, 100, 0), (0, 0, 100))
   seed = each(0..8)
   (user_count, devices_per_user) = if seed % 2 == 0 { (1, 3) } else { (2, 2) }
-  options = Options {
-    seed,
-    user_count,
-    devices_per_user,
-    steps: 150,
-    page_size: 1 + seed / 2,
-    lose,
-    repeat,
-    delay,
-  }
-
-  audit_mix(options, repeats_itself: seed % 3 == 0)
+  options = Options { seed, user_count, devices_per_user, page_size: 1 + seed / 2 }
+  audit_on_each_network(options, repeats_itself: seed % 3 == 0)
 }
