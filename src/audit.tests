@@ -1,10 +1,13 @@
-// Takes steps in a World, and checks the rules in NOTES.md after each, against a plain record of
-// what the users did. It also compares all that each phone prints with the model's screen.
+// Takes steps in a World, and checks rules 1 to 12 of NOTES.md against a plain record of what the
+// users did, and against the model in model.tests. Each check says which rules it's for. Rule 6 is
+// checked by `finish`, and the others after each step.
+//
+// Rule 13 is left out, since only main prints. It's claimed in main.stet, and tested in main.tests.
 import ./account { Account }
 import ./model { Model, owner }
-import ./network { Fault }
+import ./network { Fault, Packet }
 import ./player
-import ./protocol { Act, Message }
+import ./protocol { Message }
 import ./timeline
 import ./world { Refused, Step, World }
 
@@ -33,55 +36,75 @@ pub fn Audit.after(steps: [Step]) -> Audit {
 
 // Returns false if the step was refused.
 pub fn Audit.take_step(edit self, step: Step) -> Bool {
-  must_work: Bool? = match step {
-    :gesture(device, :unsend) => @model.can_unsend(device)
-    :gesture(device, :act(:edit(id, _) | :delete(id))) => @model.can_amend(device, id)
-    else => none
-  }
-
+  must_work = @must_work(step)
   arrived = @world.take_traced_step(step) catch Refused(_) {
     expect must_work != true
     return false
   }
 
   expect must_work != false
-  @model.take_step(step)
-  if step is :gesture(device, :mark_read) {
-    @furthest_read[owner(device)] = max(@furthest(device), @model.last_read(device))
-  }
-
-  for packet in arrived { @model.deliver(packet) }
-  if step is :gesture(device, :act(act)) { @record(device, act) }
-  if step is :gesture(device, :unsend) {
-    _ = @posts.remove(@posts.find_last_where(post => post.device == device) else panic("no post"))
-  }
-
-  if step is :plan_fault(_, _, _) { @planned_faults += 1 }
+  @record(step, arrived)
+  if step is :gesture(device, :act(:edit(id, _) | :delete(id))) { @check_author(device, id) }
   for _, node in copy @world.nodes {
     account = node.phone.account
     @check_rows(account)
     @check_own_posts(account)
     @check_unread(account)
     @check_marker(account)
-    expect player.play(edit @world, :show([account.device])) == @model.screen(account.device)
+    @check_screen(account.device)
   }
 
   true
 }
 
-fn Audit.record(edit self, device: Str, act: Act) {
-  @actions.increment(device)
-  match act {
-    :post(text) => @posts.push(Post { device, serial: @actions[device], text })
-    :edit(id, _) | :delete(id) => {
-      expect owner(@posts[@find_post(@truth()[id - 1])].device) == owner(device)
-    }
+// Whether a step has to work or has to be refused, or none if the model can't say. This checks rule
+// 11, since the model refuses to amend a message that the same device has deleted.
+fn Audit.must_work(self, step: Step) -> Bool? {
+  match step {
+    :gesture(device, :unsend) => @model.can_unsend(device)
+    :gesture(device, :act(:edit(id, _) | :delete(id))) => @model.can_amend(device, id)
+    else => none
   }
+}
+
+// Brings the record and the model up to date with a step, and the packets that arrived during it.
+fn Audit.record(edit self, step: Step, arrived: [Packet]) {
+  @model.take_step(step)
+  match step {
+    :gesture(device, :act(act)) => {
+      @actions.increment(device)
+      if act is :post(text) { @posts.push(Post { device, serial: @actions[device], text }) }
+    }
+    :gesture(device, :unsend) => {
+      at = @posts.find_last_where(post => post.device == device) else panic("no post")
+      _ = @posts.remove(at)
+    }
+    :gesture(device, :mark_read) => {
+      @furthest_read[owner(device)] = max(@furthest(device), @model.last_read(device))
+    }
+    :plan_fault(_, _, _) => @planned_faults += 1
+    else => {}
+  }
+
+  for packet in arrived { @model.deliver(packet) }
+}
+
+// Rule 5, for an amendment that a phone has accepted.
+fn Audit.check_author(self, device: Str, id: Int) {
+  expect owner(@posts[@find_post(@truth()[id - 1])].device) == owner(device)
+}
+
+// Compares all that a phone prints with the model's screen. That checks three more rules:
+// - Rule 8, since a message keeps its text in the model if `Model.clashes` turns an edit down.
+// - Rule 10, since an unsend leaves the model's pending amendments alone.
+// - Rule 12, since the model's `acknowledge` only ends an amendment whose outcome is on the screen.
+fn Audit.check_screen(edit self, device: Str) {
+  expect player.play(edit @world, :show([device])) == @model.screen(device)
 }
 
 fn Audit.truth(self) -> [Message] { @world.server.conversation.messages }
 
-// Rule 9.
+// Rule 9, for every message that's in a row.
 fn Audit.find_post(self, message: Message) -> Int {
   @posts.find_where(post => {
     post.device == message.origin.device and post.serial == message.origin.serial

@@ -149,7 +149,8 @@ fn choose_amendable(
     node.is_running and node.phone.account.refusal_to_amend(message.id) is none
   })
 
-  // With no choice to make, it draws no number.
+  // `rng.choice` would use up a number even with one editor, and shift every draw after it. Drawing
+  // none here keeps each seed's run as it was when everyone had just one device.
   if editors.size == 1 { return (editors[0], message.id) }
   (try rng.choice(editors), message.id)
 }
