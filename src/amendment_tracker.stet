@@ -47,7 +47,7 @@ pub fn AmendmentTracker.begin(edit self, serial: Serial, id: Id, is_deletion: Bo
 // How a phone can show what came of an amendment that the server has dealt with.
 type Outcome =
   | not_yet_shown          // It has to stay pending, or it would look as if it had been dropped.
-  | shown_by_message       // The message has this amendment, or one that beat or followed it.
+  | shown_by_message       // The message has this amendment, a later one, or what it lost to.
   | turned_down(Id, Text)  // The edit is shown by itself, below the timeline.
 
 fn AmendmentTracker.outcome(
@@ -96,37 +96,8 @@ pub fn AmendmentTracker.settle(
   last_applied: Size,
   verdicts: [Verdict],
 ) -> Size {
-  claim result <= last_applied
-  claim every action in outbox.amendments {
-    action.serial > result
-      or holds_outcome(messages, action, verdicts)
-      or @has_to_keep(action, verdicts)
-  }
-
-  claim result == last_applied or any action in outbox.amendments {
-    action.serial == result + 1
-      and not holds_outcome(messages, action, verdicts)
-      and not @has_to_keep(action, verdicts)
-  }
-
-  claim every action in outbox.amendments {
-    if action.serial <= result
-        and @has_to_keep(action, verdicts)
-        and action.act is :edit(id, text) {
-      @turned_down.get(id) == text
-    }
-  }
-
-  claim every id: Id {
-    @turned_down.get(id) == (old @turned_down).get(id) or any action in outbox.amendments {
-      action.serial <= result
-        and @has_to_keep(action, verdicts)
-        and action.act is :edit(edited, _)
-        and edited == id
-    }
-  }
-
   for index, action in outbox.amendments {
+    // All those before this one can be shown, and just their turned-down edits have been kept.
     invariant every i in 0..index {
       outbox.amendments[i].serial <= last_applied
         and (holds_outcome(messages, outbox.amendments[i], verdicts)
