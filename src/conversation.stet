@@ -180,8 +180,8 @@ fn Conversation.post(edit self, take origin: Origin, text: Str) {
   id = @messages.size + 1
   @log.push(id)
   revision = Revision { version: @log.size, body: :posted(text) }
-  @messages.push(Message { id, origin, revision })
   @posts[origin] = id
+  @messages.push(Message { id, origin, revision })
   @past = proof_only(@past.then(@messages))
 }
 
