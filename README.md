@@ -1,163 +1,187 @@
 # Chat history with holes
 
-Simulated phones hold scattered stretches of one long conversation, over a network that loses,
-repeats and delays packets. They fill their gaps as their users scroll, keep edits and deletions to
-messages that they haven't fetched yet, and match their pending messages with the server's copies.
-One person can chat from several devices, and "phone" below means any of them.
+A phone that has been offline for a week fetches only the newest messages of a chat, which leaves a
+hole in its history. This program simulates such phones and their server, on a network that loses,
+repeats and delays packets, and prints what each person would see.
 
-    stet build -o chat
-    ./chat run stories/week-offline.chat    # or another story, such as turned-down.chat
-    ./chat mix --seed 7 --heal              # a random run; `./chat mix --help` has its options
-    ./chat mix --devices 2                  # gives each person two devices: ann and ann/2
-    ./chat mix --seed 7 --script | ./chat run
+It's for people who build or study chat clients. You can script a bad day, such as a late page or a
+crash in the middle of a send, and see how a careful client gets through it. It doesn't connect to
+anything, and it saves nothing. One person can have several devices, and "phone" means any of them.
 
-A timeline looks like this:
+## Running it
+Build the program, and give it a script. In this one, Bob misses five messages, scrolls up to fill
+the gap, and sends an answer whose acknowledgment is lost.
 
-    bob: 3 unread (minimum) after #1, as of change 14
-      #1 ann (edited): See you in a week
-      ~~~ gap: #2 to #8 not fetched, 2 changes waiting ~~~
-      #9 ann: chatter 8 of 10
-      #10 ann: chatter 9 of 10
-      #11 ann: chatter 10 of 10
+```sh
+stet build -o chat
+./chat run <<'END'
+join ann
+join bob
+bob offline
+ann post Dinner is at six
+ann post The door code is 1234
+ann post Bring wine
+ann post And bread
+ann post See you there
+bob online
+ann edit #1 Dinner is at seven
+ann delete #2
+show bob
+bob scroll
+lose bob ack
+bob post On my way
+show bob
+wait 20
+show bob
+END
+```
 
-The server counts every post, edit and deletion as a *change*. An unread count is about the last
-change that the phone has caught up to. It's a minimum if there's a gap after the last message that
-was read, or if the phone knows that it has missed a change.
+It prints Bob's screen three times:
 
-A person's devices share her messages and her read marker. If one edits a message without having heard
-of another's edit, the server turns it down. That device's timeline then ends with her words, until
-she does `read` there, changes that message there, or it hears that the message is deleted:
+```text
+bob: 3 unread (minimum), as of change 7
+  ~~~ gap: #1 to #2 not fetched, 2 changes waiting ~~~
+  #3 ann: Bring wine
+  #4 ann: And bread
+  #5 ann: See you there
 
-      ! edit of #3 turned down: Dinner at seven
+bob: 4 unread (exact), as of change 7
+  #1 ann (edited): Dinner is at seven
+  #2 ann (deleted)
+  #3 ann: Bring wine
+  #4 ann: And bread
+  #5 ann: See you there
+  --- not yet confirmed ---
+  bob: On my way
 
-An edit or a deletion is listed as pending, as in `deleting #3`, at least until its device shows how it
-came out. Once she has deleted a message on a device, she can't edit it or delete it again there.
+bob: 4 unread (exact), as of change 8
+  #1 ann (edited): Dinner is at seven
+  #2 ann (deleted)
+  #3 ann: Bring wine
+  #4 ann: And bread
+  #5 ann: See you there
+  #6 bob: On my way
 
-A pending message can be taken back with `unsend`, so long as it has never left the device, as when
-it was written offline. It leaves no row anywhere, and pending edits and deletions stay. Once it has
-been sent, even if no answer came, others may see it, so she has to wait and delete it.
+```
+
+The server counts every post, edit and deletion as a *change*, and a heading says which change the
+phone has caught up to. The unread count is about that moment. It's a minimum if there's a gap after
+the last message that was read, or if the phone knows that it has missed a change. Once Bob has read
+some messages, the heading also has his *read marker*, as in `after #5`.
+
+A message is *pending*, below the divider, until its phone gets the server's copy. Edits and deletions
+wait there too, as in `editing #3` or `deleting #3`. A person's devices share her messages and her read
+marker. If one edits a message without having heard of another's edit, the server turns it down, and
+that device shows her words on a last line, as in `! edit of #3 turned down: Dinner at seven`.
+
+The folder stories/ has more scripts, each beside its output. The program can also make one up.
+
+```sh
+./chat run stories/week-offline.chat
+./chat mix --seed 7 --heal               # plays a random script; `./chat mix --help` has its options
+./chat mix --devices 2                   # gives each person two devices: ann and ann/2
+./chat mix --seed 7 --script | ./chat run
+```
 
 ## Scripts
-A script has one command on each line, and a line that starts with `#` is a comment. Whatever happens
-to a phone or the server takes one tick, in which a healthy network delivers everything.
+A script has one command on each line, and a line that starts with `#` is a comment. Time passes in
+ticks. Whatever happens to a phone or the server takes one tick, in which a healthy network delivers
+everything.
 
 | Command | What it does |
 |-|-|
-| `join ann` | adds a user with an empty phone |
-| `join ann/laptop` | gives her another device, whose name works wherever a phone's does |
-| `ann post TEXT`, `ann chatter 50` | sends one message, or many |
-| `ann edit #3 TEXT`, `ann delete #3` | changes one of her messages that's on her phone, unless she has already deleted it there |
-| `ann unsend` | takes back the newest pending message on her phone, if it has never been sent |
-| `ann scroll`, `ann jump #3` | fetches a page: the end of the newest gap, or the one from #3 on |
-| `ann read` | marks everything that her phone knows of as read, and tells her other devices |
-| `ann offline`, `ann online` | disconnects or reconnects her phone |
-| `ann crash`, `ann restart`, `server crash`, `server restart` | stops or starts a node |
-| `lose ann ack`, `repeat ann send`, `delay ann page` | strikes her next packet of that kind. A delayed packet, or a second copy, comes 30 ticks late |
-| `chance lose 20`, `seed 7` | loses 20% of packets. A chance of `repeat` applies to the rest, and one of `delay` to what's left after that |
-| `page-size 5` | sets how many messages are in a page, which is 3 at first |
-| `wait 30` | lets ticks pass |
-| `heal` | ends all faults and outages, and waits until every phone has caught up and has its user's read marker. Gaps stay |
-| `show`, `show ann server network`, `note TEXT` | prints every phone in the order they joined, those named, or a caption |
+| `join ann` | Adds a user with an empty phone. |
+| `join ann/laptop` | Gives her another device, whose name works wherever a phone's does. |
+| `ann post TEXT`, `ann chatter 50` | Sends one message, or many. |
+| `ann edit #3 TEXT`, `ann delete #3` | Edits or deletes one of her confirmed messages that's on her phone. |
+| `ann unsend` | Takes back the newest pending message on her phone, if it has never left the phone. |
+| `ann scroll`, `ann jump #3` | Fetches a page: the end of the newest gap, or the one from #3 on. |
+| `ann read` | Marks everything that her phone knows of as read, and tells her other devices. |
+| `ann offline`, `ann online` | Disconnects or reconnects her phone. |
+| `ann crash`, `ann restart`, `server crash`, `server restart` | Stops or starts her phone or the server. |
+| `lose ann ack`, `repeat ann send`, `delay ann page` | Strikes her next packet of that kind. A delayed packet, or a second copy, comes 30 ticks late. |
+| `chance lose 20`, `seed 7` | Loses 20% of packets, chosen by the seed. A chance of `repeat` applies to the rest, and one of `delay` to what's left after that. |
+| `page-size 5` | Sets how many messages are in a page, which is 3 at first. |
+| `wait 30` | Lets ticks pass. |
+| `heal` | Ends all faults and outages, and waits until every phone has caught up and agrees with the server on its user's read marker. Gaps stay. |
+| `show`, `show ann server network`, `note TEXT` | Prints every phone in the order they joined, those named, or a caption. |
 
-A phone's packets are `send`, `fetch` and `sync`, which the server answers with `ack`, `page` and
-`news`. It also sends a `push` when another device makes a change, or one of hers moves her read
-marker. The exit code is 2 for a bad option or a script that can't be read, such as one with
-`join ann/work/laptop`. It's 1 for an impossible step, such as editing someone else's message
-or one that her phone is deleting, `join ann/laptop` before `join ann`, or an `unsend` with nothing
-that it can take back.
+There are seven kinds of packet. A `send` carries posts, edits and deletions to the server, which
+answers with an `ack`. A `fetch` asks for a `page` of messages, and a `sync` asks for `news` of what
+the phone has missed. The server also sends a `push` when another device makes a change, or one of hers
+moves her read marker.
+
+The exit code is 2 for a bad option or a script that can't be read, such as one with
+`join ann/work/laptop`. It's 1 for an impossible step, such as editing someone else's message or one
+that her phone is deleting, `join ann/laptop` before `join ann`, or an `unsend` with nothing that it
+can take back.
 
 ## What's proved
-These hold whichever packets are lost, repeated or delayed, and whatever crashes. They're about steps
-that finish, so they don't rule out a panic or a wait that never ends. Some are proved of just one
-part of a phone or the server, and "What's only tested" says what that leaves out.
-- **Agreement.** Every update from the server is true of the moment that it names. Every message on
-  a phone is one that the server really had, with no edit or deletion missing up to the phone's "as
-  of". If an update would make a phone skip an edit or a deletion, the phone knows that it's behind.
-- **Gaps.** A phone's stretches are exactly the messages that it has fetched, and those that touch
-  are joined. Its rows cover every message number that it knows of, once and in order, and two
-  confirmed messages are side by side only if they are on the server. No gap hides a message that it
-  holds.
-- **Late pages.** Whatever a phone receives, in any order, a deleted message stays deleted, and a
-  message only changes to a later version. An edit or a deletion is kept even if its message hasn't
-  been fetched.
-- **Sending once.** Each message that was written on a phone, and not taken back, is either pending
-  once or has one row on that phone, and never both. No message has two rows on any phone. The server
-  never posts the same send twice. This relies on a phone's run-time check of each reply, below.
-- **Taking back.** An `unsend` works exactly when its phone is running and has a newest pending
-  message that isn't marked as sent. Whatever leaves a phone is marked. The `unsend` removes that one
-  message. Other pending messages, edits and deletions keep their order, and the read marker and
-  turned-down words stay. From then on the message is never pending, in a send, on the server or in
-  a row on any phone.
-- **Edits and deletions.** The server never carries out a phone's action twice, or after a later one.
-  When it carries out a valid edit or deletion, that changes the message that it names and no other.
-  Nobody changes someone else's message, or a deleted one.
-- **Changing a message.** A phone accepts an edit or a deletion exactly when it holds the message, it's
-  its user's, it isn't shown as deleted, and she has never deleted it on that phone.
-- **Pending changes.** Only an acknowledgment ends a pending edit or deletion. A deletion is pending
-  until its phone has the message as deleted. An edit is pending until its phone keeps its words as
-  turned down, or has the version that the acknowledgment names for it, or a later one. The version that
-  the server names is the one that the message had just after it dealt with the edit.
-- **Clashing edits.** An edit records the version of the message that its phone held when it was made.
-  The server turns it down exactly when it would overwrite another device's edit that's newer than
-  that. A deletion is never turned down, and a turned-down edit isn't a change.
-- **Turned-down words.** An acknowledgment lists every turned-down edit in the send that it answers,
-  and any that the phone made later. A turned-down line has the words of that phone's latest edit of
-  the message. The lines are in message order, and there's none for a message that the phone knows is
-  deleted. Reading clears them all, and editing or deleting a message clears its line.
-- **Answers.** A fetch that reaches the server is answered with the messages that it names, a sync
-  with every missed edit and deletion but only the newest page of messages, and a send with the copies
-  of its posts. A push of each change goes out to every other phone that the server has heard from
-  since it last crashed.
-- **Unread counts.** An exact count is right and a minimum isn't too high, for the server's messages
-  at the phone's "as of". A minimum counts every unread one of those that's on the screen.
-- **Read markers.** Reading moves a phone's marker to the newest message that it knows of. A marker
-  never moves back, or past the furthest that its user has read on any device. Each sync carries it,
-  the server keeps the furthest through a crash, and the answer brings that back. When it moves, a push
-  goes out to her other phones that the server has heard from, and to nobody else. When `heal` ends,
-  the server and all her phones agree on it.
-- **Scrolling.** A scroll asks for a page with the newest missing message. The phone goes on wanting
-  a page until it has it, unless it crashes or its user scrolls or jumps again.
-- **Printing.** A timeline has one line for each row, pending action and turned-down edit, in order,
-  and no others but its heading and the divider. Every line that reaches the printer is printed, with
-  its safe characters unchanged, and with no line break, line separator, escape or other control
-  character but a tab.
+These hold whichever packets are lost, repeated or delayed, and whatever crashes. The proofs are about
+steps that finish, so they don't rule out the program stopping on an internal error, or never ending.
+- **Gaps are marked.** Two confirmed messages are side by side on a phone only if they are on the
+  server. Every message that a phone has heard of is listed once, in order, or lies in a marked gap.
+- **Late pages undo nothing.** A deleted message stays deleted, and an older edit never replaces a newer
+  one, even if the phone heard of it before it had the message. A confirmed message is up to date as
+  of the change in the heading, or later.
+- **A message appears once.** Unless you take it back, your message is on the phone that sent it either
+  as pending or as confirmed, and never both. No phone has it twice, and neither does the server.
+- **Nobody sees what you take back.** An `unsend` is refused once the message has left your phone. It
+  removes just that message, and your other pending messages, edits and deletions keep their order.
+- **Your messages are yours.** Nobody else can edit or delete them. Once you've deleted one on a phone,
+  that phone refuses to edit it or delete it again, and lists the deletion as pending until it shows
+  the message as deleted.
+- **Clashing edits are turned down.** A phone notes which text you were editing, and the server turns
+  an edit down exactly when it would overwrite another device's edit that's newer than the one noted.
+  The words shown as turned down are those of your latest edit of that message on that phone.
+- **Unread counts are honest.** As of the change in the heading, an exact count is right, and a minimum
+  is never too high, and leaves out no unread message that's on the screen.
+- **What you've read stays read.** Your read marker never moves back, or past the furthest that you've
+  read on any device. When `heal` ends, all your devices agree on it.
+- **Scrolling asks for what's missing.** A scroll asks for a page with the newest missing message, and
+  the server answers with the messages that it's asked for.
+- **A message can't disturb your screen.** No line that a run prints on standard output has a line
+  break or an escape character inside it.
 
-## What's checked at run time
-A phone checks each reply for a message in its own name that it never wrote, and for a read marker past
-the newest message that it has heard of, and panics if there is one. The server would panic if a phone
-asked for a message that doesn't exist.
+Two things are checked as the program runs, and it stops if either is wrong. A phone checks that no
+reply has a message in its name that it never wrote, which "A message appears once" relies on, or a read
+marker past the newest message that it has heard of. The server checks that the messages that it's
+asked for exist.
 
 ## What's only tested
-- That retries get everything through, when they're sent, and that all phones end up the same.
-- That the simulator hands each gesture and packet to the right node, and keeps a phone's saved state
-  through a crash.
-- That the server carries out each action just as its user made it. So it's only tested that a message
-  or an edit ends up with the words that its author typed, that an edit or a deletion lands on the
-  message that she chose, and that an edit is judged by the version that its phone recorded.
-- That a phone and the server together keep an edit pending until its outcome is on the screen, since
-  each side is proved by itself. That an edit or a deletion goes once a send that carried it is
-  answered, and that a turned-down edit's line appears whichever acknowledgment gets through.
-- That a message that has never left its phone can be taken back. That needs the phone to send nothing
-  while it's offline, and to mark as sent only what it really sends.
-- That the server doesn't wait for a message that was taken back, so that what came after it gets
-  through, and comes out as it would have. That an `unsend` takes one tick.
-- Which page a jump gets, and that a scroll asks for a full page.
-- What each line says, including a message's text and a count's label of exact or minimum.
-- That tabs and ordinary direction marks are printed as written, and that direction overrides,
-  embeddings and isolates are replaced. Every character is tried.
-- The passing of lines from `show` to the printer, the parser and the mixer.
+- Retries get everything through in the end, and all the phones then show the same messages.
+- The server carries out just what you did: your words end up in the message, an edit or a deletion
+  lands on the message that you chose, and an edit is judged by the text that your phone noted.
+- An edit stays pending until you can see how it came out, and a turned-down one is then shown. Parts
+  of this are proved of the phone or the server alone, but the two together are only tested. So is
+  that an edit or a deletion stops being pending once it's answered.
+- A message that has never left your phone can be taken back, and the rest of the conversation then
+  goes as if you had never written it.
+- A jump gets the right page, and a scroll gets a full one.
+- Each line is worded correctly, including a message's text and the label "exact" or "minimum", and
+  reaches standard output. Every character is tried, to see that it's printed or replaced as it
+  should be.
+- Scripts are read correctly, `mix` writes ones that can be played, and the simulator hands each step
+  and packet to the right phone and keeps what a phone has saved through a crash.
 
-Generated and seeded runs, in which people also repeat themselves and use several devices, check the
-rules in NOTES.md after each step. They compare every phone's lines with those of a plain model, which
-sees only what the users did and which packets arrived, and end by checking that everyone catches up
-within a limit. Runs that take messages back are also compared with the same runs without them.
+The tests play random runs, and after each step they compare every screen with that of a slow, plain
+model. To run the proofs and the tests, use `stet prove` and `stet test --scripts`.
 
-A run of a million messages takes a second or two, even if they were all written offline, or are
-taken back one by one. Every phone is simulated on every tick, so time grows with the square of their
-number: 10,000 take about 5 seconds. Each `show` walks the whole conversation, gaps included.
+## Speed
+A run of a million messages takes a second or two, even if they were all written offline, or are taken
+back one by one. Every phone is simulated on every tick, so time grows with the square of their number,
+and 10,000 take about 5 seconds. Each `show` walks the whole conversation, gaps included. A run has no
+size limit, so `mix --phones` or `--devices` in the millions runs out of time or memory.
 
 ## The code
-In src/, `protocol` is what's said. `conversation` and `server` are the server's rules. `stretches`,
-`history`, `outbox`, `account`, `phone`, `timeline` and `unread` are a phone's. `network` and `world`
-simulate them. `past` is the record of every version that the proofs compare with, and `rules` states
-what holds of a whole world. The rest is the command.
+NOTES.md has the rules that must always hold, and the finer ones that this page leaves out. In src/,
+start with `protocol`, which has what's said over the network and defines the words that the code uses.
+- The server's rules are in `conversation` and `server`.
+- A phone's are in `phone`, which decides what to ask for, and `account`, which is what it saves. That
+  is made of a `history` with its `stretches`, an `outbox`, and an `amendment_tracker` for its user's
+  edits and deletions. `timeline` and `unread` work out what it shows.
+- `network` and `world` simulate them, and the other modules with code make up the command.
+- `past`, `rules` and `amendment_rules` are only for the proofs.
+
+A module's tests are in the .tests file of the same name. `clashes`, `unsend` and `moves` test whole
+runs, with the help of `scenes`, `audit` and `model`. The scripts in test/ try the built program.
