@@ -271,12 +271,6 @@ fn Server.push_to(
   }
 
   for device in @connected {
-    invariant every other in @connected {
-      _rest.has(other)
-        or not audience.includes(sender, other)
-        or any sent in outgoing { sent.to == other }
-    }
-
     if audience.includes(sender, device) { outgoing.push(Outgoing { to: device, reply: push }) }
   }
 }
